@@ -1,0 +1,15 @@
+# Notes
+
+## Open questions about the spec
+The spec is silent on these. Each has the answer that the package gives today.
+- **What do the weights apply to?** An option's worth is a weighted sum of its scores, each rescaled so that the worst option's is 0 and the best option's is 1. Weights are 0 or more, and add up to 1. So a new option with an extreme score can change the recommendation.
+- **Is a preference strict?** Yes. "A over B" and then "B over A" is a contradiction, and not a tie. A person who likes two options equally has a third answer for that.
+- **Can a person change their mind?** Not in place. The caller keeps an earlier copy of the chooser, or gives a new one the answers that still stand.
+
+## Rules that must always hold
+1. Whatever my priorities are, if they agree with my answers, the recommendation trails the best option by no more than the regret that I'm shown. No other option could promise less.
+2. The recommendation's regret never rises after I give a consistent answer.
+3. I'm never asked a question whose answer follows from my earlier ones.
+4. An answer that contradicts my earlier ones is rejected and changes nothing. Every other answer is accepted.
+5. I have a question to answer for as long as there's any regret left.
+6. I'm never recommended an option when another is sure to be as good for me, and may be better.
