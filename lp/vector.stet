@@ -22,3 +22,7 @@ pub fn plus_multiple(a: [Integer], factor: Integer, b: [Integer]) -> Vector {
 
   List.filled_by(a.size, at => a[at].add(factor.mul(b[at])))
 }
+
+pub fn scaled(factor: Integer, a: [Integer]) -> Vector { a.map(item => factor.mul(item)) }
+
+pub fn is_nonnegative(a: [Integer]) -> Bool { a.all(item => not item.negative) }
