@@ -26,3 +26,9 @@ pub fn plus_multiple(a: [Integer], factor: Integer, b: [Integer]) -> Vector {
 pub fn scaled(factor: Integer, a: [Integer]) -> Vector { a.map(item => factor.mul(item)) }
 
 pub fn is_nonnegative(a: [Integer]) -> Bool { a.all(item => not item.negative) }
+
+pub fn difference(a: [Integer], b: [Integer]) -> Vector {
+  require a.size == b.size
+
+  List.filled_by(a.size, at => a[at].sub(b[at]))
+}
