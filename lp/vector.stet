@@ -8,6 +8,11 @@ pub fn of(numbers: [Int]) -> Vector { numbers.map(number => Integer.from_int(num
 
 pub fn zeros(size: Size) -> Vector { List.filled(size, Integer.from_int(0)) }
 
+// Returns a vector that has a 1 at one position, and 0 at the others.
+pub fn unit(size: Size, position: Size) -> Vector {
+  List.filled_by(size, at => Integer.from_int(if at == position { 1 } else { 0 }))
+}
+
 pub fn dot(a: [Integer], b: [Integer]) -> Integer {
   require a.size == b.size
 

@@ -1,0 +1,51 @@
+import ./scorecard { Criterion, Option }
+
+// Options 0, 1 and 2 are each good at one thing. 3 is good at all of them, and 4 at none.
+fn card() -> Scorecard {
+  criteria = List.filled(3, Criterion { name: "", better: :higher })
+  rows = [[1, 0, 0], [0, 1, 0], [0, 0, 1], [1, 1, 1], [0, 0, 0]]
+  Scorecard(criteria, rows.map(row => Option { name: "", scores: row[..] }))
+}
+
+fn said(first: Int, choice: Choice, second: Int) -> Answer {
+  Answer { question: Question { first, second }, choice }
+}
+
+fn is_consistent(answers: [Answer]) -> Bool { central_weights(card(), answers) is not none }
+
+test "with no answers, every criterion counts the same" {
+  expect central_weights(card(), []) == vector.of([1, 1, 1])
+}
+
+test "a preference is strict" {
+  expect is_consistent([said(0, :first, 1), said(1, :second, 0)])
+  expect not is_consistent([said(0, :first, 1), said(0, each(:second, :equal), 1)])
+  expect not is_consistent([said(0, :equal, 1), said(0, each(:first, :second), 1)])
+}
+
+test "preferences can't go round in a circle" {
+  expect is_consistent([said(0, :first, 1), said(1, :first, 2), said(0, :first, 2)])
+  expect not is_consistent([said(0, :first, 1), said(1, :first, 2), said(2, :first, 0)])
+}
+
+test "a person may care nothing for some criteria, but not for all" {
+  expect is_consistent([said(0, :equal, 4), said(1, :equal, 4)])
+  expect not is_consistent([said(0, :equal, 4), said(1, :equal, 4), said(2, :equal, 4)])
+  expect not is_consistent([said(3, :equal, 4)])
+}
+
+test "a tie can contradict an earlier preference between other options" {
+  expect not is_consistent([said(0, :first, 1), said(0, :equal, 4)])
+}
+
+test "an option can only tie with itself" {
+  expect is_consistent([said(0, :equal, 0)])
+  expect not is_consistent([said(0, each(:first, :second), 0)])
+}
+
+test "a question is closed once its answer follows from the others, or from the scores" {
+  question = Question { first: 0, second: 2 }
+  expect question.is_open(card(), [said(0, :first, 1)])
+  expect not question.is_open(card(), [said(0, :first, 1), said(1, each(:first, :equal), 2)])
+  expect not Question { first: 0, second: 3 }.is_open(card(), [])
+}
