@@ -13,12 +13,14 @@ pub type Choice = first | second | equal
 
 pub data Answer { question: Question, choice: Choice }
 
-pub fn Question.is_about(self, card: Scorecard) -> Bool { card.has(@first) and card.has(@second) }
+pub fn is_about(card: Scorecard, question: Question) -> Bool {
+  card.has(question.first) and card.has(question.second)
+}
 
 // Returns the weights that agree with the answers, along with their borders, where a preference
 // narrows to a tie. A linear program needs those, and they don't change how high a regret can get.
 pub fn region_of(card: Scorecard, answers: [Answer]) -> Region {
-  require answers.all(answer => answer.question.is_about(card))
+  require answers.all(answer => is_about(card, answer.question))
 
   var limits = List<Vector>()
   for answer in answers {
@@ -35,7 +37,7 @@ pub fn region_of(card: Scorecard, answers: [Answer]) -> Region {
 // It adds up the peaks that are furthest from each border: one for each preference, and one for
 // each criterion's weight. So the result is only on a border if the whole region is.
 pub fn central_weights(card: Scorecard, answers: [Answer]) -> Vector? {
-  require answers.all(answer => answer.question.is_about(card))
+  require answers.all(answer => is_about(card, answer.question))
 
   var region = region_of(card, answers), sum = PeakSum.new(card.spans.size)
   for answer in answers {
@@ -54,7 +56,7 @@ pub fn central_weights(card: Scorecard, answers: [Answer]) -> Vector? {
 
 // Returns the lead of the option that was preferred, or none if the answer was a tie.
 fn preferred_lead(card: Scorecard, answer: Answer) -> Vector? {
-  require answer.question.is_about(card)
+  require is_about(card, answer.question)
 
   match answer.choice {
     :first => card.lead(answer.question.first, answer.question.second)
@@ -80,9 +82,9 @@ fn PeakSum.add(edit self, peak: Peak) {
 }
 
 // Returns true if, after these answers, either option could still be the better one.
-pub fn Question.is_open(self, card: Scorecard, answers: [Answer]) -> Bool {
-  require @is_about(card), answers.all(answer => answer.question.is_about(card))
+pub fn is_open(card: Scorecard, answers: [Answer], question: Question) -> Bool {
+  require is_about(card, question), answers.all(answer => is_about(card, answer.question))
 
-  central_weights(card, answers + [Answer { question: self, choice: :first }]) is not none
-    and central_weights(card, answers + [Answer { question: self, choice: :second }]) is not none
+  central_weights(card, answers + [Answer { question, choice: :first }]) is not none
+    and central_weights(card, answers + [Answer { question, choice: :second }]) is not none
 }

@@ -45,7 +45,7 @@ test "an option can only tie with itself" {
 
 test "a question is closed once its answer follows from the others, or from the scores" {
   question = Question { first: 0, second: 2 }
-  expect question.is_open(card(), [said(0, :first, 1)])
-  expect not question.is_open(card(), [said(0, :first, 1), said(1, each(:first, :equal), 2)])
-  expect not Question { first: 0, second: 3 }.is_open(card(), [])
+  expect is_open(card(), [said(0, :first, 1)], question)
+  expect not is_open(card(), [said(0, :first, 1), said(1, each(:first, :equal), 2)], question)
+  expect not is_open(card(), [], Question { first: 0, second: 3 })
 }

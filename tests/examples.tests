@@ -1,0 +1,104 @@
+// Small cases that were worked out by hand, through the package's public names.
+
+import regret { Advice, Chooser, Criterion, Fraction, Option, Question }
+
+const criteria: List<Criterion> = [
+  Criterion { name: "price", better: :lower },
+  Criterion { name: "quality", better: :higher },
+]
+
+const basic = 0
+const deluxe = 1
+const middling = 2
+
+// Rescaled, these score (1, 0), (0, 1) and (0.7, 0.6).
+fn kettles() -> Chooser {
+  Chooser(criteria, [
+    Option { name: "Basic", scores: [20, 0] },
+    Option { name: "Deluxe", scores: [120, 10] },
+    Option { name: "Middling", scores: [50, 6] },
+  ])
+}
+
+fn versus(first: Int, second: Int) -> Question { Question { first, second } }
+
+fn advice(recommendation: Int, regret: Fraction, rival: Int?) -> Advice {
+  Advice { recommendation, regret, question: rival.map(other => versus(recommendation, other)) }
+}
+
+test "two answers settle on the cheap kettle" {
+  var chooser = kettles()
+  expect chooser.advice == advice(middling, Fraction(2, 5), deluxe)
+
+  // Price now has over 4/11 of the weight, where Middling leads Basic by 3/11.
+  chooser.answer(versus(middling, deluxe), :first)
+  expect chooser.advice == advice(basic, Fraction(3, 11), middling)
+
+  chooser.answer(versus(basic, middling), :first)
+  expect chooser.advice == advice(basic, Fraction(0, 1), none)
+  expect chooser.answers.size == 2
+}
+
+test "a tie can settle the weights at once" {
+  var chooser = kettles()
+  chooser.answer(versus(basic, deluxe), :equal)
+  expect chooser.advice == advice(middling, Fraction(0, 1), none)
+  expect chooser.regret_of(basic) == Fraction(3, 20)
+}
+
+test "every option has a regret" {
+  chooser = kettles()
+  expect chooser.regret_of(each(basic, deluxe)) == Fraction(1, 1)
+  expect chooser.regret_of(middling) == Fraction(2, 5)
+  expect chooser.regret_of(each(-1, 3)) is none
+}
+
+test "a contradiction is rejected, and changes nothing" {
+  var chooser = kettles()
+  chooser.answer(versus(basic, middling), :first)
+  before = copy chooser
+
+  // Nobody compared these two, but someone that thrifty can't like Deluxe as much as Middling.
+  expect chooser.answer(versus(deluxe, middling), each(:first, :equal)) fails :contradiction
+  expect chooser.answers == before.answers and chooser.advice == before.advice
+}
+
+test "an answer that was already known is accepted" {
+  var chooser = kettles()
+  for _ in 0..3 { chooser.answer(versus(middling, deluxe), :first) }
+  expect chooser.advice == advice(basic, Fraction(3, 11), middling)
+}
+
+test "an answer about an unknown option is rejected" {
+  var chooser = kettles()
+  expect chooser.answer(each(versus(0, 3), versus(-1, 0)), :first) fails :unknown_option
+  expect chooser.answers.is_empty()
+}
+
+test "there's nothing to ask about one option, or about copies of it" {
+  chooser = Chooser(criteria, List.filled(each(1, 3), Option { name: "Only", scores: [5, 5] }))
+  expect chooser.advice == advice(0, Fraction(0, 1), none)
+}
+
+test "an option that's best at everything needs no question, and can't lose" {
+  var chooser = Chooser(criteria, [
+    Option { name: "Rip-off", scores: [90, 1] },
+    Option { name: "Bargain", scores: [10, 9] },
+  ])
+
+  expect chooser.advice == advice(1, Fraction(0, 1), none)
+  expect chooser.answer(versus(0, 1), each(:first, :equal)) fails :contradiction
+}
+
+test "a lead that a float would lose still gets its question" {
+  top = Int.max_value()
+  chooser = Chooser(criteria, [
+    Option { name: "Nearly perfect", scores: [0, top - 1] },
+    Option { name: "A hair better", scores: [top, top] },
+    Option { name: "Junk", scores: [top, 0] },
+  ])
+
+  expect chooser.advice == advice(0, Fraction(1, top), 1)
+}
+
+test "a table with no options is refused" { expect Chooser(criteria, []) fails :no_options }
