@@ -1,0 +1,103 @@
+// Whole interviews with made-up people, who answer truthfully from weights that they keep hidden.
+
+import random
+import regret { Choice, Chooser, Criterion, Option, Question }
+
+// A weight is per point of score, and may be 0.
+type Person { weights: List<Int> }
+
+fn Person.worth(self, option: Option) -> Int {
+  var total = 0
+  for at, weight in @weights { total += weight * option.scores[at] }
+  total
+}
+
+fn Person.choice(self, options: [Option], question: Question) -> Choice {
+  lead = @worth(options[question.first]) - @worth(options[question.second])
+  if lead > 0 { :first } else if lead < 0 { :second } else { :equal }
+}
+
+fn random_options(edit rng: random.Rng, count: Size, criteria: Size, levels: Size) -> List<Option> {
+  List.filled_by(count, _ => Option {
+    name: "",
+    scores: List.filled_by(criteria, _ => rng.below(levels)),
+  })
+}
+
+fn random_person(edit rng: random.Rng, criteria: Size, levels: Size) -> Person {
+  var weights = List.filled_by(criteria, _ => Int(rng.below(levels)))
+  weights[rng.below(criteria)] += 1
+  Person { weights }
+}
+
+fn chooser_for(options: [Option]) -> Chooser {
+  Chooser(options[0].scores.map(_ => Criterion { name: "", better: :higher }), options)
+}
+
+// Asks until there's no question left, and returns how many it took.
+fn interview(options: [Option], person: Person) -> Int {
+  var chooser = chooser_for(options)
+  while chooser.advice.question is some(question) {
+    expect not chooser.answers.any(answer => is_same_pair(answer.question, question))
+    before = chooser.advice.regret
+    chooser.answer(question, person.choice(options, question))
+    expect chooser.advice.regret.is_at_most(before)
+  }
+
+  expect chooser.advice.regret.is_zero()
+  chosen = person.worth(options[chooser.advice.recommendation])
+  expect options.all(option => person.worth(option) <= chosen)
+  chooser.answers.size
+}
+
+fn is_same_pair(a: Question, b: Question) -> Bool {
+  a == b or a == Question { first: b.second, second: b.first }
+}
+
+type CriterionCount = Int where 1 <= it <= 6
+type OptionCount = Int where 1 <= it <= 12
+
+// With few levels there are many ties, and with many there are hardly any.
+table Levels | count: Size {
+  few        | 3
+  many       | 1000
+}
+
+test "a truthful person ends up with their best option" (
+  seed: u32,
+  criteria: CriterionCount,
+  count: OptionCount,
+  levels: Levels,
+) {
+  var rng = random.new(seed)
+  options = random_options(edit rng, count, criteria, levels.count)
+  _ = interview(options, random_person(edit rng, criteria, levels.count))
+}
+
+// A knockout would take 39. These questions take from 4 to 12, depending on the person.
+test "finding the best of 40 options takes under 10 questions on average" {
+  var rng = random.new(1), questions = 0
+  for _ in 0..20 {
+    options = random_options(edit rng, 40, 4, 1000)
+    questions += interview(options, random_person(edit rng, 4, 1000))
+  }
+
+  expect questions < 20 * 10
+}
+
+test "a criterion's unit and zero point make no difference" (seed: u32, levels: Levels) {
+  var rng = random.new(seed)
+  options = random_options(edit rng, 6, 3, levels.count)
+  person = random_person(edit rng, 3, levels.count)
+  var converted = copy options
+  for edit option in converted { option.scores[1] = option.scores[1] * 1_000_000_007 - 273 }
+
+  var plain = chooser_for(options), other = chooser_for(converted)
+  while plain.advice.question is some(question) {
+    expect other.advice == plain.advice
+    plain.answer(question, person.choice(options, question))
+    other.answer(question, person.choice(options, question))
+  }
+
+  expect other.advice == plain.advice
+}
