@@ -44,7 +44,7 @@ fn search_rivals(
   edit region: Region,
   option: Int,
   rivals: [Int],
-  enough: Fraction?,
+  enough: read Fraction?,
 ) -> Shortfall {
   require card.has(option), rivals.all(rival => card.has(rival)), region.spans == card.spans
 
