@@ -76,8 +76,7 @@ fn PeakSum.new(size: Size) -> PeakSum {
 fn PeakSum.add(edit self, peak: Peak) {
   require peak.weights.size == @weights.size
 
-  @weights = vector.scaled(peak.height.denominator, @weights)
-  @weights = vector.plus_multiple(@weights, @denominator, peak.weights)
+  @weights = vector.combined(peak.height.denominator, @weights, @denominator, peak.weights)
   @denominator = @denominator.mul(peak.height.denominator)
 }
 

@@ -65,7 +65,7 @@ fn Shortfall.rules_out(self, card: Scorecard, option: Int, regret: Fraction) -> 
   require card.has(@rival), card.has(option), @peak.weights.size == card.spans.size
 
   lead = vector.dot(card.lead(@rival, option), @peak.weights)
-  not lead.negative
+  lead.sign() >= 0
     and regret.is_at_most(Fraction { numerator: lead, denominator: @peak.height.denominator })
 }
 

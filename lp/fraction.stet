@@ -3,7 +3,7 @@
 import big { Integer }
 
 pub data Fraction { numerator: Integer, denominator: Integer }
-  where not numerator.negative and not denominator.negative and not denominator.is_zero()
+  where numerator.sign() >= 0 and denominator.sign() > 0
 
 pub Fraction is Shown {
   fn text(self) -> Text { "{@numerator}/{@denominator}" }
@@ -15,9 +15,15 @@ pub fn Fraction.new(numerator: Int, denominator: Int) -> Fraction {
   Fraction { numerator: Integer.from_int(numerator), denominator: Integer.from_int(denominator) }
 }
 
-pub fn Fraction.is_zero(self) -> Bool { @numerator.is_zero() }
+pub fn Fraction.is_zero(self) -> Bool {
+  claim result == (@numerator.value() == 0)
+
+  @numerator.is_zero()
+}
 
 pub fn Fraction.is_at_most(self, other: Fraction) -> Bool {
+  claim result == no_more(self, other)
+
   @numerator.mul(other.denominator).compare(other.numerator.mul(@denominator)) <= 0
 }
 
@@ -27,6 +33,8 @@ pub fn Fraction.to_float(self) -> F64 {
 }
 
 pub fn Fraction.in_lowest_terms(self) -> Fraction {
+  claim no_more(result, self) and no_more(self, result)
+
   common = @numerator.magnitude.gcd(@denominator.magnitude).to_integer()
   Fraction {
     numerator: divide_exactly(@numerator, common),
@@ -35,7 +43,30 @@ pub fn Fraction.in_lowest_terms(self) -> Fraction {
 }
 
 fn divide_exactly(number: Integer, divisor: Integer) -> Integer {
+  claim result.value() * divisor.value() == number.value() and divisor.value() != 0
+
   division = number.div_rem_truncated(divisor) else panic("a common divisor isn't 0")
   if not division.remainder.is_zero() { panic("a common divisor leaves no remainder") }
   division.quotient
+}
+
+// Whether part / whole is at most this fraction. It's written so that the whole can be 0.
+pub spec fn covers(fraction: Fraction, part: Int, whole: Int) -> Bool {
+  part * fraction.denominator.value() <= fraction.numerator.value() * whole
+}
+
+pub spec fn no_more(a: Fraction, b: Fraction) -> Bool {
+  covers(b, a.numerator.value(), a.denominator.value())
+}
+
+pub proof fn larger_covers_too(a: Fraction, b: Fraction, part: Int, whole: Int) {
+  require no_more(a, b), whole >= 0, covers(a, part, whole)
+  claim covers(b, part, whole)
+}
+
+pub proof fn no_more_is_transitive(a: Fraction, b: Fraction, c: Fraction) {
+  require no_more(a, b), no_more(b, c)
+  claim no_more(a, c)
+
+  larger_covers_too(b, c, a.numerator.value(), a.denominator.value())
 }

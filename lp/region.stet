@@ -4,9 +4,9 @@
 // an objective is measured as a share of that total.
 
 import big { Integer }
-import ./fraction { Fraction }
+import ./fraction { Fraction, covers }
 import ./simplex { Solution, Tableau }
-import ./vector { Vector }
+import ./vector { Vector, product }
 
 // The weights that are 0 or more, and have limit · weights >= 0 for each limit.
 pub type Region { pub readonly spans: Vector, pub readonly limits: List<Vector>, tableau: Tableau }
@@ -17,12 +17,17 @@ pub type Region { pub readonly spans: Vector, pub readonly limits: List<Vector>,
 pub data Peak { weights: Vector, height: Fraction }
 
 pub fn Region.new(take spans: Vector, take limits: List<Vector>) -> Region {
+  claim result.spans == old spans and result.limits == old limits
+
   Region { tableau: Tableau.new(spans, limits), spans, limits }
 }
 
 // The simplex method only proposes an answer, which is checked here before anything relies on it.
 pub fn Region.peak(edit self, objective: [Integer]) -> Peak {
   require objective.size == @spans.size
+  claim @spans == old @spans and @limits == old @limits
+  claim is_reached(@spans, @limits, objective, result)
+  claim is_ceiling(@spans, @limits, objective, result.height)
 
   solution = @tableau.maximize(objective)
   @certified(objective, solution) else panic("the simplex method gave a wrong answer")
@@ -32,11 +37,15 @@ pub fn Region.peak(edit self, objective: [Integer]) -> Peak {
 // point is higher.
 fn Region.certified(self, objective: [Integer], solution: Solution) -> Peak? {
   require objective.size == @spans.size
+  claim if result is some(peak) {
+    is_reached(@spans, @limits, objective, peak)
+      and is_ceiling(@spans, @limits, objective, peak.height)
+  }
 
   if solution.denominator.sign() <= 0 or not @has(solution.point) { return none }
   if vector.dot(@spans, solution.point).compare(solution.denominator) > 0 { return none }
   numerator = vector.dot(objective, solution.point)
-  if numerator.negative { return none }
+  if numerator.sign() < 0 { return none }
 
   height = Fraction { numerator, denominator: solution.denominator }
   if not @rules_out_more(objective, height, solution.multipliers) { return none }
@@ -44,9 +53,11 @@ fn Region.certified(self, objective: [Integer], solution: Solution) -> Peak? {
 }
 
 fn Region.has(self, weights: [Integer]) -> Bool {
+  claim if result { is_inside(@spans, @limits, weights) }
+
   weights.size == @spans.size
     and vector.is_nonnegative(weights)
-    and @limits.all(limit => not vector.dot(limit, weights).negative)
+    and @limits.all(limit => vector.dot(limit, weights).sign() >= 0)
 }
 
 // The objective stays at or below the height if
@@ -62,14 +73,63 @@ fn Region.rules_out_more(
   multipliers: [Integer],
 ) -> Bool {
   require objective.size == @spans.size
+  claim if result { is_ceiling(@spans, @limits, objective, height) }
 
   if multipliers.size != @limits.size or not vector.is_nonnegative(multipliers) { return false }
-  var remainder = vector.scaled(height.numerator, @spans)
-  remainder = vector.plus_multiple(remainder, height.denominator.neg(), objective)
+  var remainder = vector.combined(height.numerator, @spans, height.denominator.neg(), objective)
   for at, limit in @limits {
+    invariant remainder.size == @spans.size
+    invariant every weights: Vector {
+      if is_inside(@spans, @limits, weights) {
+        product(remainder, weights)
+          <= height.numerator.value() * product(@spans, weights)
+            - height.denominator.value() * product(objective, weights)
+      }
+    }
+
     if multipliers[at].is_zero() { continue }
     remainder = vector.plus_multiple(remainder, multipliers[at].neg(), limit)
   }
 
+  prove every weights: Vector {
+    if vector.has_no_negative(remainder) and is_inside(@spans, @limits, weights) {
+      product(remainder, weights) >= 0
+    }
+  } by {
+    vector.product_of_nonnegatives(remainder, weights)
+  }
+
   vector.is_nonnegative(remainder)
+}
+
+pub spec fn is_inside(spans: [Integer], limits: [Vector], weights: [Integer]) -> Bool {
+  weights.size == spans.size
+    and vector.has_no_negative(weights)
+    and every limit in limits { product(limit, weights) >= 0 }
+}
+
+// Whether the objective's share of the total is nowhere above the height.
+pub spec fn is_ceiling(
+  spans: [Integer],
+  limits: [Vector],
+  objective: [Integer],
+  height: Fraction,
+) -> Bool {
+  every weights: Vector {
+    if is_inside(spans, limits, weights) {
+      covers(height, product(objective, weights), product(spans, weights))
+    }
+  }
+}
+
+// Whether the objective's share of the total is at least the peak's height, at the peak's weights.
+pub spec fn is_reached(
+  spans: [Integer],
+  limits: [Vector],
+  objective: [Integer],
+  peak: Peak,
+) -> Bool {
+  is_inside(spans, limits, peak.weights)
+    and product(objective, peak.weights) == peak.height.numerator.value()
+    and product(spans, peak.weights) <= peak.height.denominator.value()
 }

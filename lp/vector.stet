@@ -10,30 +10,101 @@ pub fn zeros(size: Size) -> Vector { List.filled(size, Integer.from_int(0)) }
 
 // Returns a vector that has a 1 at one position, and 0 at the others.
 pub fn unit(size: Size, position: Size) -> Vector {
+  claim result.size == size
+  claim every at in 0..size {
+    result[at].value() == if at == position { 1 } else { 0 }
+  }
+
   List.filled_by(size, at => Integer.from_int(if at == position { 1 } else { 0 }))
 }
 
 pub fn dot(a: [Integer], b: [Integer]) -> Integer {
   require a.size == b.size
+  claim result.value() == product(a, b)
 
   var total = Integer.from_int(0)
-  for at in 0..a.size { total = total.add(a[at].mul(b[at])) }
+  for at in 0..a.size {
+    invariant total.value() == product_up_to(a, b, at)
+
+    total = total.add(a[at].mul(b[at]))
+  }
+
   total
 }
 
 // Returns a + factor * b.
 pub fn plus_multiple(a: [Integer], factor: Integer, b: [Integer]) -> Vector {
   require a.size == b.size
+  claim is_combination(result, 1, a, factor.value(), b)
 
   List.filled_by(a.size, at => a[at].add(factor.mul(b[at])))
 }
 
-pub fn scaled(factor: Integer, a: [Integer]) -> Vector { a.map(item => factor.mul(item)) }
+// Returns p * a + q * b.
+pub fn combined(p: Integer, a: [Integer], q: Integer, b: [Integer]) -> Vector {
+  require a.size == b.size
+  claim is_combination(result, p.value(), a, q.value(), b)
 
-pub fn is_nonnegative(a: [Integer]) -> Bool { a.all(item => not item.negative) }
+  List.filled_by(a.size, at => p.mul(a[at]).add(q.mul(b[at])))
+}
+
+pub fn is_nonnegative(a: [Integer]) -> Bool {
+  claim result == has_no_negative(a)
+
+  a.all(item => item.sign() >= 0)
+}
 
 pub fn difference(a: [Integer], b: [Integer]) -> Vector {
   require a.size == b.size
+  claim is_combination(result, 1, a, -1, b)
 
   List.filled_by(a.size, at => a[at].sub(b[at]))
+}
+
+// The dot product, as claims speak of it.
+pub spec fn product(a: [Integer], b: [Integer]) -> Int { product_up_to(a, b, a.size) }
+
+pub spec fn product_up_to(a: [Integer], b: [Integer], count: Int) -> Int {
+  if count <= 0 or count > a.size or count > b.size { return 0 }
+  product_up_to(a, b, count - 1) + a[count - 1].value() * b[count - 1].value()
+}
+
+pub spec fn has_no_negative(a: [Integer]) -> Bool {
+  every item in a { item.value() >= 0 }
+}
+
+// Whether sum is p * a + q * b.
+pub spec fn is_combination(sum: [Integer], p: Int, a: [Integer], q: Int, b: [Integer]) -> Bool {
+  sum.size == a.size
+    and sum.size == b.size
+    and every at in 0..sum.size { sum[at].value() == p * a[at].value() + q * b[at].value() }
+}
+
+pub proof fn product_is_linear(
+  sum: [Integer],
+  p: Int,
+  a: [Integer],
+  q: Int,
+  b: [Integer],
+  other: [Integer],
+) {
+  require is_combination(sum, p, a, q, b), other.size == sum.size
+
+  about is_combination(sum, p, a, q, b), product(sum, other)
+  claim product(sum, other) == p * product(a, other) + q * product(b, other)
+  claim product(other, sum) == p * product(other, a) + q * product(other, b)
+
+  prove every n in 0..=sum.size {
+    product_up_to(sum, other, n) == p * product_up_to(a, other, n) + q * product_up_to(b, other, n)
+  }
+
+  prove every n in 0..=sum.size {
+    product_up_to(other, sum, n) == p * product_up_to(other, a, n) + q * product_up_to(other, b, n)
+  }
+}
+
+pub proof fn product_of_nonnegatives(a: [Integer], b: [Integer]) {
+  require has_no_negative(a), has_no_negative(b)
+  claim product(a, b) >= 0
+  prove every n in 0..=a.size { product_up_to(a, b, n) >= 0 }
 }
