@@ -1,7 +1,9 @@
 // What a person's answers say about their weights.
 
+part proofs/answers
+
 import big { Integer }
-import ./lp/region { Peak, Region }
+import ./lp/region { Peak, Region, is_inside }
 import ./lp/vector { Vector }
 import ./scorecard { Scorecard }
 
@@ -21,9 +23,17 @@ pub fn is_about(card: Scorecard, question: Question) -> Bool {
 // narrows to a tie. A linear program needs those, and they don't change how high a regret can get.
 pub fn region_of(card: Scorecard, answers: [Answer]) -> Region {
   require answers.all(answer => is_about(card, answer.question))
+  claim result.spans == card.spans
+  claim every weights: Vector {
+    is_inside(card.spans, result.limits, weights) == nearly_fits(card, answers, weights)
+  }
 
   var limits = List<Vector>()
-  for answer in answers {
+  for at, answer in answers {
+    invariant every weights: Vector {
+      is_inside(card.spans, limits, weights) == nearly_fits(card, answers[..at], weights)
+    }
+
     Question { first, second } = answer.question
     if answer.choice is not :second { limits.push(card.lead(first, second)) }
     if answer.choice is not :first { limits.push(card.lead(second, first)) }
@@ -38,16 +48,39 @@ pub fn region_of(card: Scorecard, answers: [Answer]) -> Region {
 // each criterion's weight. So the result is only on a border if the whole region is.
 pub fn central_weights(card: Scorecard, answers: [Answer]) -> Vector? {
   require answers.all(answer => is_about(card, answer.question))
+  claim if result is some(weights) {
+    fits(card, answers, weights)
+  } else {
+    not are_consistent(card, answers)
+  }
 
   var region = region_of(card, answers), sum = PeakSum.new(card.spans.size)
-  for answer in answers {
+  spec limits = region.limits
+  for at, answer in answers {
+    invariant region.spans == card.spans and region.limits == limits
+    invariant nearly_fits(card, answers, sum.weights)
+    invariant every earlier in answers[..at] { agrees(card, earlier, sum.weights) }
+
     peak = region.peak(preferred_lead(card, answer) else continue)
     if peak.height.is_zero() { return none }
+    spec before = sum
     sum.add(peak)
+    proof sum_keeps_agreement(card, answers, before, peak, sum)
   }
 
   for criterion in 0..card.spans.size {
-    sum.add(region.peak(vector.unit(card.spans.size, criterion)))
+    invariant region.spans == card.spans and region.limits == limits
+    invariant nearly_fits(card, answers, sum.weights)
+    invariant every answer in answers { agrees(card, answer, sum.weights) }
+    invariant every earlier in 0..criterion {
+      sum.weights[earlier].value() > 0 or is_ignored(card, answers, earlier)
+    }
+
+    peak = region.peak(vector.unit(card.spans.size, criterion))
+    prove peak.weights[criterion].value() > 0 or is_ignored(card, answers, criterion)
+    spec before = sum
+    sum.add(peak)
+    proof sum_keeps_agreement(card, answers, before, peak, sum)
   }
 
   // Someone who cares about nothing would agree with any tie.
@@ -68,6 +101,7 @@ fn preferred_lead(card: Scorecard, answer: Answer) -> Vector? {
 // Peaks are added over a common denominator, so that each counts the same, whatever the scores'
 // units are.
 type PeakSum { weights: Vector, denominator: Integer }
+  claim @denominator.value() > 0
 
 fn PeakSum.new(size: Size) -> PeakSum {
   PeakSum { weights: vector.zeros(size), denominator: Integer.from_int(1) }
@@ -75,6 +109,7 @@ fn PeakSum.new(size: Size) -> PeakSum {
 
 fn PeakSum.add(edit self, peak: Peak) {
   require peak.weights.size == @weights.size
+  claim @is_sum_of(old self, peak)
 
   @weights = vector.combined(peak.height.denominator, @weights, @denominator, peak.weights)
   @denominator = @denominator.mul(peak.height.denominator)
@@ -83,7 +118,52 @@ fn PeakSum.add(edit self, peak: Peak) {
 // Returns true if, after these answers, either option could still be the better one.
 pub fn is_open(card: Scorecard, answers: [Answer], question: Question) -> Bool {
   require is_about(card, question), answers.all(answer => is_about(card, answer.question))
+  claim if result { could_go_either_way(card, answers, question) }
 
   central_weights(card, answers + [Answer { question, choice: :first }]) is not none
     and central_weights(card, answers + [Answer { question, choice: :second }]) is not none
+}
+
+// How much better the first option is than the second, for someone with these weights.
+pub spec fn margin(card: Scorecard, question: Question, weights: [Integer]) -> Int {
+  card.margin(question.first, question.second, weights)
+}
+
+// Whether someone with these weights would give this answer.
+pub spec fn agrees(card: Scorecard, answer: Answer, weights: [Integer]) -> Bool {
+  lead = margin(card, answer.question, weights)
+  match answer.choice {
+    :first => lead > 0
+    :second => lead < 0
+    :equal => lead == 0
+  }
+}
+
+// Whether these are somebody's weights, and that person would give all of these answers.
+pub spec fn fits(card: Scorecard, answers: [Answer], weights: [Integer]) -> Bool {
+  weights.size == card.spans.size
+    and vector.has_no_negative(weights)
+    and not vector.is_zero(weights)
+    and every answer in answers { agrees(card, answer, weights) }
+}
+
+// The same, but with the borders too.
+pub spec fn nearly_fits(card: Scorecard, answers: [Answer], weights: [Integer]) -> Bool {
+  weights.size == card.spans.size and vector.has_no_negative(weights) and every answer in answers {
+    agrees(card, answer, weights) or margin(card, answer.question, weights) == 0
+  }
+}
+
+pub spec fn are_consistent(card: Scorecard, answers: [Answer]) -> Bool {
+  any weights: Vector { fits(card, answers, weights) }
+}
+
+// Whether two people could give all of these answers, and still disagree on the question.
+pub spec fn could_go_either_way(card: Scorecard, answers: [Answer], question: Question) -> Bool {
+  (any weights: Vector {
+    fits(card, answers, weights) and margin(card, question, weights) > 0
+  })
+    and any weights: Vector {
+      fits(card, answers, weights) and margin(card, question, weights) < 0
+    }
 }

@@ -1,7 +1,7 @@
 // The options and their scores, checked and put in the form that the linear programs use.
 
 import big { Integer }
-import ./lp/vector { Vector }
+import ./lp/vector { Vector, product }
 
 pub type Direction = higher | lower
 pub data Criterion { name: Text, better: Direction }
@@ -28,8 +28,16 @@ pub SetupError is Shown {
 // Scores are never divided by their spans. A weight here is per unit of score, and so a criterion's
 // share of the total is its weight times its span. That keeps every number whole.
 pub type Scorecard { pub readonly merits: List<Vector>, pub readonly spans: Vector }
+  claim @merits.size > 0 and every merits in @merits { merits.size == @spans.size }
+  claim @spans.size > 0 and every span in @spans { span.value() > 0 }
 
 pub fn Scorecard.new(criteria: [Criterion], options: [Option]) -> Scorecard fails SetupError {
+  claim fails
+    == (criteria.is_empty()
+      or options.is_empty()
+      or options.any(option => option.scores.size != criteria.size))
+  claim if succeeds { result.describes(criteria, options) }
+
   if criteria.is_empty() { fail :no_criteria }
   if options.is_empty() { fail :no_options }
   if options.find_where(option => option.scores.size != criteria.size) is some(at) {
@@ -44,6 +52,7 @@ pub fn Scorecard.new(criteria: [Criterion], options: [Option]) -> Scorecard fail
 
 fn merits_of(option: Option, criteria: [Criterion]) -> Vector {
   require option.scores.size == criteria.size
+  claim are_merits(result, option, criteria)
 
   List.filled_by(criteria.size, at => match criteria[at].better {
     :higher => Integer.from_int(option.scores[at])
@@ -55,9 +64,14 @@ fn merits_of(option: Option, criteria: [Criterion]) -> Vector {
 // criterion makes no option trail another.
 fn span_of(criterion: Size, options: [Option]) -> Integer {
   require options.size > 0, options.all(option => criterion < option.scores.size)
+  claim result.value() > 0 and is_span(result.value(), criterion, options)
 
   var lowest = options[0].scores[criterion], highest = lowest
-  for option in options {
+  for at, option in options {
+    invariant every earlier in options[..at] { lowest <= earlier.scores[criterion] <= highest }
+    invariant (any low in options { low.scores[criterion] == lowest })
+      and (any high in options { high.scores[criterion] == highest })
+
     lowest = min(lowest, option.scores[criterion])
     highest = max(highest, option.scores[criterion])
   }
@@ -70,6 +84,42 @@ pub fn Scorecard.has(self, option: Int) -> Bool { 0 <= option < @merits.size }
 // Returns how far one option is ahead of another, on each criterion.
 pub fn Scorecard.lead(self, option: Int, other: Int) -> Vector {
   require @has(option), @has(other)
+  claim result.size == @spans.size
+  claim every weights: Vector {
+    if weights.size == @spans.size { product(result, weights) == @margin(option, other, weights) }
+  }
 
   vector.difference(@merits[option], @merits[other])
+}
+
+// How much more one option is worth than another, to someone with these weights.
+pub spec fn Scorecard.margin(self, option: Int, other: Int, weights: [Integer]) -> Int {
+  if not @has(option) or not @has(other) { return 0 }
+  product(@merits[option], weights) - product(@merits[other], weights)
+}
+
+pub spec fn Scorecard.describes(self, criteria: [Criterion], options: [Option]) -> Bool {
+  @merits.size == options.size
+    and @spans.size == criteria.size
+    and (every at, option in options { are_merits(@merits[at], option, criteria) })
+    and every at, span in @spans { is_span(span.value(), at, options) }
+}
+
+spec fn are_merits(merits: [Integer], option: Option, criteria: [Criterion]) -> Bool {
+  merits.size == criteria.size
+    and option.scores.size == criteria.size
+    and every at, score in option.scores {
+      merits[at].value() == if criteria[at].better is :higher { score } else { -score }
+    }
+}
+
+// Whether the span is the widest gap between two options' scores, or 1 if there's no gap.
+spec fn is_span(span: Int, criterion: Int, options: [Option]) -> Bool {
+  (every option in options { 0 <= criterion < option.scores.size })
+    and (every a in options {
+      every b in options { a.scores[criterion] - b.scores[criterion] <= span }
+    })
+    and (span == 1 or any a in options {
+      any b in options { a.scores[criterion] - b.scores[criterion] == span }
+    })
 }

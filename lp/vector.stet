@@ -6,14 +6,15 @@ pub type Vector = List<Integer>
 
 pub fn of(numbers: [Int]) -> Vector { numbers.map(number => Integer.from_int(number)) }
 
-pub fn zeros(size: Size) -> Vector { List.filled(size, Integer.from_int(0)) }
+pub fn zeros(size: Size) -> Vector {
+  claim result.size == size and is_zero(result)
+
+  List.filled(size, Integer.from_int(0))
+}
 
 // Returns a vector that has a 1 at one position, and 0 at the others.
 pub fn unit(size: Size, position: Size) -> Vector {
-  claim result.size == size
-  claim every at in 0..size {
-    result[at].value() == if at == position { 1 } else { 0 }
-  }
+  claim result.size == size and is_unit(result, position)
 
   List.filled_by(size, at => Integer.from_int(if at == position { 1 } else { 0 }))
 }
@@ -73,6 +74,16 @@ pub spec fn has_no_negative(a: [Integer]) -> Bool {
   every item in a { item.value() >= 0 }
 }
 
+pub spec fn is_zero(a: [Integer]) -> Bool {
+  every item in a { item.value() == 0 }
+}
+
+pub spec fn is_unit(a: [Integer], position: Int) -> Bool {
+  every at, item in a {
+    item.value() == if at == position { 1 } else { 0 }
+  }
+}
+
 // Whether sum is p * a + q * b.
 pub spec fn is_combination(sum: [Integer], p: Int, a: [Integer], q: Int, b: [Integer]) -> Bool {
   sum.size == a.size
@@ -107,4 +118,22 @@ pub proof fn product_of_nonnegatives(a: [Integer], b: [Integer]) {
   require has_no_negative(a), has_no_negative(b)
   claim product(a, b) >= 0
   prove every n in 0..=a.size { product_up_to(a, b, n) >= 0 }
+}
+
+pub proof fn product_with_zero(a: [Integer], zero: [Integer]) {
+  require is_zero(zero)
+
+  about is_zero(zero), product(a, zero)
+  claim product(a, zero) == 0
+  prove every n in 0..=a.size { product_up_to(a, zero, n) == 0 }
+}
+
+pub proof fn product_with_unit(unit: [Integer], position: Int, b: [Integer]) {
+  require is_unit(unit, position), 0 <= position < unit.size, b.size == unit.size
+
+  about is_unit(unit, position), product(unit, b)
+  claim product(unit, b) == b[position].value()
+  prove every n in 0..=unit.size {
+    product_up_to(unit, b, n) == if n > position { b[position].value() } else { 0 }
+  }
 }
