@@ -1,8 +1,10 @@
 // How far each option could trail the best, and the option for which that's least.
 
-import ./lp/fraction { Fraction }
-import ./lp/region { Peak, Region }
-import ./lp/vector { Vector }
+part proofs/minimax
+
+import ./lp/fraction { Fraction, covers, no_more }
+import ./lp/region { Peak, Region, is_inside }
+import ./lp/vector { Vector, product }
 import ./scorecard { Scorecard }
 
 // At the peak's weights, the rival is ahead of the option by the peak's height.
@@ -11,6 +13,8 @@ pub data Shortfall { option: Int, rival: Int, peak: Peak }
 // Returns the option's worst shortfall, whose height is its regret.
 pub fn worst_shortfall(card: Scorecard, edit region: Region, option: Int) -> Shortfall {
   require card.has(option), region.spans == card.spans
+  claim is_at_most(card, old region.limits, option, result.peak.height)
+  claim is_at_least(card, old region.limits, option, result.peak.height)
 
   search_rivals(card, edit region, option, all_options(card), none)
 }
@@ -21,13 +25,27 @@ pub fn worst_shortfall(card: Scorecard, edit region: Region, option: Int) -> Sho
 // good as another and may be better, it's worth more there, so the other is never chosen.
 pub fn least_regret(card: Scorecard, edit region: Region, central_weights: Vector) -> Shortfall {
   require region.spans == card.spans, central_weights.size == card.spans.size
+  claim card.has(result.option) and card.has(result.rival)
+  claim is_at_most(card, old region.limits, result.option, result.peak.height)
+  claim every option in 0..card.merits.size {
+    is_at_least(card, old region.limits, option, result.peak.height)
+  }
 
   ranking = ranked(card, central_weights)
   var best = search_rivals(card, edit region, ranking[0], ranking, none)
 
   // Weights that were bad for one option are bad for many, and those need no linear program.
   var seen: List<Shortfall> = [best]
-  for option in ranking[1..] {
+  for at in 1..ranking.size {
+    invariant region.spans == card.spans and region.limits == old region.limits
+    invariant best.is_real(card, region.limits)
+    invariant every shortfall in seen { shortfall.is_real(card, region.limits) }
+    invariant is_at_most(card, region.limits, best.option, best.peak.height)
+    invariant every earlier in ranking[..at] {
+      is_at_least(card, region.limits, earlier, best.peak.height)
+    }
+
+    option = ranking[at]
     if seen.any(shortfall => shortfall.rules_out(card, option, best.peak.height)) { continue }
     shortfall = search_rivals(card, edit region, option, ranking, best.peak.height)
     if not best.peak.height.is_at_most(shortfall.peak.height) { best = shortfall }
@@ -46,14 +64,26 @@ fn search_rivals(
   rivals: [Int],
   enough: read Fraction?,
 ) -> Shortfall {
-  require card.has(option), rivals.all(rival => card.has(rival)), region.spans == card.spans
+  require card.has(option), region.spans == card.spans
+  proved require lists_all(card, rivals)
+  claim region.spans == old region.spans and region.limits == old region.limits
+  claim result.option == option and result.is_real(card, region.limits)
+  claim is_at_most(card, region.limits, option, result.peak.height)
+    or (enough is some(limit) and no_more(limit, result.peak.height))
 
   var worst = Shortfall { option, rival: option, peak: region.peak(card.lead(option, option)) }
-  for rival in rivals {
+  for at, rival in rivals {
+    invariant region.spans == card.spans and region.limits == old region.limits
+    invariant worst.option == option and worst.is_real(card, region.limits)
+    invariant every earlier in rivals[..at] {
+      leads_by_at_most(card, region.limits, earlier, option, worst.peak.height)
+    }
+
     peak = region.peak(card.lead(rival, option))
+    prove leads_by_at_most(card, region.limits, rival, option, peak.height)
     if peak.height.is_at_most(worst.peak.height) { continue }
     worst = Shortfall { option, rival, peak }
-    if enough is some(limit) and limit.is_at_most(worst.peak.height) { break }
+    if enough is some(limit) and limit.is_at_most(worst.peak.height) { return worst }
   }
 
   worst
@@ -63,6 +93,7 @@ fn search_rivals(
 // `regret`.
 fn Shortfall.rules_out(self, card: Scorecard, option: Int, regret: Fraction) -> Bool {
   require card.has(@rival), card.has(option), @peak.weights.size == card.spans.size
+  claim if result { @shows_at_least(card, option, regret) }
 
   lead = vector.dot(card.lead(@rival, option), @peak.weights)
   lead.sign() >= 0
@@ -72,6 +103,7 @@ fn Shortfall.rules_out(self, card: Scorecard, option: Int, regret: Fraction) -> 
 // Returns every option, with those that are worth most at these weights first.
 fn ranked(card: Scorecard, weights: Vector) -> List<Int> {
   require weights.size == card.spans.size
+  claim lists_all(card, result) and result.size > 0
 
   worths = card.merits.map(merits => vector.dot(merits, weights))
   var options = all_options(card)
@@ -79,4 +111,34 @@ fn ranked(card: Scorecard, weights: Vector) -> List<Int> {
   options
 }
 
-fn all_options(card: Scorecard) -> List<Int> { List.filled_by(card.merits.size, option => option) }
+fn all_options(card: Scorecard) -> List<Int> {
+  claim lists_all(card, result)
+
+  List.filled_by(card.merits.size, option => option)
+}
+
+// Whether the option's regret is at most this: at no weights does any rival lead it by more.
+pub spec fn is_at_most(card: Scorecard, limits: [Vector], option: Int, regret: Fraction) -> Bool {
+  every rival in 0..card.merits.size { leads_by_at_most(card, limits, rival, option, regret) }
+}
+
+pub spec fn leads_by_at_most(
+  card: Scorecard,
+  limits: [Vector],
+  rival: Int,
+  option: Int,
+  lead: Fraction,
+) -> Bool {
+  every weights: Vector {
+    if is_inside(card.spans, limits, weights) {
+      covers(lead, card.margin(rival, option, weights), product(card.spans, weights))
+    }
+  }
+}
+
+// Whether the option's regret is at least this: nothing smaller is a bound on it.
+pub spec fn is_at_least(card: Scorecard, limits: [Vector], option: Int, regret: Fraction) -> Bool {
+  every bound: Fraction {
+    if is_at_most(card, limits, option, bound) { no_more(regret, bound) }
+  }
+}

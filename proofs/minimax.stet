@@ -1,0 +1,93 @@
+// The steps that show why the search finds the least regret.
+
+part of minimax
+
+spec fn lists_all(card: Scorecard, options: [Int]) -> Bool {
+  (every option in options { card.has(option) })
+    and every option in 0..card.merits.size { options.has(option) }
+}
+
+// Whether the shortfall's weights are possible, and its rival really is that far ahead there.
+spec fn Shortfall.is_real(self, card: Scorecard, limits: [Vector]) -> Bool {
+  card.has(@option)
+    and card.has(@rival)
+    and is_inside(card.spans, limits, @peak.weights)
+    and card.margin(@rival, @option, @peak.weights) == @peak.height.numerator.value()
+    and product(card.spans, @peak.weights) <= @peak.height.denominator.value()
+}
+
+spec fn Shortfall.shows_at_least(self, card: Scorecard, option: Int, regret: Fraction) -> Bool {
+  regret.numerator.value() * @peak.height.denominator.value()
+    <= card.margin(@rival, option, @peak.weights) * regret.denominator.value()
+}
+
+// One real shortfall is a floor under an option's regret.
+proof fn shortfall_is_floor(
+  card: Scorecard,
+  limits: [Vector],
+  shortfall: Shortfall,
+  option: Int,
+  regret: Fraction,
+) {
+  require shortfall.is_real(card, limits), shortfall.shows_at_least(card, option, regret)
+
+  about shortfall.is_real(card, limits), is_at_least(card, limits, option, regret)
+  claim is_at_least(card, limits, option, regret)
+
+  lead = card.margin(shortfall.rival, option, shortfall.peak.weights)
+  prove every bound: Fraction {
+    if is_at_most(card, limits, option, bound) { no_more(regret, bound) }
+  } by {
+    prove leads_by_at_most(card, limits, shortfall.rival, option, bound)
+    prove covers(bound, lead, product(card.spans, shortfall.peak.weights))
+    prove covers(bound, lead, shortfall.peak.height.denominator.value())
+  }
+}
+
+proof fn floor_can_be_lowered(
+  card: Scorecard,
+  limits: [Vector],
+  option: Int,
+  floor: Fraction,
+  lower: Fraction,
+) {
+  require is_at_least(card, limits, option, floor), no_more(lower, floor)
+
+  about is_at_least(card, limits, option, floor), is_at_least(card, limits, option, lower)
+  claim is_at_least(card, limits, option, lower)
+
+  prove every bound: Fraction {
+    if is_at_most(card, limits, option, bound) { no_more(lower, bound) }
+  } by {
+    fraction.no_more_is_transitive(lower, floor, bound)
+  }
+}
+
+proof fn ceiling_can_be_raised(
+  card: Scorecard,
+  limits: [Vector],
+  rival: Int,
+  option: Int,
+  ceiling: Fraction,
+  higher: Fraction,
+) {
+  require leads_by_at_most(card, limits, rival, option, ceiling), no_more(ceiling, higher)
+
+  about leads_by_at_most(card, limits, rival, option, ceiling),
+    leads_by_at_most(card, limits, rival, option, higher)
+  claim leads_by_at_most(card, limits, rival, option, higher)
+
+  prove every weights: Vector {
+    if is_inside(card.spans, limits, weights) {
+      covers(higher, card.margin(rival, option, weights), product(card.spans, weights))
+    }
+  } by {
+    vector.product_of_nonnegatives(card.spans, weights)
+    fraction.larger_covers_too(
+      ceiling,
+      higher,
+      card.margin(rival, option, weights),
+      product(card.spans, weights),
+    )
+  }
+}
