@@ -3,9 +3,12 @@
 
 pub module
 
-import ./answers
-import ./lp/fraction
-import ./lp/vector { Vector }
+part proofs/regret
+
+import ./answers { are_consistent, could_go_either_way, fits, is_about, nearly_fits }
+import ./lp/fraction { covers, no_more }
+import ./lp/region { is_inside }
+import ./lp/vector { Vector, product }
 import ./minimax
 import ./scorecard { Scorecard }
 
@@ -46,9 +49,21 @@ pub type Chooser {
   pub readonly advice: Advice,
   card: Scorecard,
 }
+  claim @card.describes(@criteria, @options)
+  claim every answer in @answers { is_about(@card, answer.question) }
+  claim are_consistent(@card, @answers)
+  claim is_sound(@card, @answers, @advice)
 
 pub fn Chooser.new(take criteria: List<Criterion>, take options: List<Option>) -> Chooser
     fails SetupError {
+  claim fails
+    == ((old criteria).is_empty()
+      or (old options).is_empty()
+      or (old options).any(option => option.scores.size != (old criteria).size))
+  claim if succeeds {
+    result.criteria == old criteria and result.options == old options and result.answers.is_empty()
+  }
+
   card = Scorecard(criteria, options)
   weights = answers.central_weights(card, []) else panic("any weights agree with no answers")
   Chooser { criteria, options, answers: [], advice: advise(card, [], weights), card }
@@ -57,24 +72,61 @@ pub fn Chooser.new(take criteria: List<Criterion>, take options: List<Option>) -
 // Records an answer, and brings the advice up to date. The question can be about any two options,
 // and needn't be the one that the advice suggests.
 pub fn Chooser.answer(edit self, question: Question, choice: Choice) fails Rejection {
-  if not answers.is_about(@card, question) { fail :unknown_option }
+  spec with_it = old @answers + [Answer { question, choice }]
+
+  claim if not is_about(@card, question) {
+    fails :unknown_option
+  } else if are_consistent(@card, with_it) {
+    succeeds
+  } else {
+    fails :contradiction
+  }
+
+  claim if fails { identical(self, old self) }
+  claim if succeeds {
+    @answers == with_it and @criteria == old @criteria and @options == old @options
+  }
+
+  // The recommendation's regret never rises.
+  claim no_more(@advice.regret, old @advice.regret)
+
+  if not is_about(@card, question) { fail :unknown_option }
   given = @answers + [Answer { question, choice }]
   weights = answers.central_weights(@card, given) else fail :contradiction
   @advice = advise(@card, given, weights)
+  proof promise_still_holds(@card, @answers, given, old @advice.recommendation, old @advice.regret)
   @answers = given
 }
 
 // Returns the most by which any one option could trail the best, or none if there's no such option.
 pub fn Chooser.regret_of(self, option: Int) -> Fraction? {
+  claim (result is none) == not (0 <= option < @options.size)
+  claim if result is some(regret) {
+    is_promise(@card, @answers, option, regret) and is_floor(@card, @answers, option, regret)
+  }
+
   if not @card.has(option) { return none }
   var region = answers.region_of(@card, @answers)
-  minimax.worst_shortfall(@card, edit region, option).peak.height.in_lowest_terms()
+  spec limits = region.limits
+  worst = minimax.worst_shortfall(@card, edit region, option)
+  regret = worst.peak.height.in_lowest_terms()
+  proof promise_from_search(@card, @answers, limits, option, worst.peak.height, regret)
+  proof floor_from_search(@card, @answers, limits, option, worst.peak.height, regret)
+  regret
 }
 
 fn advise(card: Scorecard, given: [Answer], central_weights: Vector) -> Advice {
+  claim is_sound(card, given, result)
+
   var region = answers.region_of(card, given)
+  spec limits = region.limits
   worst = minimax.least_regret(card, edit region, central_weights)
   regret = worst.peak.height.in_lowest_terms()
+  proof promise_from_search(card, given, limits, worst.option, worst.peak.height, regret)
+  prove every option in 0..card.merits.size { is_floor(card, given, option, regret) } by {
+    floor_from_search(card, given, limits, option, worst.peak.height, regret)
+  }
+
   if regret.is_zero() {
     return Advice { recommendation: worst.option, regret, question: none }
   }
@@ -84,4 +136,35 @@ fn advise(card: Scorecard, given: [Answer], central_weights: Vector) -> Advice {
   question = Question { first: worst.option, second: worst.rival }
   if not answers.is_open(card, given, question) { panic("the question's answer is already known") }
   Advice { recommendation: worst.option, regret, question }
+}
+
+// The claims above are written in these terms, and in those at the end of answers.stet.
+
+spec fn is_sound(card: Scorecard, given: [Answer], advice: Advice) -> Bool {
+  card.has(advice.recommendation)
+    and is_promise(card, given, advice.recommendation, advice.regret)
+    and (every option in 0..card.merits.size { is_floor(card, given, option, advice.regret) })
+    and match advice.question {
+      some(question) =>
+        advice.regret.numerator.value() > 0 and could_go_either_way(card, given, question)
+      none => advice.regret.numerator.value() == 0
+    }
+}
+
+// Whether no rival leads the option by more than the regret, at any weights that the answers allow.
+spec fn is_promise(card: Scorecard, given: [Answer], option: Int, regret: Fraction) -> Bool {
+  every rival in 0..card.merits.size {
+    every weights: Vector {
+      if nearly_fits(card, given, weights) {
+        covers(regret, card.margin(rival, option, weights), product(card.spans, weights))
+      }
+    }
+  }
+}
+
+// Whether nothing less than the regret could be promised of the option.
+spec fn is_floor(card: Scorecard, given: [Answer], option: Int, regret: Fraction) -> Bool {
+  every bound: Fraction {
+    if is_promise(card, given, option, bound) { no_more(regret, bound) }
+  }
 }

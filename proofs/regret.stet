@@ -1,0 +1,86 @@
+// The steps from what the search finds to what the Chooser claims, and what follows from those
+// claims.
+
+part of regret
+
+// Nobody who has answered every question truthfully is left with a worse option than they could
+// have had.
+pub proof fn finished_means_best(chooser: Chooser, weights: Vector, other: Int) {
+  require chooser.advice.question is none, 0 <= other < chooser.options.size
+  require fits(chooser.card, chooser.answers, weights)
+  claim chooser.card.margin(chooser.advice.recommendation, other, weights) >= 0
+
+  prove nearly_fits(chooser.card, chooser.answers, weights)
+  prove covers(
+    chooser.advice.regret,
+    chooser.card.margin(other, chooser.advice.recommendation, weights),
+    product(chooser.card.spans, weights),
+  )
+}
+
+// Nobody is asked about two options that they've already compared, in either order.
+pub proof fn nothing_is_asked_twice(chooser: Chooser) {
+  claim if chooser.advice.question is some(next) {
+    every answer in chooser.answers {
+      answer.question != next
+        and answer.question != Question { first: next.second, second: next.first }
+    }
+  }
+}
+
+// More answers only take weights away.
+proof fn promise_still_holds(
+  card: Scorecard,
+  before: [Answer],
+  after: [Answer],
+  option: Int,
+  regret: Fraction,
+) {
+  require is_promise(card, before, option, regret), every answer in before { after.has(answer) }
+  claim is_promise(card, after, option, regret)
+
+  prove every weights: Vector {
+    if nearly_fits(card, after, weights) { nearly_fits(card, before, weights) }
+  }
+}
+
+spec fn are_limits_of(card: Scorecard, given: [Answer], limits: [Vector]) -> Bool {
+  every weights: Vector {
+    is_inside(card.spans, limits, weights) == nearly_fits(card, given, weights)
+  }
+}
+
+proof fn promise_from_search(
+  card: Scorecard,
+  given: [Answer],
+  limits: [Vector],
+  option: Int,
+  found: Fraction,
+  regret: Fraction,
+) {
+  require are_limits_of(card, given, limits),
+    minimax.is_at_most(card, limits, option, found),
+    no_more(found, regret)
+  claim is_promise(card, given, option, regret)
+
+  prove minimax.is_at_most(card, limits, option, regret)
+}
+
+proof fn floor_from_search(
+  card: Scorecard,
+  given: [Answer],
+  limits: [Vector],
+  option: Int,
+  found: Fraction,
+  regret: Fraction,
+) {
+  require are_limits_of(card, given, limits),
+    minimax.is_at_least(card, limits, option, found),
+    no_more(regret, found)
+  claim is_floor(card, given, option, regret)
+
+  prove minimax.is_at_least(card, limits, option, regret)
+  prove every bound: Fraction {
+    if is_promise(card, given, option, bound) { minimax.is_at_most(card, limits, option, bound) }
+  }
+}
