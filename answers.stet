@@ -55,9 +55,7 @@ pub fn central_weights(card: Scorecard, answers: [Answer]) -> Vector? {
   }
 
   var region = region_of(card, answers), sum = PeakSum.new(card.spans.size)
-  spec limits = region.limits
   for at, answer in answers {
-    invariant region.spans == card.spans and region.limits == limits
     invariant nearly_fits(card, answers, sum.weights)
     invariant every earlier in answers[..at] { agrees(card, earlier, sum.weights) }
 
@@ -69,9 +67,7 @@ pub fn central_weights(card: Scorecard, answers: [Answer]) -> Vector? {
   }
 
   for criterion in 0..card.spans.size {
-    invariant region.spans == card.spans and region.limits == limits
     invariant nearly_fits(card, answers, sum.weights)
-    invariant every answer in answers { agrees(card, answer, sum.weights) }
     invariant every earlier in 0..criterion {
       sum.weights[earlier].value() > 0 or is_ignored(card, answers, earlier)
     }

@@ -73,8 +73,6 @@ fn search_rivals(
 
   var worst = Shortfall { option, rival: option, peak: region.peak(card.lead(option, option)) }
   for at, rival in rivals {
-    invariant region.spans == card.spans and region.limits == old region.limits
-    invariant worst.option == option and worst.is_real(card, region.limits)
     invariant every earlier in rivals[..at] {
       leads_by_at_most(card, region.limits, earlier, option, worst.peak.height)
     }

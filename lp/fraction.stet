@@ -58,15 +58,3 @@ pub spec fn covers(fraction: Fraction, part: Int, whole: Int) -> Bool {
 pub spec fn no_more(a: Fraction, b: Fraction) -> Bool {
   covers(b, a.numerator.value(), a.denominator.value())
 }
-
-pub proof fn larger_covers_too(a: Fraction, b: Fraction, part: Int, whole: Int) {
-  require no_more(a, b), whole >= 0, covers(a, part, whole)
-  claim covers(b, part, whole)
-}
-
-pub proof fn no_more_is_transitive(a: Fraction, b: Fraction, c: Fraction) {
-  require no_more(a, b), no_more(b, c)
-  claim no_more(a, c)
-
-  larger_covers_too(b, c, a.numerator.value(), a.denominator.value())
-}

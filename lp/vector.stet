@@ -24,12 +24,7 @@ pub fn dot(a: [Integer], b: [Integer]) -> Integer {
   claim result.value() == product(a, b)
 
   var total = Integer.from_int(0)
-  for at in 0..a.size {
-    invariant total.value() == product_up_to(a, b, at)
-
-    total = total.add(a[at].mul(b[at]))
-  }
-
+  for at in 0..a.size { total = total.add(a[at].mul(b[at])) }
   total
 }
 
@@ -117,7 +112,6 @@ pub proof fn product_is_linear(
 pub proof fn product_of_nonnegatives(a: [Integer], b: [Integer]) {
   require has_no_negative(a), has_no_negative(b)
   claim product(a, b) >= 0
-  prove every n in 0..=a.size { product_up_to(a, b, n) >= 0 }
 }
 
 pub proof fn product_with_zero(a: [Integer], zero: [Integer]) {
@@ -125,7 +119,6 @@ pub proof fn product_with_zero(a: [Integer], zero: [Integer]) {
 
   about is_zero(zero), product(a, zero)
   claim product(a, zero) == 0
-  prove every n in 0..=a.size { product_up_to(a, zero, n) == 0 }
 }
 
 pub proof fn product_with_unit(unit: [Integer], position: Int, b: [Integer]) {

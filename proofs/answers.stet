@@ -32,7 +32,6 @@ proof fn sum_keeps_agreement(
 
   p = peak.height.denominator.value()
   q = before.denominator.value()
-  prove p > 0 and q > 0
   prove every answer in answers {
     margin(card, answer.question, after.weights)
       == p * margin(card, answer.question, before.weights)

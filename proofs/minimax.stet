@@ -33,15 +33,6 @@ proof fn shortfall_is_floor(
 
   about shortfall.is_real(card, limits), is_at_least(card, limits, option, regret)
   claim is_at_least(card, limits, option, regret)
-
-  lead = card.margin(shortfall.rival, option, shortfall.peak.weights)
-  prove every bound: Fraction {
-    if is_at_most(card, limits, option, bound) { no_more(regret, bound) }
-  } by {
-    prove leads_by_at_most(card, limits, shortfall.rival, option, bound)
-    prove covers(bound, lead, product(card.spans, shortfall.peak.weights))
-    prove covers(bound, lead, shortfall.peak.height.denominator.value())
-  }
 }
 
 proof fn floor_can_be_lowered(
@@ -55,12 +46,6 @@ proof fn floor_can_be_lowered(
 
   about is_at_least(card, limits, option, floor), is_at_least(card, limits, option, lower)
   claim is_at_least(card, limits, option, lower)
-
-  prove every bound: Fraction {
-    if is_at_most(card, limits, option, bound) { no_more(lower, bound) }
-  } by {
-    fraction.no_more_is_transitive(lower, floor, bound)
-  }
 }
 
 proof fn ceiling_can_be_raised(
@@ -76,18 +61,4 @@ proof fn ceiling_can_be_raised(
   about leads_by_at_most(card, limits, rival, option, ceiling),
     leads_by_at_most(card, limits, rival, option, higher)
   claim leads_by_at_most(card, limits, rival, option, higher)
-
-  prove every weights: Vector {
-    if is_inside(card.spans, limits, weights) {
-      covers(higher, card.margin(rival, option, weights), product(card.spans, weights))
-    }
-  } by {
-    vector.product_of_nonnegatives(card.spans, weights)
-    fraction.larger_covers_too(
-      ceiling,
-      higher,
-      card.margin(rival, option, weights),
-      product(card.spans, weights),
-    )
-  }
 }

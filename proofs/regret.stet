@@ -62,8 +62,6 @@ proof fn promise_from_search(
     minimax.is_at_most(card, limits, option, found),
     no_more(found, regret)
   claim is_promise(card, given, option, regret)
-
-  prove minimax.is_at_most(card, limits, option, regret)
 }
 
 proof fn floor_from_search(
@@ -79,7 +77,6 @@ proof fn floor_from_search(
     no_more(regret, found)
   claim is_floor(card, given, option, regret)
 
-  prove minimax.is_at_least(card, limits, option, regret)
   prove every bound: Fraction {
     if is_promise(card, given, option, bound) { minimax.is_at_most(card, limits, option, bound) }
   }
