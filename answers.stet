@@ -16,6 +16,9 @@ pub type Choice = first | second | equal
 pub data Answer { question: Question, choice: Choice }
 
 pub fn is_about(card: Scorecard, question: Question) -> Bool {
+  claim result
+    == (0 <= question.first < card.merits.size and 0 <= question.second < card.merits.size)
+
   card.has(question.first) and card.has(question.second)
 }
 
@@ -114,7 +117,7 @@ fn PeakSum.add(edit self, peak: Peak) {
 // Returns true if, after these answers, either option could still be the better one.
 pub fn is_open(card: Scorecard, answers: [Answer], question: Question) -> Bool {
   require is_about(card, question), answers.all(answer => is_about(card, answer.question))
-  claim if result { could_go_either_way(card, answers, question) }
+  claim result == could_go_either_way(card, answers, question)
 
   central_weights(card, answers + [Answer { question, choice: :first }]) is not none
     and central_weights(card, answers + [Answer { question, choice: :second }]) is not none

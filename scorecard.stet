@@ -79,7 +79,11 @@ fn span_of(criterion: Size, options: [Option]) -> Integer {
   if lowest == highest { Integer.from_int(1) } else { Integer.from_int(highest).sub_int(lowest) }
 }
 
-pub fn Scorecard.has(self, option: Int) -> Bool { 0 <= option < @merits.size }
+pub fn Scorecard.has(self, option: Int) -> Bool {
+  claim result == (option >= 0 and option < @merits.size)
+
+  0 <= option < @merits.size
+}
 
 // Returns how far one option is ahead of another, on each criterion.
 pub fn Scorecard.lead(self, option: Int, other: Int) -> Vector {
