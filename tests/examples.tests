@@ -90,6 +90,17 @@ test "an option that's best at everything needs no question, and can't lose" {
   expect chooser.answer(versus(0, 1), each(:first, :equal)) fails :contradiction
 }
 
+test "someone may care only for a criterion on which all options tie" {
+  var chooser = Chooser(criteria, [
+    Option { name: "Poor", scores: [10, 1] },
+    Option { name: "Good", scores: [10, 9] },
+  ])
+
+  expect chooser.advice == advice(1, Fraction(0, 1), none)
+  chooser.answer(versus(0, 1), :equal)
+  expect chooser.advice.regret.is_zero()
+}
+
 test "a lead that a float would lose still gets its question" {
   top = Int.max_value()
   chooser = Chooser(criteria, [

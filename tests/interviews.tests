@@ -101,3 +101,29 @@ test "a criterion's unit and zero point make no difference" (seed: u32, levels: 
 
   expect other.advice == plain.advice
 }
+
+type Pick = Int where 0 <= it < 8
+type Guesses = List<(Pick, Pick, Choice)> where it.size <= 12
+
+test "careless answers about extreme scores keep to the rules" (
+  rows: [[Int; 5]; 8],
+  guesses: Guesses,
+) {
+  var chooser = chooser_for(rows.map(row => Option { name: "", scores: row[..] }))
+  for (first, second, choice) in guesses {
+    before = copy chooser
+    chooser.answer(Question { first, second }, choice) catch :contradiction {
+      expect chooser.answers == before.answers and chooser.advice == before.advice
+      continue
+    }
+
+    expect chooser.advice.regret.is_at_most(before.advice.regret)
+    if chooser.advice.question is some(question) {
+      // Whatever is asked, every answer is accepted.
+      for next in Choice.all {
+        var trial = copy chooser
+        trial.answer(question, next)
+      }
+    }
+  }
+}
