@@ -13,3 +13,11 @@ The spec is silent on these. Each has the answer that the package gives today.
 4. An answer that contradicts my earlier ones is rejected and changes nothing. Every other answer is accepted.
 5. I have a question to answer for as long as there's any regret left.
 6. I'm never recommended an option when another is sure to be as good for me, and may be better.
+
+## Other rules
+- When options tie for the least regret, the one that's worth most at a central set of the possible weights is recommended. If that ties too, it's the one that's listed first.
+- An answer that no weights agree with is a contradiction even if it's the first, as when it prefers an option that's worse at everything, or prefers an option to itself.
+- An answer that already follows from the earlier ones is accepted and recorded.
+- A question isn't asked if one option is sure to be at least as good as the other, even when a tie is still possible.
+- A person may care nothing for some criteria, but not for all. They may care only for one on which all the options tie.
+- Names are only for the caller to show. They may be empty or repeated.
