@@ -1,89 +1,89 @@
-// Compares the package with a slow model for three criteria. The model solves no linear program.
-// It lists every corner of the possible weights, and tries each option at each corner.
+// Compares the package with a slow model. The model solves no linear program. It lists every corner
+// of the possible weights, and tries each option at each corner.
 
+import random
 import regret { Answer, Choice, Chooser, Criterion, Fraction, Option, Question }
-
-// Few scores and few options make for many ties, copies and contradictions.
-type Score = Int where -2 <= it <= 4
-type Pick = Int where 0 <= it < 6
-type Rows = List<[Score; 3]> where 1 <= it.size <= 6
-type Step = suggested(Choice) | own(Pick, Pick, Choice)
-type Steps = List<Step> where it.size <= 10
-
-type Triple = [Int; 3]
+import ./geometry { Point, times }
 
 // Each option's scores run from 0 for the worst to `full` for the best. Every gap divides it.
 const full = 60
 
-type Model { options: List<Triple>, answers: List<Answer> = [] }
+type Model { options: List<Point>, answers: List<Answer>, corners: List<Point> }
 
-fn Model.new(rows: Rows, is_cost: [Bool; 3]) -> Model {
-  var options = List.filled(rows.size, [0, 0, 0])
-  for criterion in 0..3 {
-    column = rows.map(row => if is_cost[criterion] { -row[criterion] } else { Int(row[criterion]) })
+fn Model.new(rows: [List<Int>], is_cost: [Bool]) -> Model {
+  var options = List.filled(rows.size, List.filled(is_cost.size, 0))
+  for criterion in 0..is_cost.size {
+    column = rows.map(row => if is_cost[criterion] { -row[criterion] } else { row[criterion] })
     sorted = column.sorted()
     gap = sorted[sorted.size - 1] - sorted[0]
     if gap == 0 { continue }
     for at, score in column { options[at][criterion] = (score - sorted[0]) * full / gap }
   }
 
-  Model { options }
+  var model = Model { options, answers: [], corners: [] }
+  model.corners = model.list_corners()
+  model
 }
 
-fn times(a: Triple, b: Triple) -> Int { a[0] * b[0] + a[1] * b[1] + a[2] * b[2] }
-
-fn cross(a: Triple, b: Triple) -> Triple {
-  [a[1] * b[2] - a[2] * b[1], a[2] * b[0] - a[0] * b[2], a[0] * b[1] - a[1] * b[0]]
+fn Model.gap(self, first: Int, second: Int) -> Point {
+  List.filled_by(@options[first].size, at => @options[first][at] - @options[second][at])
 }
 
-fn Model.gap(self, first: Int, second: Int) -> Triple {
-  (a, b) = (@options[first], @options[second])
-  [a[0] - b[0], a[1] - b[1], a[2] - b[2]]
-}
-
-fn Model.choice_at(self, weights: Triple, question: Question) -> Choice {
+fn Model.choice_at(self, weights: Point, question: Question) -> Choice {
   lead = times(@gap(question.first, question.second), weights)
   if lead > 0 { :first } else if lead < 0 { :second } else { :equal }
 }
 
-// A corner is where two borders cross, on or within all the others.
-fn Model.corners(self) -> List<Triple> {
-  var borders: List<Triple> = [[1, 0, 0], [0, 1, 0], [0, 0, 1]]
-  for answer in @answers {
-    borders.push(@gap(answer.question.first, answer.question.second))
-  }
+// Returns a point for each criterion, with a 1 there and 0 at the others.
+fn Model.axes(self) -> List<Point> {
+  size = @options[0].size
+  List.filled_by(size, axis => List.filled_by(size, at => if at == axis { 1 } else { 0 }))
+}
 
-  borders.flat_map(a => borders.map(b => cross(a, b))).filter(weights => {
-    weights.all(weight => weight >= 0)
-      and weights.sum() > 0
-      and @answers.all(answer => [answer.choice, :equal].has(@choice_at(weights, answer.question)))
+// A corner is where borders cross, on or within all the others.
+fn Model.list_corners(self) -> List<Point> {
+  borders = @axes() + @answers.map(answer => @gap(answer.question.first, answer.question.second))
+  geometry.crossings(borders, @options[0].size).filter(weights => {
+    @answers.all(answer => [answer.choice, :equal].has(@choice_at(weights, answer.question)))
   })
 }
 
-// If any weights agree with all the answers, the sum of the corners does.
-fn Model.allows(self, question: Question, choice: Choice) -> Bool {
-  after = Model { ..self, answers: @answers + [Answer { question, choice }] }
-  corners = after.corners()
-  middle = [corners.sum(w => w[0]), corners.sum(w => w[1]), corners.sum(w => w[2])]
-  not corners.is_empty()
-    and after.answers.all(answer => @choice_at(middle, answer.question) == answer.choice)
-}
-
-// Returns a numerator and a denominator.
-fn Model.regret(self, option: Int) -> (Int, Int) {
-  var worst = (0, 1)
-  for weights in @corners() {
-    for rival in 0..@options.size {
-      shortfall = (times(@gap(rival, option), weights), weights.sum() * full)
-      if is_less(worst, shortfall) { worst = shortfall }
-    }
+// Returns none for a contradiction. If any weights agree with all the answers, the sum of the
+// corners does.
+fn Model.after(self, question: Question, choice: Choice) -> Model? {
+  var model = Model { ..self, answers: @answers + [Answer { question, choice }] }
+  model.corners = model.list_corners()
+  if model.corners.is_empty() { return none }
+  middle = List.filled_by(@options[0].size, at => model.corners.sum(weights => weights[at]))
+  if model.answers.any(answer => @choice_at(middle, answer.question) != answer.choice) {
+    return none
   }
 
-  common = worst.0.gcd(worst.1)
-  (worst.0 / common, worst.1 / common)
+  model
 }
 
-fn is_less(a: (Int, Int), b: (Int, Int)) -> Bool { a.0 * b.1 < b.0 * a.1 }
+// Returns the most by which the rival could lead the option, as a numerator and a denominator.
+fn Model.shortfall(self, option: Int, rival: Int) -> (Int, Int) {
+  gap = @gap(rival, option)
+  largest(@corners.map(weights => (times(gap, weights), weights.sum() * full)))
+}
+
+fn Model.regret(self, option: Int) -> (Int, Int) {
+  largest(List.filled_by(@options.size, rival => @shortfall(option, rival)))
+}
+
+// Returns the largest fraction in lowest terms, or 0 if none is positive.
+fn largest(fractions: [(Int, Int)]) -> (Int, Int) {
+  var most = (0, 1)
+  for fraction in fractions {
+    if is_less(most, fraction) { most = fraction }
+  }
+
+  common = most.0.gcd(most.1)
+  (most.0 / common, most.1 / common)
+}
+
+fn is_less(a: (Int, Int), b: (Int, Int)) -> Bool { i128(a.0) * b.1 < i128(b.0) * a.1 }
 
 fn expect_same_advice(chooser: Chooser, model: Model) {
   advice = chooser.advice
@@ -96,26 +96,27 @@ fn expect_same_advice(chooser: Chooser, model: Model) {
     expect not is_less(regret, least)
 
     // If another option may be better, it may be worse too.
-    challenge = Question { first: option, second: advice.recommendation }
-    if model.allows(challenge, :first) { expect model.allows(challenge, :second) }
+    if model.shortfall(advice.recommendation, option).0 > 0 {
+      expect model.shortfall(option, advice.recommendation).0 > 0
+    }
   }
 
   expect (advice.question is none) == (least.0 == 0)
   if advice.question is some(question) {
-    expect Choice.all.all(choice => model.allows(question, choice))
+    expect Choice.all.all(choice => model.after(question, choice) is not none)
     expect question.first == advice.recommendation
-    expect model.corners().any(weights => {
-      shortfall = (times(model.gap(question.second, question.first), weights), weights.sum() * full)
-      not is_less(shortfall, least)
-    })
+    expect model.shortfall(question.first, question.second) == least
   }
 }
 
-test "advice and rejections match the model's" (rows: Rows, is_cost: [Bool; 3], steps: Steps) {
+type Pick = Int where 0 <= it < 30
+type Step = suggested(Choice) | own(Pick, Pick, Choice)
+
+fn expect_same_interview(rows: [List<Int>], is_cost: [Bool], steps: [Step]) {
   var model = Model(rows, is_cost)
   var chooser = Chooser(
     is_cost.map(cost => Criterion { name: "", better: if cost { :lower } else { :higher } }),
-    rows.map(row => Option { name: "", scores: row.map(score => Int(score)) }),
+    rows.map(scores => Option { name: "", scores }),
   )
 
   expect_same_advice(chooser, model)
@@ -126,9 +127,9 @@ test "advice and rejections match the model's" (rows: Rows, is_cost: [Bool; 3], 
     }
 
     before = chooser.advice
-    if model.allows(question, choice) {
+    if model.after(question, choice) is some(next) {
       chooser.answer(question, choice)
-      model.answers.push(Answer { question, choice })
+      model = next
       expect chooser.advice.regret.is_at_most(before.regret)
     } else {
       expect chooser.answer(question, choice) fails :contradiction
@@ -138,4 +139,31 @@ test "advice and rejections match the model's" (rows: Rows, is_cost: [Bool; 3], 
     expect chooser.answers == model.answers
     expect_same_advice(chooser, model)
   }
+}
+
+// Few scores and few options make for many ties, copies and contradictions.
+type Score = Int where -2 <= it <= 4
+type Rows = List<[Score; 3]> where 1 <= it.size <= 6
+type Steps = List<Step> where it.size <= 10
+
+test "advice and rejections match the model's" (rows: Rows, is_cost: [Bool; 3], steps: Steps) {
+  expect_same_interview(rows.map(row => row.map(score => Int(score))), is_cost, steps)
+}
+
+fn random_step(edit rng: random.Rng, options: Int) -> Step {
+  choice = [Choice.first, :first, :second, :second, :equal][rng.below(5)]
+  if rng.chance(0.6) {
+    :suggested(choice)
+  } else {
+    :own(rng.below(options), rng.below(options), choice)
+  }
+}
+
+test "the model agrees for 1 to 6 criteria, and up to 30 options" (seed: u32) {
+  set_time_limit(120s)
+  var rng = random.new(seed)
+  is_cost = List.filled_by(rng.between(1, 6), _ => rng.chance(0.5))
+  levels = rng.between(2, 7)
+  rows = List.filled_by(rng.between(2, 30), _ => is_cost.map(_ => rng.below(levels)))
+  expect_same_interview(rows, is_cost, List.filled_by(6, _ => random_step(edit rng, rows.size)))
 }
