@@ -15,7 +15,8 @@ The spec is silent on these. Each has the answer that the package gives today.
 6. I'm never recommended an option when another is sure to be as good for me, and may be better.
 
 ## Other rules
-- When options tie for the least regret, the one that's worth most at a central set of the possible weights is recommended. If that ties too, it's the one that's listed first.
+- When options tie for the least regret, the one that's worth most at the central weights is recommended. If that ties too, it's the one that's listed first.
+- The central weights are the plain average of the most extreme weights that the answers allow: those that make each preference strongest, and those that give most to each criterion that can have any. If several weights are equally extreme, one of them is used. A preference that's given twice counts twice, so repeating one can tip a tie.
 - An answer that no weights agree with is a contradiction even if it's the first, as when it prefers an option that's worse at everything, or prefers an option to itself.
 - An answer that already follows from the earlier ones is accepted and recorded.
 - A question isn't asked if one option is sure to be at least as good as the other, even when a tie is still possible.

@@ -48,7 +48,8 @@ pub fn region_of(card: Scorecard, answers: [Answer]) -> Region {
 // Returns weights that agree with all the answers, or none if the answers contradict each other.
 //
 // It adds up the peaks that are furthest from each border: one for each preference, and one for
-// each criterion's weight. So the result is only on a border if the whole region is.
+// each criterion that can have any weight. So the result is only on a border if the whole region
+// is.
 pub fn central_weights(card: Scorecard, answers: [Answer]) -> Vector? {
   require answers.all(answer => is_about(card, answer.question))
   claim if result is some(weights) {
@@ -77,6 +78,9 @@ pub fn central_weights(card: Scorecard, answers: [Answer]) -> Vector? {
 
     peak = region.peak(vector.unit(card.spans.size, criterion))
     prove peak.weights[criterion].value() > 0 or is_ignored(card, answers, criterion)
+
+    // If the criterion can have no weight, its peak is only wherever the last one was.
+    if peak.height.is_zero() { continue }
     spec before = sum
     sum.add(peak)
     proof sum_keeps_agreement(card, answers, before, peak, sum)

@@ -17,6 +17,18 @@ test "with no answers, every criterion counts the same" {
   expect central_weights(card(), []) == vector.of([1, 1, 1])
 }
 
+test "each preference and each criterion adds one peak, and all count the same" {
+  // The peaks are (1, 0, 0) for the preference, and then (1, 0, 0), (1/2, 1/2, 0) and (0, 0, 1).
+  expect central_weights(card(), [said(0, :first, 1)]) == vector.of([5, 1, 2])
+  expect central_weights(card(), [said(0, :second, 2)]) == vector.of([1, 2, 5])
+}
+
+test "a tie adds no peak, and nor does a criterion that can have no weight" {
+  expect central_weights(card(), [said(0, :equal, 4)]) == vector.of([0, 1, 1])
+  expect central_weights(card(), [said(1, :equal, 4)]) == vector.of([1, 0, 1])
+  expect central_weights(card(), [said(2, :equal, 4)]) == vector.of([1, 1, 0])
+}
+
 test "a preference is strict" {
   expect is_consistent([said(0, :first, 1), said(1, :second, 0)])
   expect not is_consistent([said(0, :first, 1), said(0, each(:second, :equal), 1)])

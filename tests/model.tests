@@ -1,6 +1,7 @@
 // Compares the package with a slow model. The model solves no linear program. It lists every corner
 // of the possible weights, and tries each option at each corner.
 
+import big { Integer }
 import random
 import regret { Answer, Choice, Chooser, Criterion, Fraction, Option, Question }
 import ./geometry { Point, times }
@@ -65,16 +66,19 @@ fn Model.after(self, question: Question, choice: Choice) -> Model? {
 // Returns the most by which the rival could lead the option, as a numerator and a denominator.
 fn Model.shortfall(self, option: Int, rival: Int) -> (Int, Int) {
   gap = @gap(rival, option)
-  largest(@corners.map(weights => (times(gap, weights), weights.sum() * full)))
+  largest(@corners.map(weights => share(gap, weights)))
 }
+
+// Returns what a gap is worth, once the weights are scaled to add up to 1.
+fn share(gap: Point, weights: Point) -> (Int, Int) { (times(gap, weights), weights.sum() * full) }
 
 fn Model.regret(self, option: Int) -> (Int, Int) {
   largest(List.filled_by(@options.size, rival => @shortfall(option, rival)))
 }
 
-// Returns the largest fraction in lowest terms, or 0 if none is positive.
+// Returns the largest fraction in lowest terms.
 fn largest(fractions: [(Int, Int)]) -> (Int, Int) {
-  var most = (0, 1)
+  var most = fractions[0]
   for fraction in fractions {
     if is_less(most, fraction) { most = fraction }
   }
@@ -85,6 +89,45 @@ fn largest(fractions: [(Int, Int)]) -> (Int, Int) {
 
 fn is_less(a: (Int, Int), b: (Int, Int)) -> Bool { i128(a.0) * b.1 < i128(b.0) * a.1 }
 
+// The central weights are the average of some extreme corners: one that's furthest in the direction
+// of each preference, and of each criterion that can have any weight. For each of those directions,
+// this returns all the corners that are equally far.
+fn Model.extremes(self) -> List<List<Point>> {
+  preferences = @answers.filter_map(answer => match answer.choice {
+    :first => some(@gap(answer.question.first, answer.question.second))
+    :second => some(@gap(answer.question.second, answer.question.first))
+    :equal => none
+  })
+
+  var extremes = List<List<Point>>()
+  for direction in preferences + @axes() {
+    most = largest(@corners.map(weights => share(direction, weights)))
+    if most.0 == 0 { continue }
+    extremes.push(@corners.filter(weights => not is_less(share(direction, weights), most)))
+  }
+
+  extremes
+}
+
+// Returns true if the rule for ties can give the option the win. Among corners that are equally
+// extreme the rule allows any, so this takes the one that suits the option best.
+fn Model.may_win_tie(self, option: Int, other: Int) -> Bool {
+  gap = @gap(option, other)
+  lead =
+    sign_of_sum(@extremes().map(corners => largest(corners.map(weights => share(gap, weights)))))
+  lead > 0 or (lead == 0 and option <= other)
+}
+
+fn sign_of_sum(fractions: [(Int, Int)]) -> Int {
+  var numerator = Integer.from_int(0), denominator = Integer.from_int(1)
+  for (top, bottom) in fractions {
+    numerator = numerator.mul_int(bottom).add(denominator.mul_int(top))
+    denominator = denominator.mul_int(bottom)
+  }
+
+  numerator.sign()
+}
+
 fn expect_same_advice(chooser: Chooser, model: Model) {
   advice = chooser.advice
   least = model.regret(advice.recommendation)
@@ -94,6 +137,7 @@ fn expect_same_advice(chooser: Chooser, model: Model) {
     regret = model.regret(option)
     expect chooser.regret_of(option) == Fraction(regret.0, regret.1)
     expect not is_less(regret, least)
+    if regret == least { expect model.may_win_tie(advice.recommendation, option) }
 
     // If another option may be better, it may be worse too.
     if model.shortfall(advice.recommendation, option).0 > 0 {
@@ -166,4 +210,22 @@ test "the model agrees for 1 to 6 criteria, and up to 30 options" (seed: u32) {
   levels = rng.between(2, 7)
   rows = List.filled_by(rng.between(2, 30), _ => is_cost.map(_ => rng.below(levels)))
   expect_same_interview(rows, is_cost, List.filled_by(6, _ => random_step(edit rng, rows.size)))
+}
+
+// Random options seldom tie in regret. These often do, as each has the same scores in some order.
+test "the model agrees on options that are evenly matched" (seed: u32) {
+  set_time_limit(120s)
+  var rng = random.new(seed)
+  var scores = List.filled_by(rng.between(3, 5), at => if at == 0 { 2 } else { rng.below(2) })
+  var rows: List<List<Int>> = [scores.map(_ => 0)]  // A tie with this one rules criteria out.
+  for _ in 0..rng.between(3, 7) {
+    rng.shuffle(edit scores)
+    rows.push(scores)
+  }
+
+  steps = List.filled_by(3, _ => {
+    Step.own(rng.below(rows.size), rng.below(rows.size), Choice.all[rng.below(3)])
+  })
+
+  expect_same_interview(rows, scores.map(_ => false), steps)
 }

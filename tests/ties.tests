@@ -1,0 +1,44 @@
+// Which option is recommended when several have the least regret, in cases worked out by hand.
+
+import regret { Chooser, Criterion, Option, Question }
+
+fn chooser_for(rows: [[Int; 3]]) -> Chooser {
+  criteria = List.filled(3, Criterion { name: "", better: :higher })
+  Chooser(criteria, rows.map(row => Option { name: "", scores: row[..] }))
+}
+
+fn expect_tie(chooser: Chooser, winner: Int, loser: Int) {
+  expect chooser.regret_of(loser) == chooser.advice.regret
+  expect chooser.advice.recommendation == winner
+}
+
+test "a tie in regret goes to the option that's worth more, wherever it's listed" {
+  expect_tie(chooser_for([[1, 0, 0], [0, 1, 1]]), winner: 1, loser: 0)
+  expect_tie(chooser_for([[0, 1, 1], [1, 0, 0]]), winner: 0, loser: 1)
+}
+
+test "a tie in worth too goes to the option that's listed first" {
+  // A long list is sorted by another method than a short one.
+  count = each(3, 60)
+  start = each(0..3)
+  rows = List.filled_by(count, at => [[1, 0, 0], [0, 1, 0], [0, 0, 1]][(start + at) % 3])
+  expect_tie(chooser_for(rows), winner: 0, loser: 1)
+}
+
+test "an answer doesn't tip a tie between criteria that it treats alike" {
+  // The extremes are (0, 0, 1) twice, (1/2, 0, 1/2) and (0, 1/2, 1/2).
+  var rows = [[1, 0, 1], [0, 1, 1], [0, 0, 1], [1, 1, 0]]
+  rows.swap(0, each(0, 1))
+  var chooser = chooser_for(rows)
+  chooser.answer(Question { first: 2, second: 3 }, :first)
+  expect_tie(chooser, winner: 0, loser: 1)
+}
+
+test "a criterion that counts for nothing doesn't tip a tie between the others" {
+  var rows = [[1, 0, 0], [0, 1, 0], [0, 0, 1], [0, 0, 0]]
+  rows.swap(2, each(0..3))
+  rows.swap(0, each(0, 1))
+  var chooser = chooser_for(rows)
+  chooser.answer(Question { first: 2, second: 3 }, :equal)
+  expect_tie(chooser, winner: 0, loser: 1)
+}
