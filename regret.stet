@@ -53,6 +53,9 @@ pub type Chooser {
   claim every answer in @answers { is_about(@card, answer.question) }
   claim are_consistent(@card, @answers)
   claim is_sound(@card, @answers, @advice)
+  // The advice depends on nothing but the public fields, so a choice can be resumed from those.
+  claim @card == Scorecard(@criteria, @options)
+  claim @advice == advise(@card, @answers)
 
 pub fn Chooser.new(take criteria: List<Criterion>, take options: List<Option>) -> Chooser
     fails SetupError {
@@ -65,8 +68,8 @@ pub fn Chooser.new(take criteria: List<Criterion>, take options: List<Option>) -
   }
 
   card = Scorecard(criteria, options)
-  weights = answers.central_weights(card, []) else panic("any weights agree with no answers")
-  Chooser { criteria, options, answers: [], advice: advise(card, [], weights), card }
+  advice = advise(card, []) else panic("any weights agree with no answers")
+  Chooser { criteria, options, answers: [], advice, card }
 }
 
 // Records an answer, and brings the advice up to date. The question can be about any two options,
@@ -92,8 +95,7 @@ pub fn Chooser.answer(edit self, question: Question, choice: Choice) fails Rejec
 
   if not is_about(@card, question) { fail :unknown_option }
   given = @answers + [Answer { question, choice }]
-  weights = answers.central_weights(@card, given) else fail :contradiction
-  @advice = advise(@card, given, weights)
+  @advice = advise(@card, given) else fail :contradiction
   proof promise_still_holds(@card, @answers, given, old @advice.recommendation, old @advice.regret)
   @answers = given
 }
@@ -115,9 +117,12 @@ pub fn Chooser.regret_of(self, option: Int) -> Fraction? {
   regret
 }
 
-fn advise(card: Scorecard, given: [Answer], central_weights: Vector) -> Advice {
-  claim is_sound(card, given, result)
+// Returns none if the answers contradict each other.
+fn advise(card: Scorecard, given: [Answer]) -> Advice? {
+  claim (result is not none) == are_consistent(card, given)
+  claim if result is some(advice) { is_sound(card, given, advice) }
 
+  central_weights = try answers.central_weights(card, given)
   var region = answers.region_of(card, given)
   spec limits = region.limits
   worst = minimax.least_regret(card, edit region, central_weights)

@@ -127,3 +127,22 @@ test "careless answers about extreme scores keep to the rules" (
     }
   }
 }
+
+test "a choice that's resumed at any point gives the same advice" (
+  seed: u32,
+  criteria: CriterionCount,
+  levels: Levels,
+  guesses: Guesses,
+) {
+  var rng = random.new(seed)
+  var chooser = chooser_for(random_options(edit rng, 8, criteria, levels.count))
+  for (first, second, choice) in guesses {
+    // A rejected answer isn't saved, so it must leave no trace.
+    chooser.answer(Question { first, second }, choice) catch :contradiction {}
+
+    var resumed = Chooser(chooser.criteria, chooser.options)
+    for answer in chooser.answers { resumed.answer(answer.question, answer.choice) }
+    expect resumed.advice == chooser.advice
+    expect resumed.regret_of(first) == chooser.regret_of(first)
+  }
+}
