@@ -2,6 +2,7 @@
 
 part proofs/minimax
 
+import big { Integer }
 import ./lp/fraction { Fraction, covers, no_more }
 import ./lp/region { Peak, Region, is_inside }
 import ./lp/vector { Vector, product }
@@ -25,10 +26,16 @@ pub fn worst_shortfall(card: Scorecard, edit region: Region, option: Int) -> Sho
 // good as another and may be better, it's worth more there, so the other is never chosen.
 pub fn least_regret(card: Scorecard, edit region: Region, central_weights: Vector) -> Shortfall {
   require region.spans == card.spans, central_weights.size == card.spans.size
-  claim card.has(result.option) and card.has(result.rival)
+  claim result.is_real(card, old region.limits)
   claim is_at_most(card, old region.limits, result.option, result.peak.height)
   claim every option in 0..card.merits.size {
     is_at_least(card, old region.limits, option, result.peak.height)
+  }
+
+  claim every option in 0..card.merits.size {
+    if is_at_most(card, old region.limits, option, result.peak.height) {
+      wins_tie(card, central_weights, result.option, option)
+    }
   }
 
   ranking = ranked(card, central_weights)
@@ -43,6 +50,13 @@ pub fn least_regret(card: Scorecard, edit region: Region, central_weights: Vecto
     invariant is_at_most(card, region.limits, best.option, best.peak.height)
     invariant every earlier in ranking[..at] {
       is_at_least(card, region.limits, earlier, best.peak.height)
+    }
+
+    invariant ranking[..at].has(best.option)
+    invariant every earlier in ranking[..at] {
+      if is_at_most(card, region.limits, earlier, best.peak.height) {
+        wins_tie(card, central_weights, best.option, earlier)
+      }
     }
 
     option = ranking[at]
@@ -102,6 +116,9 @@ fn Shortfall.rules_out(self, card: Scorecard, option: Int, regret: Fraction) -> 
 fn ranked(card: Scorecard, weights: Vector) -> List<Int> {
   require weights.size == card.spans.size
   claim lists_all(card, result) and result.size > 0
+  claim every later in 0..result.size {
+    every earlier in 0..later { wins_tie(card, weights, result[earlier], result[later]) }
+  }
 
   worths = card.merits.map(merits => vector.dot(merits, weights))
   var options = all_options(card)
@@ -110,7 +127,7 @@ fn ranked(card: Scorecard, weights: Vector) -> List<Int> {
 }
 
 fn all_options(card: Scorecard) -> List<Int> {
-  claim lists_all(card, result)
+  claim lists_all(card, result) and every at, option in result { option == at }
 
   List.filled_by(card.merits.size, option => option)
 }
@@ -139,4 +156,11 @@ pub spec fn is_at_least(card: Scorecard, limits: [Vector], option: Int, regret: 
   every bound: Fraction {
     if is_at_most(card, limits, option, bound) { no_more(regret, bound) }
   }
+}
+
+// Whether the option is worth more than the other at these weights, or as much and is listed no
+// later.
+pub spec fn wins_tie(card: Scorecard, weights: [Integer], option: Int, other: Int) -> Bool {
+  lead = card.margin(option, other, weights)
+  lead > 0 or (lead == 0 and option <= other)
 }

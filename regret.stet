@@ -53,6 +53,8 @@ pub type Chooser {
   claim every answer in @answers { is_about(@card, answer.question) }
   claim are_consistent(@card, @answers)
   claim is_sound(@card, @answers, @advice)
+  claim answers.central_weights(@card, @answers) is some(center)
+    and wins_ties(@card, @answers, center, @advice)
   // The advice depends on nothing but the public fields, so a choice can be resumed from those.
   claim @card == Scorecard(@criteria, @options)
   claim @advice == advise(@card, @answers)
@@ -121,6 +123,9 @@ pub fn Chooser.regret_of(self, option: Int) -> Fraction? {
 fn advise(card: Scorecard, given: [Answer]) -> Advice? {
   claim (result is not none) == are_consistent(card, given)
   claim if result is some(advice) { is_sound(card, given, advice) }
+  claim if result is some(advice) {
+    answers.central_weights(card, given) is some(center) and wins_ties(card, given, center, advice)
+  }
 
   central_weights = try answers.central_weights(card, given)
   var region = answers.region_of(card, given)
@@ -130,6 +135,12 @@ fn advise(card: Scorecard, given: [Answer]) -> Advice? {
   proof promise_from_search(card, given, limits, worst.option, worst.peak.height, regret)
   prove every option in 0..card.merits.size { is_floor(card, given, option, regret) } by {
     floor_from_search(card, given, limits, option, worst.peak.height, regret)
+  }
+
+  prove every option in 0..card.merits.size {
+    if is_promise(card, given, option, regret) {
+      minimax.is_at_most(card, limits, option, worst.peak.height)
+    }
   }
 
   if regret.is_zero() {
@@ -154,6 +165,15 @@ spec fn is_sound(card: Scorecard, given: [Answer], advice: Advice) -> Bool {
         advice.regret.numerator.value() > 0 and could_go_either_way(card, given, question)
       none => advice.regret.numerator.value() == 0
     }
+}
+
+// Whether the recommendation wins its tie with every option that has as little regret.
+spec fn wins_ties(card: Scorecard, given: [Answer], center: Vector, advice: Advice) -> Bool {
+  every option in 0..card.merits.size {
+    if is_promise(card, given, option, advice.regret) {
+      minimax.wins_tie(card, center, advice.recommendation, option)
+    }
+  }
 }
 
 // Whether no rival leads the option by more than the regret, at any weights that the answers allow.
