@@ -4,7 +4,7 @@ part proofs/answers
 
 import big { Integer }
 import ./lp/region { Peak, Region, is_inside }
-import ./lp/vector { Vector }
+import ./lp/vector { Vector, Weights, as_weights }
 import ./scorecard { Scorecard }
 
 // Two options, by their positions in the list of options.
@@ -27,13 +27,13 @@ pub fn is_about(card: Scorecard, question: Question) -> Bool {
 pub fn region_of(card: Scorecard, answers: [Answer]) -> Region {
   require answers.all(answer => is_about(card, answer.question))
   claim result.spans == card.spans
-  claim every weights: Vector {
+  claim every weights: Weights {
     is_inside(card.spans, result.limits, weights) == nearly_fits(card, answers, weights)
   }
 
   var limits = List<Vector>()
   for at, answer in answers {
-    invariant every weights: Vector {
+    invariant every weights: Weights {
       is_inside(card.spans, limits, weights) == nearly_fits(card, answers[..at], weights)
     }
 
@@ -53,15 +53,15 @@ pub fn region_of(card: Scorecard, answers: [Answer]) -> Region {
 pub fn central_weights(card: Scorecard, answers: [Answer]) -> Vector? {
   require answers.all(answer => is_about(card, answer.question))
   claim if result is some(weights) {
-    fits(card, answers, weights)
+    fits(card, answers, as_weights(weights))
   } else {
     not are_consistent(card, answers)
   }
 
   var region = region_of(card, answers), sum = PeakSum.new(card.spans.size)
   for at, answer in answers {
-    invariant nearly_fits(card, answers, sum.weights)
-    invariant every earlier in answers[..at] { agrees(card, earlier, sum.weights) }
+    invariant nearly_fits(card, answers, as_weights(sum.weights))
+    invariant every earlier in answers[..at] { agrees(card, earlier, as_weights(sum.weights)) }
 
     peak = region.peak(preferred_lead(card, answer) else continue)
     if peak.height.is_zero() { return none }
@@ -71,7 +71,7 @@ pub fn central_weights(card: Scorecard, answers: [Answer]) -> Vector? {
   }
 
   for criterion in 0..card.spans.size {
-    invariant nearly_fits(card, answers, sum.weights)
+    invariant nearly_fits(card, answers, as_weights(sum.weights))
     invariant every earlier in 0..criterion {
       sum.weights[earlier].value() > 0 or is_ignored(card, answers, earlier)
     }
@@ -128,12 +128,12 @@ pub fn is_open(card: Scorecard, answers: [Answer], question: Question) -> Bool {
 }
 
 // How much better the first option is than the second, for someone with these weights.
-pub spec fn margin(card: Scorecard, question: Question, weights: [Integer]) -> Int {
+pub spec fn margin(card: Scorecard, question: Question, weights: Weights) -> Int {
   card.margin(question.first, question.second, weights)
 }
 
 // Whether someone with these weights would give this answer.
-pub spec fn agrees(card: Scorecard, answer: Answer, weights: [Integer]) -> Bool {
+pub spec fn agrees(card: Scorecard, answer: Answer, weights: Weights) -> Bool {
   lead = margin(card, answer.question, weights)
   match answer.choice {
     :first => lead > 0
@@ -143,30 +143,30 @@ pub spec fn agrees(card: Scorecard, answer: Answer, weights: [Integer]) -> Bool 
 }
 
 // Whether these are somebody's weights, and that person would give all of these answers.
-pub spec fn fits(card: Scorecard, answers: [Answer], weights: [Integer]) -> Bool {
-  weights.size == card.spans.size
-    and vector.has_no_negative(weights)
-    and not vector.is_zero(weights)
+pub spec fn fits(card: Scorecard, answers: [Answer], weights: Weights) -> Bool {
+  weights.items.size == card.spans.size
+    and weights.has_no_negative()
+    and not weights.is_zero()
     and every answer in answers { agrees(card, answer, weights) }
 }
 
 // The same, but with the borders too.
-pub spec fn nearly_fits(card: Scorecard, answers: [Answer], weights: [Integer]) -> Bool {
-  weights.size == card.spans.size and vector.has_no_negative(weights) and every answer in answers {
+pub spec fn nearly_fits(card: Scorecard, answers: [Answer], weights: Weights) -> Bool {
+  weights.items.size == card.spans.size and weights.has_no_negative() and every answer in answers {
     agrees(card, answer, weights) or margin(card, answer.question, weights) == 0
   }
 }
 
 pub spec fn are_consistent(card: Scorecard, answers: [Answer]) -> Bool {
-  any weights: Vector { fits(card, answers, weights) }
+  any weights: Weights { fits(card, answers, weights) }
 }
 
 // Whether two people could give all of these answers, and still disagree on the question.
 pub spec fn could_go_either_way(card: Scorecard, answers: [Answer], question: Question) -> Bool {
-  (any weights: Vector {
+  (any weights: Weights {
     fits(card, answers, weights) and margin(card, question, weights) > 0
   })
-    and any weights: Vector {
+    and any weights: Weights {
       fits(card, answers, weights) and margin(card, question, weights) < 0
     }
 }

@@ -2,10 +2,9 @@
 
 part proofs/minimax
 
-import big { Integer }
 import ./lp/fraction { Fraction, covers, no_more }
 import ./lp/region { Peak, Region, is_inside }
-import ./lp/vector { Vector, product }
+import ./lp/vector { Vector, Weights, as_weights, product }
 import ./scorecard { Scorecard }
 
 // At the peak's weights, the rival is ahead of the option by the peak's height.
@@ -34,7 +33,7 @@ pub fn least_regret(card: Scorecard, edit region: Region, central_weights: Vecto
 
   claim every option in 0..card.merits.size {
     if is_at_most(card, old region.limits, option, result.peak.height) {
-      wins_tie(card, central_weights, result.option, option)
+      wins_tie(card, as_weights(central_weights), result.option, option)
     }
   }
 
@@ -55,7 +54,7 @@ pub fn least_regret(card: Scorecard, edit region: Region, central_weights: Vecto
     invariant ranking[..at].has(best.option)
     invariant every earlier in ranking[..at] {
       if is_at_most(card, region.limits, earlier, best.peak.height) {
-        wins_tie(card, central_weights, best.option, earlier)
+        wins_tie(card, as_weights(central_weights), best.option, earlier)
       }
     }
 
@@ -117,7 +116,9 @@ fn ranked(card: Scorecard, weights: Vector) -> List<Int> {
   require weights.size == card.spans.size
   claim lists_all(card, result) and result.size > 0
   claim every later in 0..result.size {
-    every earlier in 0..later { wins_tie(card, weights, result[earlier], result[later]) }
+    every earlier in 0..later {
+      wins_tie(card, as_weights(weights), result[earlier], result[later])
+    }
   }
 
   worths = card.merits.map(merits => vector.dot(merits, weights))
@@ -144,7 +145,7 @@ pub spec fn leads_by_at_most(
   option: Int,
   lead: Fraction,
 ) -> Bool {
-  every weights: Vector {
+  every weights: Weights {
     if is_inside(card.spans, limits, weights) {
       covers(lead, card.margin(rival, option, weights), product(card.spans, weights))
     }
@@ -160,7 +161,7 @@ pub spec fn is_at_least(card: Scorecard, limits: [Vector], option: Int, regret: 
 
 // Whether the option is worth more than the other at these weights, or as much and is listed no
 // later.
-pub spec fn wins_tie(card: Scorecard, weights: [Integer], option: Int, other: Int) -> Bool {
+pub spec fn wins_tie(card: Scorecard, weights: Weights, option: Int, other: Int) -> Bool {
   lead = card.margin(option, other, weights)
   lead > 0 or (lead == 0 and option <= other)
 }

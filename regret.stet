@@ -8,7 +8,7 @@ part proofs/regret
 import ./answers { are_consistent, could_go_either_way, fits, is_about, nearly_fits }
 import ./lp/fraction { covers, no_more }
 import ./lp/region { is_inside }
-import ./lp/vector { Vector, product }
+import ./lp/vector { Vector, Weights, as_weights, product }
 import ./minimax
 import ./scorecard { Scorecard }
 
@@ -171,7 +171,7 @@ spec fn is_sound(card: Scorecard, given: [Answer], advice: Advice) -> Bool {
 spec fn wins_ties(card: Scorecard, given: [Answer], center: Vector, advice: Advice) -> Bool {
   every option in 0..card.merits.size {
     if is_promise(card, given, option, advice.regret) {
-      minimax.wins_tie(card, center, advice.recommendation, option)
+      minimax.wins_tie(card, as_weights(center), advice.recommendation, option)
     }
   }
 }
@@ -179,7 +179,7 @@ spec fn wins_ties(card: Scorecard, given: [Answer], center: Vector, advice: Advi
 // Whether no rival leads the option by more than the regret, at any weights that the answers allow.
 spec fn is_promise(card: Scorecard, given: [Answer], option: Int, regret: Fraction) -> Bool {
   every rival in 0..card.merits.size {
-    every weights: Vector {
+    every weights: Weights {
       if nearly_fits(card, given, weights) {
         covers(regret, card.margin(rival, option, weights), product(card.spans, weights))
       }

@@ -1,7 +1,7 @@
 // The options and their scores, checked and put in the form that the linear programs use.
 
 import big { Integer }
-import ./lp/vector { Vector, product }
+import ./lp/vector { Vector, Weights, product }
 
 pub type Direction = higher | lower
 pub data Criterion { name: Text, better: Direction }
@@ -89,15 +89,17 @@ pub fn Scorecard.has(self, option: Int) -> Bool {
 pub fn Scorecard.lead(self, option: Int, other: Int) -> Vector {
   require @has(option), @has(other)
   claim result.size == @spans.size
-  claim every weights: Vector {
-    if weights.size == @spans.size { product(result, weights) == @margin(option, other, weights) }
+  claim every weights: Weights {
+    if weights.items.size == @spans.size {
+      product(result, weights) == @margin(option, other, weights)
+    }
   }
 
   vector.difference(@merits[option], @merits[other])
 }
 
 // How much more one option is worth than another, to someone with these weights.
-pub spec fn Scorecard.margin(self, option: Int, other: Int, weights: [Integer]) -> Int {
+pub spec fn Scorecard.margin(self, option: Int, other: Int, weights: Weights) -> Int {
   if not @has(option) or not @has(other) { return 0 }
   product(@merits[option], weights) - product(@merits[other], weights)
 }

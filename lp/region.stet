@@ -6,7 +6,7 @@
 import big { Integer }
 import ./fraction { Fraction, covers }
 import ./simplex { Solution, Tableau }
-import ./vector { Vector, product }
+import ./vector { Vector, Weights, as_weights, product }
 
 // The weights that are 0 or more, and have limit · weights >= 0 for each limit.
 pub type Region { pub readonly spans: Vector, pub readonly limits: List<Vector>, tableau: Tableau }
@@ -53,7 +53,7 @@ fn Region.certified(self, objective: [Integer], solution: Solution) -> Peak? {
 }
 
 fn Region.has(self, weights: [Integer]) -> Bool {
-  claim if result { is_inside(@spans, @limits, weights) }
+  claim if result { is_inside(@spans, @limits, as_weights(weights)) }
 
   weights.size == @spans.size
     and vector.is_nonnegative(weights)
@@ -79,7 +79,7 @@ fn Region.rules_out_more(
   var remainder = vector.combined(height.numerator, @spans, height.denominator.neg(), objective)
   for at, limit in @limits {
     invariant remainder.size == @spans.size
-    invariant every weights: Vector {
+    invariant every weights: Weights {
       if is_inside(@spans, @limits, weights) {
         product(remainder, weights)
           <= height.numerator.value() * product(@spans, weights)
@@ -91,8 +91,8 @@ fn Region.rules_out_more(
     remainder = vector.plus_multiple(remainder, multipliers[at].neg(), limit)
   }
 
-  prove every weights: Vector {
-    if vector.has_no_negative(remainder) and is_inside(@spans, @limits, weights) {
+  prove every weights: Weights {
+    if as_weights(remainder).has_no_negative() and is_inside(@spans, @limits, weights) {
       product(remainder, weights) >= 0
     }
   } by {
@@ -102,9 +102,9 @@ fn Region.rules_out_more(
   vector.is_nonnegative(remainder)
 }
 
-pub spec fn is_inside(spans: [Integer], limits: [Vector], weights: [Integer]) -> Bool {
-  weights.size == spans.size
-    and vector.has_no_negative(weights)
+pub spec fn is_inside(spans: [Integer], limits: [Vector], weights: Weights) -> Bool {
+  weights.items.size == spans.size
+    and weights.has_no_negative()
     and every limit in limits { product(limit, weights) >= 0 }
 }
 
@@ -115,7 +115,7 @@ pub spec fn is_ceiling(
   objective: [Integer],
   height: Fraction,
 ) -> Bool {
-  every weights: Vector {
+  every weights: Weights {
     if is_inside(spans, limits, weights) {
       covers(height, product(objective, weights), product(spans, weights))
     }
@@ -129,7 +129,7 @@ pub spec fn is_reached(
   objective: [Integer],
   peak: Peak,
 ) -> Bool {
-  is_inside(spans, limits, peak.weights)
-    and product(objective, peak.weights) == peak.height.numerator.value()
-    and product(spans, peak.weights) <= peak.height.denominator.value()
+  is_inside(spans, limits, as_weights(peak.weights))
+    and product(objective, as_weights(peak.weights)) == peak.height.numerator.value()
+    and product(spans, as_weights(peak.weights)) <= peak.height.denominator.value()
 }

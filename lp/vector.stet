@@ -7,7 +7,7 @@ pub type Vector = List<Integer>
 pub fn of(numbers: [Int]) -> Vector { numbers.map(number => Integer.from_int(number)) }
 
 pub fn zeros(size: Size) -> Vector {
-  claim result.size == size and is_zero(result)
+  claim result.size == size and as_weights(result).is_zero()
 
   List.filled(size, Integer.from_int(0))
 }
@@ -21,7 +21,7 @@ pub fn unit(size: Size, position: Size) -> Vector {
 
 pub fn dot(a: [Integer], b: [Integer]) -> Integer {
   require a.size == b.size
-  claim result.value() == product(a, b)
+  claim result.value() == product(a, as_weights(b))
 
   var total = Integer.from_int(0)
   for at in 0..a.size { total = total.add(a[at].mul(b[at])) }
@@ -45,7 +45,7 @@ pub fn combined(p: Integer, a: [Integer], q: Integer, b: [Integer]) -> Vector {
 }
 
 pub fn is_nonnegative(a: [Integer]) -> Bool {
-  claim result == has_no_negative(a)
+  claim result == as_weights(a).has_no_negative()
 
   a.all(item => item.sign() >= 0)
 }
@@ -57,20 +57,38 @@ pub fn difference(a: [Integer], b: [Integer]) -> Vector {
   List.filled_by(a.size, at => a[at].sub(b[at]))
 }
 
+// Weights, as claims speak of them. A Vector has to fit in memory, but these have no limit, so a
+// proof can always scale them and add them up.
+pub spec data Weights { items: List<Int> }
+
+pub spec fn as_weights(a: [Integer]) -> Weights {
+  claim result.items.size == a.size
+  claim every at in 0..a.size { result.items[at] == a[at].value() }
+
+  Weights { items: a.map(item => item.value()) }
+}
+
+pub spec fn Weights.has_no_negative(self) -> Bool {
+  every item in @items { item >= 0 }
+}
+
+pub spec fn Weights.is_zero(self) -> Bool {
+  every item in @items { item == 0 }
+}
+
+// Whether these weights are p * a + q * b.
+pub spec fn Weights.is_blend(self, p: Int, a: Weights, q: Int, b: Weights) -> Bool {
+  @items.size == a.items.size
+    and @items.size == b.items.size
+    and every at in 0..@items.size { @items[at] == p * a.items[at] + q * b.items[at] }
+}
+
 // The dot product, as claims speak of it.
-pub spec fn product(a: [Integer], b: [Integer]) -> Int { product_up_to(a, b, a.size) }
+pub spec fn product(a: [Integer], weights: Weights) -> Int { product_up_to(a, weights, a.size) }
 
-pub spec fn product_up_to(a: [Integer], b: [Integer], count: Int) -> Int {
-  if count <= 0 or count > a.size or count > b.size { return 0 }
-  product_up_to(a, b, count - 1) + a[count - 1].value() * b[count - 1].value()
-}
-
-pub spec fn has_no_negative(a: [Integer]) -> Bool {
-  every item in a { item.value() >= 0 }
-}
-
-pub spec fn is_zero(a: [Integer]) -> Bool {
-  every item in a { item.value() == 0 }
+pub spec fn product_up_to(a: [Integer], weights: Weights, count: Int) -> Int {
+  if count <= 0 or count > a.size or count > weights.items.size { return 0 }
+  product_up_to(a, weights, count - 1) + a[count - 1].value() * weights.items[count - 1]
 }
 
 pub spec fn is_unit(a: [Integer], position: Int) -> Bool {
@@ -92,41 +110,54 @@ pub proof fn product_is_linear(
   a: [Integer],
   q: Int,
   b: [Integer],
-  other: [Integer],
+  weights: Weights,
 ) {
-  require is_combination(sum, p, a, q, b), other.size == sum.size
+  require is_combination(sum, p, a, q, b), weights.items.size == sum.size
 
-  about is_combination(sum, p, a, q, b), product(sum, other)
-  claim product(sum, other) == p * product(a, other) + q * product(b, other)
-  claim product(other, sum) == p * product(other, a) + q * product(other, b)
-
-  prove every n in 0..=sum.size {
-    product_up_to(sum, other, n) == p * product_up_to(a, other, n) + q * product_up_to(b, other, n)
-  }
+  about is_combination(sum, p, a, q, b), product(sum, weights)
+  claim product(sum, weights) == p * product(a, weights) + q * product(b, weights)
 
   prove every n in 0..=sum.size {
-    product_up_to(other, sum, n) == p * product_up_to(other, a, n) + q * product_up_to(other, b, n)
+    product_up_to(sum, weights, n)
+      == p * product_up_to(a, weights, n) + q * product_up_to(b, weights, n)
   }
 }
 
-pub proof fn product_of_nonnegatives(a: [Integer], b: [Integer]) {
-  require has_no_negative(a), has_no_negative(b)
-  claim product(a, b) >= 0
+pub proof fn product_with_blend(
+  other: [Integer],
+  blend: Weights,
+  p: Int,
+  a: Weights,
+  q: Int,
+  b: Weights,
+) {
+  require blend.is_blend(p, a, q, b), other.size == blend.items.size
+  claim product(other, blend) == p * product(other, a) + q * product(other, b)
+
+  prove every n in 0..=other.size {
+    product_up_to(other, blend, n)
+      == p * product_up_to(other, a, n) + q * product_up_to(other, b, n)
+  }
 }
 
-pub proof fn product_with_zero(a: [Integer], zero: [Integer]) {
-  require is_zero(zero)
+pub proof fn product_of_nonnegatives(a: [Integer], weights: Weights) {
+  require as_weights(a).has_no_negative(), weights.has_no_negative()
+  claim product(a, weights) >= 0
+}
 
-  about is_zero(zero), product(a, zero)
+pub proof fn product_with_zero(a: [Integer], zero: Weights) {
+  require zero.is_zero()
+
+  about zero.is_zero(), product(a, zero)
   claim product(a, zero) == 0
 }
 
-pub proof fn product_with_unit(unit: [Integer], position: Int, b: [Integer]) {
-  require is_unit(unit, position), 0 <= position < unit.size, b.size == unit.size
+pub proof fn product_with_unit(unit: [Integer], position: Int, weights: Weights) {
+  require is_unit(unit, position), 0 <= position < unit.size, weights.items.size == unit.size
 
-  about is_unit(unit, position), product(unit, b)
-  claim product(unit, b) == b[position].value()
+  about is_unit(unit, position), product(unit, weights)
+  claim product(unit, weights) == weights.items[position]
   prove every n in 0..=unit.size {
-    product_up_to(unit, b, n) == if n > position { b[position].value() } else { 0 }
+    product_up_to(unit, weights, n) == if n > position { weights.items[position] } else { 0 }
   }
 }

@@ -4,8 +4,8 @@ part of answers
 
 // Whether the answers leave no room for any weight on this criterion.
 spec fn is_ignored(card: Scorecard, answers: [Answer], criterion: Int) -> Bool {
-  0 <= criterion < card.spans.size and every weights: Vector {
-    if nearly_fits(card, answers, weights) { weights[criterion].value() == 0 }
+  0 <= criterion < card.spans.size and every weights: Weights {
+    if nearly_fits(card, answers, weights) { weights.items[criterion] == 0 }
   }
 }
 
@@ -18,11 +18,13 @@ proof fn sum_keeps_agreement(
   after: PeakSum,
 ) {
   require after.is_sum_of(before, peak)
-  require nearly_fits(card, answers, before.weights), nearly_fits(card, answers, peak.weights)
-  claim nearly_fits(card, answers, after.weights)
+  require nearly_fits(card, answers, as_weights(before.weights)),
+    nearly_fits(card, answers, as_weights(peak.weights))
+  claim nearly_fits(card, answers, as_weights(after.weights))
   claim every answer in answers {
-    if agrees(card, answer, before.weights) or agrees(card, answer, peak.weights) {
-      agrees(card, answer, after.weights)
+    if agrees(card, answer, as_weights(before.weights))
+        or agrees(card, answer, as_weights(peak.weights)) {
+      agrees(card, answer, as_weights(after.weights))
     }
   }
 
@@ -33,38 +35,45 @@ proof fn sum_keeps_agreement(
   p = peak.height.denominator.value()
   q = before.denominator.value()
   prove every answer in answers {
-    margin(card, answer.question, after.weights)
-      == p * margin(card, answer.question, before.weights)
-        + q * margin(card, answer.question, peak.weights)
+    margin(card, answer.question, as_weights(after.weights))
+      == p * margin(card, answer.question, as_weights(before.weights))
+        + q * margin(card, answer.question, as_weights(peak.weights))
   } by {
-    margin_is_linear(card, answer.question, after.weights, p, before.weights, q, peak.weights)
+    margin_is_linear(
+      card,
+      answer.question,
+      as_weights(after.weights),
+      p,
+      as_weights(before.weights),
+      q,
+      as_weights(peak.weights),
+    )
   }
 }
 
 proof fn margin_is_linear(
   card: Scorecard,
   question: Question,
-  sum: [Integer],
+  sum: Weights,
   p: Int,
-  a: [Integer],
+  a: Weights,
   q: Int,
-  b: [Integer],
+  b: Weights,
 ) {
-  require vector.is_combination(sum, p, a, q, b), sum.size == card.spans.size
+  require sum.is_blend(p, a, q, b), sum.items.size == card.spans.size
   claim margin(card, question, sum) == p * margin(card, question, a) + q * margin(card, question, b)
 
   if is_about(card, question) {
-    vector.product_is_linear(sum, p, a, q, b, card.merits[question.first])
-    vector.product_is_linear(sum, p, a, q, b, card.merits[question.second])
+    vector.product_with_blend(card.merits[question.first], sum, p, a, q, b)
+    vector.product_with_blend(card.merits[question.second], sum, p, a, q, b)
   }
 }
 
 spec fn PeakSum.is_sum_of(self, before: PeakSum, peak: Peak) -> Bool {
-  vector.is_combination(
-    @weights,
+  as_weights(@weights).is_blend(
     peak.height.denominator.value(),
-    before.weights,
+    as_weights(before.weights),
     before.denominator.value(),
-    peak.weights,
+    as_weights(peak.weights),
   )
 }

@@ -11,14 +11,14 @@ spec fn lists_all(card: Scorecard, options: [Int]) -> Bool {
 spec fn Shortfall.is_real(self, card: Scorecard, limits: [Vector]) -> Bool {
   card.has(@option)
     and card.has(@rival)
-    and is_inside(card.spans, limits, @peak.weights)
-    and card.margin(@rival, @option, @peak.weights) == @peak.height.numerator.value()
-    and product(card.spans, @peak.weights) <= @peak.height.denominator.value()
+    and is_inside(card.spans, limits, as_weights(@peak.weights))
+    and card.margin(@rival, @option, as_weights(@peak.weights)) == @peak.height.numerator.value()
+    and product(card.spans, as_weights(@peak.weights)) <= @peak.height.denominator.value()
 }
 
 spec fn Shortfall.shows_at_least(self, card: Scorecard, option: Int, regret: Fraction) -> Bool {
   regret.numerator.value() * @peak.height.denominator.value()
-    <= card.margin(@rival, option, @peak.weights) * regret.denominator.value()
+    <= card.margin(@rival, option, as_weights(@peak.weights)) * regret.denominator.value()
 }
 
 // One real shortfall is a floor under an option's regret.

@@ -5,7 +5,7 @@ part of regret
 
 // Nobody who has answered every question truthfully is left with a worse option than they could
 // have had.
-pub proof fn finished_means_best(chooser: Chooser, weights: Vector, other: Int) {
+internal proof fn finished_means_best(chooser: Chooser, weights: Weights, other: Int) {
   require chooser.advice.question is none, 0 <= other < chooser.options.size
   require fits(chooser.card, chooser.answers, weights)
   claim chooser.card.margin(chooser.advice.recommendation, other, weights) >= 0
@@ -39,13 +39,13 @@ proof fn promise_still_holds(
   require is_promise(card, before, option, regret), every answer in before { after.has(answer) }
   claim is_promise(card, after, option, regret)
 
-  prove every weights: Vector {
+  prove every weights: Weights {
     if nearly_fits(card, after, weights) { nearly_fits(card, before, weights) }
   }
 }
 
 spec fn are_limits_of(card: Scorecard, given: [Answer], limits: [Vector]) -> Bool {
-  every weights: Vector {
+  every weights: Weights {
     is_inside(card.spans, limits, weights) == nearly_fits(card, given, weights)
   }
 }
