@@ -1,6 +1,6 @@
 // What a person's answers say about their weights.
 
-part proofs/answers
+part proofs/answers, proofs/people
 
 import big { Integer }
 import ./lp/region { Peak, Region, is_inside }
@@ -53,7 +53,7 @@ pub fn region_of(card: Scorecard, answers: [Answer]) -> Region {
 pub fn central_weights(card: Scorecard, answers: [Answer]) -> Vector? {
   require answers.all(answer => is_about(card, answer.question))
   claim if result is some(weights) {
-    fits(card, answers, as_weights(weights))
+    is_interior(card, answers, as_weights(weights))
   } else {
     not are_consistent(card, answers)
   }
@@ -157,16 +157,33 @@ pub spec fn nearly_fits(card: Scorecard, answers: [Answer], weights: Weights) ->
   }
 }
 
+// Whether the weights fit, and are only on a border if all the possible weights are.
+pub spec fn is_interior(card: Scorecard, answers: [Answer], weights: Weights) -> Bool {
+  fits(card, answers, weights) and every criterion, weight in weights.items {
+    weight > 0 or is_ignored(card, answers, criterion)
+  }
+}
+
+// Whether the answers leave no room for any weight on this criterion.
+spec fn is_ignored(card: Scorecard, answers: [Answer], criterion: Int) -> Bool {
+  0 <= criterion < card.spans.size and every weights: Weights {
+    if nearly_fits(card, answers, weights) { weights.items[criterion] == 0 }
+  }
+}
+
 pub spec fn are_consistent(card: Scorecard, answers: [Answer]) -> Bool {
   any weights: Weights { fits(card, answers, weights) }
 }
 
+// Whether someone could give all of these answers, and like the option better than the other.
+pub spec fn may_prefer(card: Scorecard, answers: [Answer], option: Int, other: Int) -> Bool {
+  any weights: Weights {
+    fits(card, answers, weights) and card.margin(option, other, weights) > 0
+  }
+}
+
 // Whether two people could give all of these answers, and still disagree on the question.
 pub spec fn could_go_either_way(card: Scorecard, answers: [Answer], question: Question) -> Bool {
-  (any weights: Weights {
-    fits(card, answers, weights) and margin(card, question, weights) > 0
-  })
-    and any weights: Weights {
-      fits(card, answers, weights) and margin(card, question, weights) < 0
-    }
+  may_prefer(card, answers, question.first, question.second)
+    and may_prefer(card, answers, question.second, question.first)
 }

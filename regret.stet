@@ -5,7 +5,7 @@ pub module
 
 part proofs/regret
 
-import ./answers { are_consistent, could_go_either_way, fits, is_about, nearly_fits }
+import ./answers { are_consistent, could_go_either_way, fits, is_about, may_prefer, nearly_fits }
 import ./lp/fraction { covers, no_more }
 import ./lp/region { is_inside }
 import ./lp/vector { Vector, Weights, as_weights, product }
@@ -54,7 +54,7 @@ pub type Chooser {
   claim are_consistent(@card, @answers)
   claim is_sound(@card, @answers, @advice)
   claim answers.central_weights(@card, @answers) is some(center)
-    and wins_ties(@card, @answers, center, @advice)
+    and wins_ties(@card, @answers, center, @advice.recommendation, @advice.regret)
   // The advice depends on nothing but the public fields, so a choice can be resumed from those.
   claim @card == Scorecard(@criteria, @options)
   claim @advice == advise(@card, @answers)
@@ -124,7 +124,8 @@ fn advise(card: Scorecard, given: [Answer]) -> Advice? {
   claim (result is not none) == are_consistent(card, given)
   claim if result is some(advice) { is_sound(card, given, advice) }
   claim if result is some(advice) {
-    answers.central_weights(card, given) is some(center) and wins_ties(card, given, center, advice)
+    answers.central_weights(card, given) is some(center)
+      and wins_ties(card, given, center, advice.recommendation, advice.regret)
   }
 
   central_weights = try answers.central_weights(card, given)
@@ -143,6 +144,7 @@ fn advise(card: Scorecard, given: [Answer]) -> Advice? {
     }
   }
 
+  proof winner_is_undominated(card, given, central_weights, worst.option, regret)
   if regret.is_zero() {
     return Advice { recommendation: worst.option, regret, question: none }
   }
@@ -160,6 +162,7 @@ spec fn is_sound(card: Scorecard, given: [Answer], advice: Advice) -> Bool {
   card.has(advice.recommendation)
     and is_promise(card, given, advice.recommendation, advice.regret)
     and (every option in 0..card.merits.size { is_floor(card, given, option, advice.regret) })
+    and is_undominated(card, given, advice.recommendation)
     and match advice.question {
       some(question) =>
         advice.regret.numerator.value() > 0 and could_go_either_way(card, given, question)
@@ -167,11 +170,24 @@ spec fn is_sound(card: Scorecard, given: [Answer], advice: Advice) -> Bool {
     }
 }
 
-// Whether the recommendation wins its tie with every option that has as little regret.
-spec fn wins_ties(card: Scorecard, given: [Answer], center: Vector, advice: Advice) -> Bool {
-  every option in 0..card.merits.size {
-    if is_promise(card, given, option, advice.regret) {
-      minimax.wins_tie(card, as_weights(center), advice.recommendation, option)
+// Whether every option that may be better than this one may also be worse.
+spec fn is_undominated(card: Scorecard, given: [Answer], option: Int) -> Bool {
+  every other in 0..card.merits.size {
+    if may_prefer(card, given, other, option) { may_prefer(card, given, option, other) }
+  }
+}
+
+// Whether the option wins its tie with every other that has as little regret.
+spec fn wins_ties(
+  card: Scorecard,
+  given: [Answer],
+  center: Vector,
+  option: Int,
+  regret: Fraction,
+) -> Bool {
+  every other in 0..card.merits.size {
+    if is_promise(card, given, other, regret) {
+      minimax.wins_tie(card, as_weights(center), option, other)
     }
   }
 }

@@ -83,6 +83,15 @@ pub spec fn Weights.is_blend(self, p: Int, a: Weights, q: Int, b: Weights) -> Bo
     and every at in 0..@items.size { @items[at] == p * a.items[at] + q * b.items[at] }
 }
 
+pub spec fn blended(p: Int, a: Weights, q: Int, b: Weights) -> Weights {
+  claim if a.items.size == b.items.size { result.is_blend(p, a, q, b) }
+
+  Weights {
+    items: range_list(0, a.items.size)
+      .map(at => p * (a.items.get(at) else 0) + q * (b.items.get(at) else 0)),
+  }
+}
+
 // The dot product, as claims speak of it.
 pub spec fn product(a: [Integer], weights: Weights) -> Int { product_up_to(a, weights, a.size) }
 

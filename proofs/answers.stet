@@ -2,13 +2,6 @@
 
 part of answers
 
-// Whether the answers leave no room for any weight on this criterion.
-spec fn is_ignored(card: Scorecard, answers: [Answer], criterion: Int) -> Bool {
-  0 <= criterion < card.spans.size and every weights: Weights {
-    if nearly_fits(card, answers, weights) { weights.items[criterion] == 0 }
-  }
-}
-
 // A sum is off every border that either of its parts is off.
 proof fn sum_keeps_agreement(
   card: Scorecard,
@@ -41,7 +34,6 @@ proof fn sum_keeps_agreement(
   } by {
     margin_is_linear(
       card,
-      answer.question,
       as_weights(after.weights),
       p,
       as_weights(before.weights),
@@ -51,21 +43,19 @@ proof fn sum_keeps_agreement(
   }
 }
 
-proof fn margin_is_linear(
-  card: Scorecard,
-  question: Question,
-  sum: Weights,
-  p: Int,
-  a: Weights,
-  q: Int,
-  b: Weights,
-) {
+proof fn margin_is_linear(card: Scorecard, sum: Weights, p: Int, a: Weights, q: Int, b: Weights) {
   require sum.is_blend(p, a, q, b), sum.items.size == card.spans.size
-  claim margin(card, question, sum) == p * margin(card, question, a) + q * margin(card, question, b)
+  claim every option: Int {
+    every other: Int {
+      card.margin(option, other, sum)
+        == p * card.margin(option, other, a) + q * card.margin(option, other, b)
+    }
+  }
 
-  if is_about(card, question) {
-    vector.product_with_blend(card.merits[question.first], sum, p, a, q, b)
-    vector.product_with_blend(card.merits[question.second], sum, p, a, q, b)
+  prove every merits in card.merits {
+    vector.product(merits, sum) == p * vector.product(merits, a) + q * vector.product(merits, b)
+  } by {
+    vector.product_with_blend(merits, sum, p, a, q, b)
   }
 }
 

@@ -81,3 +81,40 @@ proof fn floor_from_search(
     if is_promise(card, given, option, bound) { minimax.is_at_most(card, limits, option, bound) }
   }
 }
+
+// Another option either has more regret, and so trails somewhere, or has lost the tie at the
+// center.
+proof fn winner_is_undominated(
+  card: Scorecard,
+  given: [Answer],
+  center: Vector,
+  option: Int,
+  regret: Fraction,
+) {
+  require card.has(option), answers.is_interior(card, given, as_weights(center))
+  require is_promise(card, given, option, regret), wins_ties(card, given, center, option, regret)
+  claim is_undominated(card, given, option)
+
+  prove every other in 0..card.merits.size {
+    if may_prefer(card, given, other, option) { may_prefer(card, given, option, other) }
+  } by {
+    prove every weights: Weights {
+      if nearly_fits(card, given, weights) and card.margin(option, other, weights) > 0 {
+        may_prefer(card, given, option, other)
+      }
+    } by {
+      answers.lead_on_border(card, given, as_weights(center), weights, option, other)
+    }
+
+    prove may_prefer(card, given, option, other) or is_promise(card, given, other, regret)
+    prove every weights: Weights {
+      if is_promise(card, given, other, regret)
+          and fits(card, given, weights)
+          and card.margin(other, option, weights) > 0 {
+        may_prefer(card, given, option, other)
+      }
+    } by {
+      answers.lead_past_center(card, given, as_weights(center), weights, option, other)
+    }
+  }
+}

@@ -1,0 +1,62 @@
+// The steps that show that someone could prefer an option, by working out that person's weights.
+
+part of answers
+
+// A lead on a border is still a lead just inside it.
+pub proof fn lead_on_border(
+  card: Scorecard,
+  answers: [Answer],
+  center: Weights,
+  border: Weights,
+  option: Int,
+  other: Int,
+) {
+  require fits(card, answers, center), nearly_fits(card, answers, border)
+  require card.margin(option, other, border) > 0
+  claim may_prefer(card, answers, option, other)
+
+  scale = card.margin(option, other, center).abs() + 1
+  person = vector.blended(scale, border, 1, center)
+  margin_is_linear(card, person, scale, border, 1, center)
+  prove fits(card, answers, person)
+  prove card.margin(option, other, person) > 0
+}
+
+// If an option trails somewhere but not at the center, it leads just past the center, on the far
+// side.
+pub proof fn lead_past_center(
+  card: Scorecard,
+  answers: [Answer],
+  center: Weights,
+  behind: Weights,
+  option: Int,
+  other: Int,
+) {
+  require is_interior(card, answers, center), nearly_fits(card, answers, behind)
+  require card.margin(other, option, behind) > 0, card.margin(option, other, center) >= 0
+  claim may_prefer(card, answers, option, other)
+
+  // The center outweighs everything that's taken from it, so no border is crossed.
+  margins = answers.map(answer => margin(card, answer.question, behind))
+  scale = max(above_all(behind.items), above_all(margins))
+  person = vector.blended(scale, center, -1, behind)
+  margin_is_linear(card, person, scale, center, -1, behind)
+  prove every at, answer in answers {
+    margins[at] == margin(card, answer.question, behind) and -scale < margins[at] < scale
+  }
+
+  prove every answer in answers { agrees(card, answer, person) }
+  prove every at, weight in center.items {
+    if weight > 0 { person.items[at] > 0 } else { person.items[at] == 0 }
+  }
+
+  prove fits(card, answers, person)
+  prove card.margin(option, other, person) > 0
+}
+
+spec fn above_all(numbers: [Int]) -> Int {
+  claim result > 0 and every number in numbers { -result < number < result }
+
+  last = numbers.last() else return 1
+  max(above_all(numbers[..numbers.size - 1]), last.abs() + 1)
+}
