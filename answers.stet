@@ -118,15 +118,6 @@ fn PeakSum.add(edit self, peak: Peak) {
   @denominator = @denominator.mul(peak.height.denominator)
 }
 
-// Returns true if, after these answers, either option could still be the better one.
-pub fn is_open(card: Scorecard, answers: [Answer], question: Question) -> Bool {
-  require is_about(card, question), answers.all(answer => is_about(card, answer.question))
-  claim result == could_go_either_way(card, answers, question)
-
-  central_weights(card, answers + [Answer { question, choice: :first }]) is not none
-    and central_weights(card, answers + [Answer { question, choice: :second }]) is not none
-}
-
 // How much better the first option is than the second, for someone with these weights.
 pub spec fn margin(card: Scorecard, question: Question, weights: Weights) -> Int {
   card.margin(question.first, question.second, weights)

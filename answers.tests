@@ -13,6 +13,11 @@ fn said(first: Int, choice: Choice, second: Int) -> Answer {
 
 fn is_consistent(answers: [Answer]) -> Bool { central_weights(card(), answers) is not none }
 
+fn is_open(card: Scorecard, answers: [Answer], question: Question) -> Bool {
+  central_weights(card, answers + [Answer { question, choice: :first }]) is not none
+    and central_weights(card, answers + [Answer { question, choice: :second }]) is not none
+}
+
 test "with no answers, every criterion counts the same" {
   expect central_weights(card(), []) == vector.of([1, 1, 1])
 }

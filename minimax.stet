@@ -133,6 +133,15 @@ fn all_options(card: Scorecard) -> List<Int> {
   List.filled_by(card.merits.size, option => option)
 }
 
+// Whether the shortfall's weights are possible, and its rival really is that far ahead there.
+pub spec fn Shortfall.is_real(self, card: Scorecard, limits: [Vector]) -> Bool {
+  card.has(@option)
+    and card.has(@rival)
+    and is_inside(card.spans, limits, as_weights(@peak.weights))
+    and card.margin(@rival, @option, as_weights(@peak.weights)) == @peak.height.numerator.value()
+    and product(card.spans, as_weights(@peak.weights)) <= @peak.height.denominator.value()
+}
+
 // Whether the option's regret is at most this: at no weights does any rival lead it by more.
 pub spec fn is_at_most(card: Scorecard, limits: [Vector], option: Int, regret: Fraction) -> Bool {
   every rival in 0..card.merits.size { leads_by_at_most(card, limits, rival, option, regret) }

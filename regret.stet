@@ -149,10 +149,8 @@ fn advise(card: Scorecard, given: [Answer]) -> Advice? {
     return Advice { recommendation: worst.option, regret, question: none }
   }
 
-  // The rival may be better, as the regret is positive. The recommendation may be better too, or
-  // else the rival would have no more regret, and would have won the tie.
   question = Question { first: worst.option, second: worst.rival }
-  if not answers.is_open(card, given, question) { panic("the question's answer is already known") }
+  proof question_from_search(card, given, limits, as_weights(central_weights), worst, regret)
   Advice { recommendation: worst.option, regret, question }
 }
 
@@ -164,8 +162,10 @@ spec fn is_sound(card: Scorecard, given: [Answer], advice: Advice) -> Bool {
     and (every option in 0..card.merits.size { is_floor(card, given, option, advice.regret) })
     and is_undominated(card, given, advice.recommendation)
     and match advice.question {
-      some(question) =>
-        advice.regret.numerator.value() > 0 and could_go_either_way(card, given, question)
+      some(question) => advice.regret.numerator.value() > 0
+        and question.first == advice.recommendation
+        and may_lead_by(card, given, question.second, question.first, advice.regret)
+        and could_go_either_way(card, given, question)
       none => advice.regret.numerator.value() == 0
     }
 }
@@ -200,6 +200,22 @@ spec fn is_promise(card: Scorecard, given: [Answer], option: Int, regret: Fracti
         covers(regret, card.margin(rival, option, weights), product(card.spans, weights))
       }
     }
+  }
+}
+
+// Whether the rival leads the option by the whole regret, at some weights that the answers allow.
+spec fn may_lead_by(
+  card: Scorecard,
+  given: [Answer],
+  rival: Int,
+  option: Int,
+  regret: Fraction,
+) -> Bool {
+  any weights: Weights {
+    nearly_fits(card, given, weights)
+      and not weights.is_zero()
+      and card.margin(rival, option, weights) * regret.denominator.value()
+        >= regret.numerator.value() * product(card.spans, weights)
   }
 }
 

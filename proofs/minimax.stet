@@ -7,15 +7,6 @@ spec fn lists_all(card: Scorecard, options: [Int]) -> Bool {
     and every option in 0..card.merits.size { options.has(option) }
 }
 
-// Whether the shortfall's weights are possible, and its rival really is that far ahead there.
-spec fn Shortfall.is_real(self, card: Scorecard, limits: [Vector]) -> Bool {
-  card.has(@option)
-    and card.has(@rival)
-    and is_inside(card.spans, limits, as_weights(@peak.weights))
-    and card.margin(@rival, @option, as_weights(@peak.weights)) == @peak.height.numerator.value()
-    and product(card.spans, as_weights(@peak.weights)) <= @peak.height.denominator.value()
-}
-
 spec fn Shortfall.shows_at_least(self, card: Scorecard, option: Int, regret: Fraction) -> Bool {
   regret.numerator.value() * @peak.height.denominator.value()
     <= card.margin(@rival, option, as_weights(@peak.weights)) * regret.denominator.value()

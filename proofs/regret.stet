@@ -118,3 +118,24 @@ proof fn winner_is_undominated(
     }
   }
 }
+
+// The rival may be better, as the regret is positive. So the recommendation may be better too.
+proof fn question_from_search(
+  card: Scorecard,
+  given: [Answer],
+  limits: [Vector],
+  center: Weights,
+  worst: minimax.Shortfall,
+  regret: Fraction,
+) {
+  require are_limits_of(card, given, limits), fits(card, given, center)
+  require worst.is_real(card, limits), is_undominated(card, given, worst.option)
+  require no_more(regret, worst.peak.height), regret.numerator.value() > 0
+  claim may_lead_by(card, given, worst.rival, worst.option, regret)
+  claim could_go_either_way(card, given, Question { first: worst.option, second: worst.rival })
+
+  border = as_weights(worst.peak.weights)
+  prove nearly_fits(card, given, border) and card.margin(worst.rival, worst.option, border) > 0
+  prove not border.is_zero()
+  answers.lead_on_border(card, given, center, border, worst.rival, worst.option)
+}
