@@ -87,6 +87,9 @@ pub fn Chooser.answer(edit self, question: Question, choice: Choice) fails Rejec
     fails :contradiction
   }
 
+  // Whatever is asked, every answer to it is accepted.
+  claim if old @advice.question == question { succeeds }
+
   claim if fails { identical(self, old self) }
   claim if succeeds {
     @answers == with_it and @criteria == old @criteria and @options == old @options
@@ -94,6 +97,10 @@ pub fn Chooser.answer(edit self, question: Question, choice: Choice) fails Rejec
 
   // The recommendation's regret never rises.
   claim no_more(@advice.regret, old @advice.regret)
+
+  prove if @advice.question == question { are_consistent(@card, with_it) } by {
+    answers.open_question_takes_any_answer(@card, @answers, question, choice)
+  }
 
   if not is_about(@card, question) { fail :unknown_option }
   given = @answers + [Answer { question, choice }]

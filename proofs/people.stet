@@ -54,6 +54,51 @@ pub proof fn lead_past_center(
   prove card.margin(option, other, person) > 0
 }
 
+// Between two people who disagree, there's one who likes both options equally.
+proof fn tie_between(
+  card: Scorecard,
+  answers: [Answer],
+  question: Question,
+  ahead: Weights,
+  behind: Weights,
+) {
+  require fits(card, answers, ahead), margin(card, question, ahead) > 0
+  require fits(card, answers, behind), margin(card, question, behind) < 0
+  claim are_consistent(card, answers + [Answer { question, choice: :equal }])
+
+  p = -margin(card, question, behind)
+  q = margin(card, question, ahead)
+  person = vector.blended(p, ahead, q, behind)
+  margin_is_linear(card, person, p, ahead, q, behind)
+  prove fits(card, answers, person)
+  prove fits(card, answers + [Answer { question, choice: :equal }], person)
+}
+
+pub proof fn open_question_takes_any_answer(
+  card: Scorecard,
+  answers: [Answer],
+  question: Question,
+  choice: Choice,
+) {
+  require could_go_either_way(card, answers, question)
+  claim are_consistent(card, answers + [Answer { question, choice }])
+
+  prove every ahead: Weights {
+    every behind: Weights {
+      if fits(card, answers, ahead)
+          and margin(card, question, ahead) > 0
+          and fits(card, answers, behind)
+          and margin(card, question, behind) < 0 {
+        are_consistent(card, answers + [Answer { question, choice }])
+      }
+    }
+  } by {
+    tie_between(card, answers, question, ahead, behind)
+    prove fits(card, answers + [Answer { question, choice: :first }], ahead)
+    prove fits(card, answers + [Answer { question, choice: :second }], behind)
+  }
+}
+
 spec fn above_all(numbers: [Int]) -> Int {
   claim result > 0 and every number in numbers { -result < number < result }
 
