@@ -25,7 +25,7 @@ pub fn is_about(card: Scorecard, question: Question) -> Bool {
 // Returns the weights that agree with the answers, along with their borders, where a preference
 // narrows to a tie. A linear program needs those, and they don't change how high a regret can get.
 pub fn region_of(card: Scorecard, answers: [Answer]) -> Region {
-  require answers.all(answer => is_about(card, answer.question))
+  proved require answers.all(answer => is_about(card, answer.question))
   claim result.spans == card.spans
   claim every weights: Weights {
     is_inside(card.spans, result.limits, weights) == nearly_fits(card, answers, weights)
@@ -51,7 +51,7 @@ pub fn region_of(card: Scorecard, answers: [Answer]) -> Region {
 // each criterion that can have any weight. So the result is only on a border if the whole region
 // is.
 pub fn central_weights(card: Scorecard, answers: [Answer]) -> Vector? {
-  require answers.all(answer => is_about(card, answer.question))
+  proved require answers.all(answer => is_about(card, answer.question))
   claim if result is some(weights) {
     is_interior(card, answers, as_weights(weights))
   } else {

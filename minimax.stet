@@ -2,6 +2,7 @@
 
 part proofs/minimax
 
+import big { Integer }
 import ./lp/fraction { Fraction, covers, no_more }
 import ./lp/region { Peak, Region, is_inside }
 import ./lp/vector { Vector, Weights, as_weights, product }
@@ -121,14 +122,18 @@ fn ranked(card: Scorecard, weights: Vector) -> List<Int> {
     }
   }
 
-  worths = card.merits.map(merits => vector.dot(merits, weights))
-  var options = all_options(card)
-  options.sort_with((a, b) => worths[a].compare(worths[b]) > 0)
-  options
+  var rated = List.filled_by(card.merits.size, option => {
+    Rated { option, worth: vector.dot(card.merits[option], weights) }
+  })
+
+  rated.sort_with((a, b) => a.worth.compare(b.worth) > 0)
+  rated.map(each => each.option)
 }
 
+type Rated { option: Int, worth: Integer }
+
 fn all_options(card: Scorecard) -> List<Int> {
-  claim lists_all(card, result) and every at, option in result { option == at }
+  claim lists_all(card, result)
 
   List.filled_by(card.merits.size, option => option)
 }

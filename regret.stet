@@ -3,6 +3,8 @@
 
 pub module
 
+must only panic explicitly
+
 part proofs/regret
 
 import ./answers { are_consistent, could_go_either_way, fits, is_about, may_prefer, nearly_fits }
@@ -70,6 +72,7 @@ pub fn Chooser.new(take criteria: List<Criterion>, take options: List<Option>) -
   }
 
   card = Scorecard(criteria, options)
+  prove fits(card, [], Weights { items: card.spans.map(_ => 1) })  // So the next line can't panic.
   advice = advise(card, []) else panic("any weights agree with no answers")
   Chooser { criteria, options, answers: [], advice, card }
 }
@@ -128,6 +131,7 @@ pub fn Chooser.regret_of(self, option: Int) -> Fraction? {
 
 // Returns none if the answers contradict each other.
 fn advise(card: Scorecard, given: [Answer]) -> Advice? {
+  proved require given.all(answer => is_about(card, answer.question))
   claim (result is not none) == are_consistent(card, given)
   claim if result is some(advice) { is_sound(card, given, advice) }
   claim if result is some(advice) {

@@ -10,13 +10,15 @@ import ./vector { Vector, Weights, as_weights, product }
 
 // The weights that are 0 or more, and have limit · weights >= 0 for each limit.
 pub type Region { pub readonly spans: Vector, pub readonly limits: List<Vector>, tableau: Tableau }
-  where limits.all(limit => limit.size == spans.size)
+  claim every limit in @limits { limit.size == @spans.size }
+  claim @tableau.width() == @spans.size
 
 // The height is (objective · weights) / denominator, and the weights' total is no more than that
 // denominator. It's 0 if the objective is nowhere positive.
 pub data Peak { weights: Vector, height: Fraction }
 
 pub fn Region.new(take spans: Vector, take limits: List<Vector>) -> Region {
+  proved require spans.all(span => span.sign() > 0), limits.all(limit => limit.size == spans.size)
   claim result.spans == old spans and result.limits == old limits
 
   Region { tableau: Tableau.new(spans, limits), spans, limits }

@@ -18,13 +18,16 @@ pub type Tableau {
   nonbasic: List<Size>,
   denominator: Integer,
 }
+  claim @rows.size > 0 and @basic.size == @rows.size
+  claim every row in @rows { row.size == @nonbasic.size + 1 }
 
 // The optimum is at point / denominator. The multipliers solve the dual program, times the same
 // denominator, and there's one for each limit.
 pub data Solution { point: Vector, multipliers: Vector, denominator: Integer }
 
 pub fn Tableau.new(spans: [Integer], limits: [Vector]) -> Tableau {
-  require spans.all(span => span.sign() > 0), limits.all(limit => limit.size == spans.size)
+  proved require spans.all(span => span.sign() > 0), limits.all(limit => limit.size == spans.size)
+  claim result.width() == spans.size
 
   var rows = limits.map(limit => limit + vector.of([0]))
   rows.push(spans.map(span => span.neg()) + vector.of([1]))
@@ -36,9 +39,13 @@ pub fn Tableau.new(spans: [Integer], limits: [Vector]) -> Tableau {
   }
 }
 
+// The number of items in x.
+pub spec fn Tableau.width(self) -> Int { @nonbasic.size }
+
 // Each call starts from the corner where the last one ended, which is usually near the answer.
 pub fn Tableau.maximize(edit self, objective: [Integer]) -> Solution {
   require objective.size == @nonbasic.size
+  claim @width() == (old self).width()
 
   var gains = @as_row(objective)
   while @entering_column(gains) is some(column) { @pivot(@leaving_row(column), column, edit gains) }
@@ -48,6 +55,9 @@ pub fn Tableau.maximize(edit self, objective: [Integer]) -> Solution {
 
 // Rewrites an objective in terms of the nonbasic variables.
 fn Tableau.as_row(self, objective: [Integer]) -> Vector {
+  proved require objective.size == @width()
+  claim result.size == @width() + 1
+
   var gains = vector.zeros(objective.size + 1)
   for column, variable in @nonbasic {
     if variable < objective.size { gains[column] = objective[variable].mul(@denominator) }
@@ -65,6 +75,9 @@ fn Tableau.as_row(self, objective: [Integer]) -> Vector {
 // Every limit passes through x = 0, so many pivots gain nothing. This function and the next choose
 // the lowest variable that qualifies (Bland's rule), which keeps such pivots from cycling.
 fn Tableau.entering_column(self, gains: [Integer]) -> Size? {
+  proved require gains.size == @width() + 1
+  claim if result is some(column) { column < @width() }
+
   var best: Size? = none
   for column, variable in @nonbasic {
     if gains[column].sign() <= 0 { continue }
@@ -77,6 +90,9 @@ fn Tableau.entering_column(self, gains: [Integer]) -> Size? {
 
 // Returns the row whose variable reaches 0 first as the column's variable grows.
 fn Tableau.leaving_row(self, column: Size) -> Size {
+  proved require column < @width()
+  claim result < @rows.size
+
   var best: Size? = none
   for row in 0..@rows.size {
     if @rows[row][column].sign() >= 0 { continue }
@@ -88,6 +104,8 @@ fn Tableau.leaving_row(self, column: Size) -> Size {
 }
 
 fn Tableau.leaves_before(self, a: Size, b: Size, column: Size) -> Bool {
+  proved require a < @rows.size, b < @rows.size, column < @width()
+
   // This compares the ratios value / -rate by cross-multiplying. Both rates are negative.
   value = @nonbasic.size
   order = @rows[b][value].mul(@rows[a][column]).compare(@rows[a][value].mul(@rows[b][column]))
@@ -96,6 +114,9 @@ fn Tableau.leaves_before(self, a: Size, b: Size, column: Size) -> Bool {
 
 // Swaps a basic variable with a nonbasic one.
 fn Tableau.pivot(edit self, row: Size, column: Size, edit gains: Vector) {
+  proved require row < @rows.size, column < @width(), gains.size == @width() + 1
+  claim @width() == (old self).width() and gains.size == old gains.size
+
   pivot_row = copy @rows[row]
   for at in 0..@rows.size {
     if at != row { substitute(edit @rows[at], pivot_row, column, @denominator) }
@@ -109,6 +130,9 @@ fn Tableau.pivot(edit self, row: Size, column: Size, edit gains: Vector) {
 
 // Replaces the column's variable in a row by what the pivot row says that it equals.
 fn substitute(edit row: Vector, pivot_row: [Integer], column: Size, denominator: Integer) {
+  proved require column < row.size, pivot_row.size == row.size
+  claim row.size == old row.size
+
   for at in 0..row.size {
     if at == column { continue }
     minor = row[column].mul(pivot_row[at]).sub(row[at].mul(pivot_row[column]))
@@ -122,6 +146,8 @@ fn substitute(edit row: Vector, pivot_row: [Integer], column: Size, denominator:
 }
 
 fn Tableau.solution(self, gains: [Integer]) -> Solution {
+  proved require gains.size == @width() + 1
+
   size = @nonbasic.size
   var point = vector.zeros(size), multipliers = vector.zeros(@rows.size - 1)
   for row, variable in @basic {
