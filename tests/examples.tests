@@ -1,6 +1,6 @@
 // Small cases that were worked out by hand, through the package's public names.
 
-import regret { Advice, Chooser, Criterion, Fraction, Option, Question }
+import regret { Advice, Chooser, Criterion, Fraction, Option, Question, Rejection, SetupError }
 
 const criteria: List<Criterion> = [
   Criterion { name: "price", better: :lower },
@@ -113,3 +113,11 @@ test "a lead that a float would lose still gets its question" {
 }
 
 test "a table with no options is refused" { expect Chooser(criteria, []) fails :no_options }
+
+test "each failure says what's wrong" {
+  expect "{SetupError.no_criteria}" == "there are no criteria"
+  expect "{SetupError.no_options}" == "there are no options"
+  expect "{SetupError.wrong_score_count(2)}" == "option 2 doesn't have one score for each criterion"
+  expect "{Rejection.unknown_option}" == "there's no such option"
+  expect "{Rejection.contradiction}" == "no priorities agree with that answer and the earlier ones"
+}

@@ -74,6 +74,17 @@ test "a truthful person ends up with their best option" (
   _ = interview(options, random_person(edit rng, criteria, levels.count))
 }
 
+// Many criteria make the simplex method's numbers far longer than an Int, and few levels make it
+// pivot on the spot.
+test "long and wide tables are seen through to the best option" {
+  set_time_limit(120s)
+  (count, criteria) = each((300, 4), (15, 14))
+  levels = each(Levels.all)
+  var rng = random.new(1)
+  options = random_options(edit rng, count, criteria, levels.count)
+  _ = interview(options, random_person(edit rng, criteria, levels.count))
+}
+
 // A knockout would take 39. These questions take from 4 to 12, depending on the person.
 test "finding the best of 40 options takes under 10 questions on average" {
   var rng = random.new(1), questions = 0

@@ -42,3 +42,11 @@ test "a criterion that counts for nothing doesn't tip a tie between the others" 
   chooser.answer(Question { first: 2, second: 3 }, :equal)
   expect_tie(chooser, winner: 0, loser: 1)
 }
+
+test "a tie doesn't go to an option that the answers show to be no better" {
+  // Both trail by 1 if only the last criterion counts. Option 0 wins on the scores alone.
+  var chooser = chooser_for([[0, 1, 0], [1, 0, 0], [0, 0, 1]])
+  expect_tie(chooser, winner: 0, loser: 1)
+  chooser.answer(Question { first: 0, second: 1 }, :second)
+  expect_tie(chooser, winner: 1, loser: 0)
+}
