@@ -80,7 +80,6 @@ fn Region.rules_out_more(
   if multipliers.size != @limits.size or not vector.is_nonnegative(multipliers) { return false }
   var remainder = vector.combined(height.numerator, @spans, height.denominator.neg(), objective)
   for at, limit in @limits {
-    invariant remainder.size == @spans.size
     invariant every weights: Weights {
       if is_inside(@spans, @limits, weights) {
         product(remainder, weights)

@@ -166,7 +166,4 @@ pub proof fn product_with_unit(unit: [Integer], position: Int, weights: Weights)
 
   about is_unit(unit, position), product(unit, weights)
   claim product(unit, weights) == weights.items[position]
-  prove every n in 0..=unit.size {
-    product_up_to(unit, weights, n) == if n > position { weights.items[position] } else { 0 }
-  }
 }

@@ -19,7 +19,6 @@ pub proof fn lead_on_border(
   person = vector.blended(scale, border, 1, center)
   margin_is_linear(card, person, scale, border, 1, center)
   prove fits(card, answers, person)
-  prove card.margin(option, other, person) > 0
 }
 
 // If an option trails somewhere but not at the center, it leads just past the center, on the far
@@ -41,17 +40,11 @@ pub proof fn lead_past_center(
   scale = max(above_all(behind.items), above_all(margins))
   person = vector.blended(scale, center, -1, behind)
   margin_is_linear(card, person, scale, center, -1, behind)
-  prove every at, answer in answers {
-    margins[at] == margin(card, answer.question, behind) and -scale < margins[at] < scale
-  }
 
   prove every answer in answers { agrees(card, answer, person) }
   prove every at, weight in center.items {
     if weight > 0 { person.items[at] > 0 } else { person.items[at] == 0 }
   }
-
-  prove fits(card, answers, person)
-  prove card.margin(option, other, person) > 0
 }
 
 // Between two people who disagree, there's one who likes both options equally.
@@ -71,7 +64,6 @@ proof fn tie_between(
   person = vector.blended(p, ahead, q, behind)
   margin_is_linear(card, person, p, ahead, q, behind)
   prove fits(card, answers, person)
-  prove fits(card, answers + [Answer { question, choice: :equal }], person)
 }
 
 pub proof fn open_question_takes_any_answer(
@@ -93,9 +85,10 @@ pub proof fn open_question_takes_any_answer(
       }
     }
   } by {
-    tie_between(card, answers, question, ahead, behind)
+    // Each of the three answers has someone who'd give it.
     prove fits(card, answers + [Answer { question, choice: :first }], ahead)
-    prove fits(card, answers + [Answer { question, choice: :second }], behind)
+      and fits(card, answers + [Answer { question, choice: :second }], behind)
+    tie_between(card, answers, question, ahead, behind)
   }
 }
 

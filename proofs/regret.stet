@@ -135,7 +135,5 @@ proof fn question_from_search(
   claim could_go_either_way(card, given, Question { first: worst.option, second: worst.rival })
 
   border = as_weights(worst.peak.weights)
-  prove nearly_fits(card, given, border) and card.margin(worst.rival, worst.option, border) > 0
-  prove not border.is_zero()
   answers.lead_on_border(card, given, center, border, worst.rival, worst.option)
 }
