@@ -67,17 +67,27 @@ These are from one run of bench/main.stet, on random scores:
 Many options and many criteria together are slow: with 1,000 options and 12 criteria, the slowest of the first 50 answers took 2.6 s.
 
 ## What's proved
-These hold for every call that returns. They rest on two things that are checked on every call, and not proved: that the simplex method's answer is the optimum, and that the chosen question is still open. If either check failed, the call would panic.
+These hold for every call that returns.
 - At any weights that agree with the answers, the recommendation trails no option by more than its regret. Nothing smaller could be promised of any option, counting the borderline weights at which a preference becomes a tie. `regret_of` gives the smallest such promise for its option.
 - The recommendation's regret never rises after an answer.
+- An option is never recommended when another is sure to be as good, and may be better.
+- A tie for the least regret goes to the option that's worth most at the central weights, and then to the one that's listed first. Those weights agree with every answer, and give something to each criterion that can have any. That they're the average that NOTES.md describes is only tested.
 - A question is only asked if two people could give all the earlier answers, and then prefer opposite options. So no pair is asked about twice.
+- The question sets the recommendation against a rival that could beat it by the whole regret, again counting borderline weights. All three answers to it are accepted.
 - An answer about known options is accepted exactly when some weights agree with it and all the earlier ones. A rejected answer changes nothing.
 - There's a question exactly when the regret is above 0. When there's none, no option is better than the recommendation at any weights that agree with the answers.
+- A new Chooser with the same criteria and options accepts an old one's answers, given in the same order, and is then identical to it, advice and all. That's within one version of this package.
+
+It's also proved that no index in the package's own code is out of range.
+
+## What's checked on every call
+The simplex method isn't proved. Each optimum that it finds is checked against its dual before anything uses it, and it's proved that only a true optimum passes. Putting a regret in lowest terms checks that its divisions are exact. The call would panic if either check failed, or if the simplex method found no pivot or a pivot of 0.
 
 ## What's only tested
-- That calls finish, and don't panic. This is tried on generated tables full of ties, on extreme scores, and on careless answers.
-- That a tie in regret never goes to an option when another is sure to be as good and may be better.
-- That the question names the strongest rival, that few questions are needed, and that a criterion's unit makes no difference.
+- That calls finish, and reach none of those panics. This is tried on generated tables full of ties, on extreme scores, on careless answers, and on tables of 300 options or 14 criteria.
+- That each extreme counts the same in the central weights.
+- That few questions are needed, and that a criterion's unit makes no difference.
 - That a regret is in lowest terms, and how it's printed or turned into a float.
+- Which failure a bad table gets, and the failures' messages.
 
-The tests also compare the advice and every rejection with a slow model for three criteria, which solves no linear programs.
+The tests also compare the advice, the ties and every rejection with a slow model that solves no linear programs, for 1 to 6 criteria and up to 30 options.
