@@ -90,4 +90,4 @@ The simplex method isn't proved. Each optimum that it finds is checked against i
 - That a regret is in lowest terms, and how it's printed or turned into a float.
 - Which failure a bad table gets, and the failures' messages.
 
-The tests also compare the advice, the ties and every rejection with a slow model that solves no linear programs, for 1 to 6 criteria and up to 30 options.
+The tests also compare the advice, the ties and every rejection with a slow model that solves no linear programs, for 1 to 6 criteria and up to 30 options. test/import.sh runs the example above from a separate project.

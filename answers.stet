@@ -24,8 +24,9 @@ pub fn is_about(card: Scorecard, question: Question) -> Bool {
 
 // Returns the weights that agree with the answers, along with their borders, where a preference
 // narrows to a tie. A linear program needs those, and they don't change how high a regret can get.
+// allow(slow-guard): It goes through the answers anyway.
 pub fn region_of(card: Scorecard, answers: [Answer]) -> Region {
-  proved require answers.all(answer => is_about(card, answer.question))
+  require answers.all(answer => is_about(card, answer.question))
   claim result.spans == card.spans
   claim every weights: Weights {
     is_inside(card.spans, result.limits, weights) == nearly_fits(card, answers, weights)
@@ -51,7 +52,7 @@ pub fn region_of(card: Scorecard, answers: [Answer]) -> Region {
 // each criterion that can have any weight. So the result is only on a border if the whole region
 // is.
 pub fn central_weights(card: Scorecard, answers: [Answer]) -> Vector? {
-  proved require answers.all(answer => is_about(card, answer.question))
+  require answers.all(answer => is_about(card, answer.question))
   claim if result is some(weights) {
     is_interior(card, answers, as_weights(weights))
   } else {
@@ -72,6 +73,9 @@ pub fn central_weights(card: Scorecard, answers: [Answer]) -> Vector? {
 
   for criterion in 0..card.spans.size {
     invariant nearly_fits(card, answers, as_weights(sum.weights))
+
+    // The prover can find this one by itself, but only slowly.
+    invariant every answer in answers { agrees(card, answer, as_weights(sum.weights)) }
     invariant every earlier in 0..criterion {
       sum.weights[earlier].value() > 0 or is_ignored(card, answers, earlier)
     }

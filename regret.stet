@@ -130,8 +130,9 @@ pub fn Chooser.regret_of(self, option: Int) -> Fraction? {
 }
 
 // Returns none if the answers contradict each other.
+// allow(slow-guard): It costs little, and every importer would have to prove a `proved require`.
 fn advise(card: Scorecard, given: [Answer]) -> Advice? {
-  proved require given.all(answer => is_about(card, answer.question))
+  require given.all(answer => is_about(card, answer.question))
   claim (result is not none) == are_consistent(card, given)
   claim if result is some(advice) { is_sound(card, given, advice) }
   claim if result is some(advice) {

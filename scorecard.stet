@@ -100,7 +100,7 @@ pub fn Scorecard.lead(self, option: Int, other: Int) -> Vector {
 
 // How much more one option is worth than another, to someone with these weights.
 pub spec fn Scorecard.margin(self, option: Int, other: Int, weights: Weights) -> Int {
-  if not @has(option) or not @has(other) { return 0 }
+  if not (0 <= option < @merits.size and 0 <= other < @merits.size) { return 0 }
   product(@merits[option], weights) - product(@merits[other], weights)
 }
 

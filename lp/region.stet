@@ -17,8 +17,9 @@ pub type Region { pub readonly spans: Vector, pub readonly limits: List<Vector>,
 // denominator. It's 0 if the objective is nowhere positive.
 pub data Peak { weights: Vector, height: Fraction }
 
+// allow(slow-guard): It costs little, and every importer would have to prove a `proved require`.
 pub fn Region.new(take spans: Vector, take limits: List<Vector>) -> Region {
-  proved require spans.all(span => span.sign() > 0), limits.all(limit => limit.size == spans.size)
+  require spans.all(span => span.sign() > 0), limits.all(limit => limit.size == spans.size)
   claim result.spans == old spans and result.limits == old limits
 
   Region { tableau: Tableau.new(spans, limits), spans, limits }

@@ -26,7 +26,7 @@ pub type Tableau {
 pub data Solution { point: Vector, multipliers: Vector, denominator: Integer }
 
 pub fn Tableau.new(spans: [Integer], limits: [Vector]) -> Tableau {
-  proved require spans.all(span => span.sign() > 0), limits.all(limit => limit.size == spans.size)
+  require spans.all(span => span.sign() > 0), limits.all(limit => limit.size == spans.size)
   claim result.width() == spans.size
 
   var rows = limits.map(limit => limit + vector.of([0]))
@@ -40,7 +40,7 @@ pub fn Tableau.new(spans: [Integer], limits: [Vector]) -> Tableau {
 }
 
 // The number of items in x.
-pub spec fn Tableau.width(self) -> Int { @nonbasic.size }
+pub fn Tableau.width(self) -> Size { @nonbasic.size }
 
 // Each call starts from the corner where the last one ended, which is usually near the answer.
 pub fn Tableau.maximize(edit self, objective: [Integer]) -> Solution {
@@ -55,7 +55,7 @@ pub fn Tableau.maximize(edit self, objective: [Integer]) -> Solution {
 
 // Rewrites an objective in terms of the nonbasic variables.
 fn Tableau.as_row(self, objective: [Integer]) -> Vector {
-  proved require objective.size == @width()
+  require objective.size == @width()
   claim result.size == @width() + 1
 
   var gains = vector.zeros(objective.size + 1)
@@ -75,7 +75,7 @@ fn Tableau.as_row(self, objective: [Integer]) -> Vector {
 // Every limit passes through x = 0, so many pivots gain nothing. This function and the next choose
 // the lowest variable that qualifies (Bland's rule), which keeps such pivots from cycling.
 fn Tableau.entering_column(self, gains: [Integer]) -> Size? {
-  proved require gains.size == @width() + 1
+  require gains.size == @width() + 1
   claim if result is some(column) { column < @width() }
 
   var best: Size? = none
@@ -90,7 +90,7 @@ fn Tableau.entering_column(self, gains: [Integer]) -> Size? {
 
 // Returns the row whose variable reaches 0 first as the column's variable grows.
 fn Tableau.leaving_row(self, column: Size) -> Size {
-  proved require column < @width()
+  require column < @width()
   claim result < @rows.size
 
   var best: Size? = none
@@ -104,7 +104,7 @@ fn Tableau.leaving_row(self, column: Size) -> Size {
 }
 
 fn Tableau.leaves_before(self, a: Size, b: Size, column: Size) -> Bool {
-  proved require a < @rows.size, b < @rows.size, column < @width()
+  require a < @rows.size, b < @rows.size, column < @width()
 
   // This compares the ratios value / -rate by cross-multiplying. Both rates are negative.
   value = @nonbasic.size
@@ -114,7 +114,7 @@ fn Tableau.leaves_before(self, a: Size, b: Size, column: Size) -> Bool {
 
 // Swaps a basic variable with a nonbasic one.
 fn Tableau.pivot(edit self, row: Size, column: Size, edit gains: Vector) {
-  proved require row < @rows.size, column < @width(), gains.size == @width() + 1
+  require row < @rows.size, column < @width(), gains.size == @width() + 1
   claim @width() == (old self).width() and gains.size == old gains.size
 
   pivot_row = copy @rows[row]
@@ -130,7 +130,7 @@ fn Tableau.pivot(edit self, row: Size, column: Size, edit gains: Vector) {
 
 // Replaces the column's variable in a row by what the pivot row says that it equals.
 fn substitute(edit row: Vector, pivot_row: [Integer], column: Size, denominator: Integer) {
-  proved require column < row.size, pivot_row.size == row.size
+  require column < row.size, pivot_row.size == row.size
   claim row.size == old row.size
 
   for at in 0..row.size {
@@ -146,7 +146,7 @@ fn substitute(edit row: Vector, pivot_row: [Integer], column: Size, denominator:
 }
 
 fn Tableau.solution(self, gains: [Integer]) -> Solution {
-  proved require gains.size == @width() + 1
+  require gains.size == @width() + 1
 
   size = @nonbasic.size
   var point = vector.zeros(size), multipliers = vector.zeros(@rows.size - 1)

@@ -91,7 +91,7 @@ proof fn winner_is_undominated(
   option: Int,
   regret: Fraction,
 ) {
-  require card.has(option), answers.is_interior(card, given, as_weights(center))
+  require 0 <= option < card.merits.size, answers.is_interior(card, given, as_weights(center))
   require is_promise(card, given, option, regret), wins_ties(card, given, center, option, regret)
   claim is_undominated(card, given, option)
 
