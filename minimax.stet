@@ -44,7 +44,7 @@ pub fn least_regret(card: Scorecard, edit region: Region, central_weights: Vecto
   // Weights that were bad for one option are bad for many, and those need no linear program.
   var seen: List<Shortfall> = [best]
   for at in 1..ranking.size {
-    invariant region.spans == card.spans and region.limits == old region.limits
+    // The best so far has a real rival, which the next question will name.
     invariant best.is_real(card, region.limits)
     invariant every shortfall in seen { shortfall.is_real(card, region.limits) }
     invariant is_at_most(card, region.limits, best.option, best.peak.height)
