@@ -101,6 +101,20 @@ test "someone may care only for a criterion on which all options tie" {
   expect chooser.advice.regret.is_zero()
 }
 
+test "a criterion on which all options tie doesn't excuse a contradiction" {
+  var chooser = Chooser(criteria + [Criterion { name: "warranty", better: :higher }], [
+    Option { name: "Rip-off", scores: [120, 0, 12] },
+    Option { name: "Basic", scores: [20, 0, 12] },
+    Option { name: "Deluxe", scores: [120, 10, 12] },
+    Option { name: "Middling", scores: [50, 6, 12] },
+  ])
+
+  // Whoever likes Basic as much as Deluxe likes Middling better than both.
+  chooser.answer(versus(1, 2), :equal)
+  expect chooser.answer(versus(1, 3), :equal) fails :contradiction
+  expect chooser.advice == advice(3, Fraction(0, 1), none)
+}
+
 test "a lead that a float would lose still gets its question" {
   top = Int.max_value()
   chooser = Chooser(criteria, [
