@@ -104,6 +104,24 @@ pub spec fn Scorecard.margin(self, option: Int, other: Int, weights: Weights) ->
   product(@merits[option], weights) - product(@merits[other], weights)
 }
 
+// Whether the options aren't all the same on this criterion.
+pub spec fn Scorecard.differs_on(self, criterion: Int) -> Bool {
+  0 <= criterion < @spans.size
+    and any merits in @merits { merits[criterion].value() != @merits[0][criterion].value() }
+}
+
+// Whether the options differ on some criteria, and this one is ahead of the other on all of those.
+pub spec fn Scorecard.outclasses(self, option: Int, other: Int) -> Bool {
+  0 <= option < @merits.size
+    and 0 <= other < @merits.size
+    and (any criterion in 0..@spans.size { @differs_on(criterion) })
+    and every criterion in 0..@spans.size {
+      if @differs_on(criterion) {
+        @merits[option][criterion].value() > @merits[other][criterion].value()
+      }
+    }
+}
+
 pub spec fn Scorecard.describes(self, criteria: [Criterion], options: [Option]) -> Bool {
   @merits.size == options.size
     and @spans.size == criteria.size

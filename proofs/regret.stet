@@ -28,6 +28,12 @@ pub proof fn nothing_is_asked_twice(chooser: Chooser) {
   }
 }
 
+// Whatever they've answered, nobody is recommended an option that another beats on every criterion
+// where there's a choice.
+internal proof fn outclassed_is_never_recommended(chooser: Chooser, other: Int) {
+  claim not chooser.card.outclasses(other, chooser.advice.recommendation)
+}
+
 // More answers only take weights away.
 proof fn promise_still_holds(
   card: Scorecard,

@@ -139,6 +139,26 @@ test "careless answers about extreme scores keep to the rules" (
   }
 }
 
+test "a criterion on which all options tie changes no regret and no rejection" (
+  seed: u32,
+  criteria: CriterionCount,
+  levels: Levels,
+  guesses: Guesses,
+) {
+  var rng = random.new(seed)
+  options = random_options(edit rng, 8, criteria, levels.count)
+  column = rng.below(criteria + 1)
+  var padded = copy options
+  for edit option in padded { option.scores.insert(column, 12) }
+
+  var plain = chooser_for(options), other = chooser_for(padded)
+  for (first, second, choice) in guesses {
+    plain.answer(Question { first, second }, choice) catch :contradiction {}
+    other.answer(Question { first, second }, choice) catch :contradiction {}
+    expect other.answers == plain.answers and other.advice.regret == plain.advice.regret
+  }
+}
+
 test "a choice that's resumed at any point gives the same advice" (
   seed: u32,
   criteria: CriterionCount,
