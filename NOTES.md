@@ -4,6 +4,7 @@
 The spec is silent on these. Each has the answer that the package gives today.
 - **What do the weights apply to?** An option's worth is a weighted sum of its scores, each rescaled so that the worst option's is 0 and the best option's is 1. Weights are 0 or more, and add up to 1. So a new option with an extreme score can change the recommendation.
 - **Is a preference strict?** Yes. "A over B" and then "B over A" is a contradiction, and not a tie. A person who likes two options equally has a third answer for that.
+- **Can a person care only for criteria on which all the options tie?** No, unless the options are all the same. Such a person would agree with every tie, so ties could never contradict each other, and the worst option could be recommended. The cost is that someone who really is that indifferent has a tie rejected.
 - **Can a person change their mind?** Not in place. The caller keeps an earlier copy of the chooser, or gives a new one the answers that still stand.
 
 ## Rules that must always hold
@@ -13,6 +14,7 @@ The spec is silent on these. Each has the answer that the package gives today.
 4. An answer that contradicts my earlier ones is rejected and changes nothing. Every other answer is accepted.
 5. I have a question to answer for as long as there's any regret left.
 6. I'm never recommended an option when another is sure to be as good for me, and may be better.
+7. Whatever I answer, I'm never recommended an option that another beats on every criterion on which the options differ.
 
 ## Other rules
 - When options tie for the least regret, the one that's worth most at the central weights is recommended. If that ties too, it's the one that's listed first.
@@ -20,5 +22,5 @@ The spec is silent on these. Each has the answer that the package gives today.
 - An answer that no weights agree with is a contradiction even if it's the first, as when it prefers an option that's worse at everything, or prefers an option to itself.
 - An answer that already follows from the earlier ones is accepted and recorded.
 - A question isn't asked if one option is sure to be at least as good as the other, even when a tie is still possible.
-- A person may care nothing for some criteria, but not for all. They may care only for one on which all the options tie.
+- A person may care nothing for some criteria, but not for all.
 - Names are only for the caller to show. They may be empty or repeated.

@@ -50,7 +50,7 @@ Options are referred to by their positions in the list. Scores are any Ints, in 
 A regret is an exact `Fraction`, which has `to_float()`, `is_zero()` and `is_at_most(other)`. The last questions often settle very little, so you may want to stop once `regret.is_at_most(Fraction(1, 20))`.
 
 ## How it works
-Each criterion is rescaled so that the worst option scores 0 and the best scores 1. An option's worth is a weighted sum of those scores, with unknown weights that are 0 or more and add up to 1. So a regret of 1/20 is 5% of the gap between being best and being worst at everything.
+Each criterion is rescaled so that the worst option scores 0 and the best scores 1. An option's worth is a weighted sum of those scores, with unknown weights that are 0 or more and add up to 1. So a regret of 1/20 is 5% of the gap between being best and being worst at everything. If the options differ at all, some of the weight has to be on a criterion on which they do.
 
 Each answer is a linear limit on the weights, and a linear program finds how far one option could trail another within those limits. The next question sets the recommendation against the rival that could beat it by most. All of the arithmetic is exact, so there are no tolerances.
 
@@ -70,7 +70,7 @@ Many options and many criteria together are slow: with 1,000 options and 12 crit
 These hold for every call that returns.
 - At any weights that agree with the answers, the recommendation trails no option by more than its regret. Nothing smaller could be promised of any option, counting the borderline weights at which a preference becomes a tie. `regret_of` gives the smallest such promise for its option.
 - The recommendation's regret never rises after an answer.
-- An option is never recommended when another is sure to be as good, and may be better.
+- An option is never recommended when another is sure to be as good, and may be better. Whatever the answers, it's never recommended when another beats it on every criterion on which the options differ.
 - A tie for the least regret goes to the option that's worth most at the central weights, and then to the one that's listed first. Those weights agree with every answer, and give something to each criterion that can have any. That they're the average that NOTES.md describes is only tested.
 - A question is only asked if two people could give all the earlier answers, and then prefer opposite options. So no pair is asked about twice.
 - The question sets the recommendation against a rival that could beat it by the whole regret, again counting borderline weights. All three answers to it are accepted.

@@ -90,8 +90,10 @@ pub fn central_weights(card: Scorecard, answers: [Answer]) -> Vector? {
     proof sum_keeps_agreement(card, answers, before, peak, sum)
   }
 
-  // Someone who cares about nothing would agree with any tie.
-  if sum.weights.all(weight => weight.is_zero()) { none } else { sum.weights }
+  // Someone who cares about nothing that sets the options apart would agree with any tie.
+  contested = card.contested()
+  if not contested.is_empty() and contested.all(at => sum.weights[at].is_zero()) { return none }
+  sum.weights
 }
 
 // Returns the lead of the option that was preferred, or none if the answer was a tie.
@@ -141,7 +143,7 @@ pub spec fn agrees(card: Scorecard, answer: Answer, weights: Weights) -> Bool {
 pub spec fn fits(card: Scorecard, answers: [Answer], weights: Weights) -> Bool {
   weights.items.size == card.spans.size
     and weights.has_no_negative()
-    and not weights.is_zero()
+    and card.matters_to(weights)
     and every answer in answers { agrees(card, answer, weights) }
 }
 

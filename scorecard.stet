@@ -98,6 +98,21 @@ pub fn Scorecard.lead(self, option: Int, other: Int) -> Vector {
   vector.difference(@merits[option], @merits[other])
 }
 
+// Returns the criteria on which the options differ.
+pub fn Scorecard.contested(self) -> List<Size> {
+  claim every criterion in result { @differs_on(criterion) }
+  claim every criterion in 0..@spans.size {
+    if @differs_on(criterion) { result.has(criterion) }
+  }
+
+  var contested = List<Size>()
+  for criterion, first in @merits[0] {
+    if @merits.any(merits => merits[criterion].compare(first) != 0) { contested.push(criterion) }
+  }
+
+  contested
+}
+
 // How much more one option is worth than another, to someone with these weights.
 pub spec fn Scorecard.margin(self, option: Int, other: Int, weights: Weights) -> Int {
   if not (0 <= option < @merits.size and 0 <= other < @merits.size) { return 0 }
@@ -108,6 +123,12 @@ pub spec fn Scorecard.margin(self, option: Int, other: Int, weights: Weights) ->
 pub spec fn Scorecard.differs_on(self, criterion: Int) -> Bool {
   0 <= criterion < @spans.size
     and any merits in @merits { merits[criterion].value() != @merits[0][criterion].value() }
+}
+
+// Whether some of the weight is on a criterion on which the options differ, if there is one.
+pub spec fn Scorecard.matters_to(self, weights: Weights) -> Bool {
+  (any criterion, weight in weights.items { weight > 0 and @differs_on(criterion) })
+    or every criterion in 0..@spans.size { not @differs_on(criterion) }
 }
 
 // Whether the options differ on some criteria, and this one is ahead of the other on all of those.

@@ -32,6 +32,12 @@ pub proof fn nothing_is_asked_twice(chooser: Chooser) {
 // where there's a choice.
 internal proof fn outclassed_is_never_recommended(chooser: Chooser, other: Int) {
   claim not chooser.card.outclasses(other, chooser.advice.recommendation)
+
+  if chooser.card.outclasses(other, chooser.advice.recommendation) {
+    answers.outclassed_always_trails(
+      chooser.card, chooser.answers, other, chooser.advice.recommendation,
+    )
+  }
 }
 
 // More answers only take weights away.

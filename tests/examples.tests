@@ -90,15 +90,21 @@ test "an option that's best at everything needs no question, and can't lose" {
   expect chooser.answer(versus(0, 1), each(:first, :equal)) fails :contradiction
 }
 
-test "someone may care only for a criterion on which all options tie" {
+test "nobody cares only for a criterion on which all options tie" {
   var chooser = Chooser(criteria, [
     Option { name: "Poor", scores: [10, 1] },
     Option { name: "Good", scores: [10, 9] },
   ])
 
   expect chooser.advice == advice(1, Fraction(0, 1), none)
+  expect chooser.answer(versus(0, 1), :equal) fails :contradiction
+  expect chooser.advice == advice(1, Fraction(0, 1), none)
+}
+
+test "options that are all the same can be liked equally, and no other way" {
+  var chooser = Chooser(criteria, List.filled(2, Option { name: "Only", scores: [5, 5] }))
   chooser.answer(versus(0, 1), :equal)
-  expect chooser.advice.regret.is_zero()
+  expect chooser.answer(versus(0, 1), each(:first, :second)) fails :contradiction
 }
 
 test "a criterion on which all options tie doesn't excuse a contradiction" {

@@ -60,6 +60,9 @@ fn Model.after(self, question: Question, choice: Choice) -> Model? {
     return none
   }
 
+  // If the options differ at all, a person cares about one of the differences.
+  differ = @options.any(option => option.sum() > 0)
+  if differ and @options.all(option => times(option, middle) == 0) { return none }
   model
 }
 
