@@ -4,7 +4,7 @@ import random
 import regret { Choice, Chooser, Criterion, Option, Question }
 
 // A weight is per point of score, and may be 0.
-type Person { weights: List<Int> }
+pub data Person { weights: List<Int> }
 
 fn Person.worth(self, option: Option) -> Int {
   var total = 0
@@ -35,7 +35,7 @@ fn chooser_for(options: [Option]) -> Chooser {
 }
 
 // Asks until there's no question left, and returns how many it took.
-fn interview(options: [Option], person: Person) -> Int {
+pub fn interview(options: [Option], person: Person) -> Int {
   var chooser = chooser_for(options)
   while chooser.advice.question is some(question) {
     expect not chooser.answers.any(answer => is_same_pair(answer.question, question))
