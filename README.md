@@ -85,6 +85,7 @@ The simplex method isn't proved. Each optimum that it finds is checked against i
 
 ## What's only tested
 - That calls finish, and reach none of those panics. This is tried on generated tables full of ties, on extreme scores, on careless answers, and on tables of 300 options or 14 criteria.
+- That calls are quick, which is tried on ranges of 6,000 trade-offs or more, where no option is plainly worse than another.
 - That each extreme counts the same in the central weights.
 - That few questions are needed, and that a criterion's unit makes no difference.
 - That a regret is in lowest terms, and how it's printed or turned into a float.

@@ -41,49 +41,55 @@ pub fn least_regret(card: Scorecard, edit region: Region, central_weights: Vecto
   ranking = ranked(card, central_weights)
   var best = search_rivals(card, edit region, ranking[0], ranking, none)
 
-  // Weights that were bad for one option are bad for many, and those need no linear program.
-  var seen: List<Shortfall> = [best]
-  for at in 1..ranking.size {
+  // Weights that are bad for one option are bad for many, so each search puts a floor under every
+  // option's regret. The option with the lowest floor is searched next, since going down the
+  // ranking could find a slightly better one at every step, and so search them all.
+  var floors = List.filled(ranking.size, Fraction(0, 1)), latest = best
+  loop {
     // The best so far has a real rival, which the next question will name.
-    invariant best.is_real(card, region.limits)
-    invariant every shortfall in seen { shortfall.is_real(card, region.limits) }
+    invariant best.is_real(card, region.limits) and latest.is_real(card, region.limits)
     invariant is_at_most(card, region.limits, best.option, best.peak.height)
-    invariant every earlier in ranking[..at] {
-      is_at_least(card, region.limits, earlier, best.peak.height)
+    invariant floors.size == ranking.size
+    invariant every at, option in ranking { is_at_least(card, region.limits, option, floors[at]) }
+    invariant latest == best or every at, option in ranking {
+      if option == best.option { no_more(best.peak.height, floors[at]) }
     }
 
-    invariant ranking[..at].has(best.option)
-    invariant every earlier in ranking[..at] {
-      if is_at_most(card, region.limits, earlier, best.peak.height) {
-        wins_tie(card, as_weights(central_weights), best.option, earlier)
-      }
+    floors = List.filled_by(ranking.size, at => latest.raised_floor(card, ranking[at], floors[at]))
+    lowest = fraction.find_least(floors)
+    if ranking[lowest] == best.option {
+      proof lowest_floor_wins(
+        card,
+        region.limits,
+        as_weights(central_weights),
+        ranking,
+        floors,
+        lowest,
+        best.peak.height,
+      )
+      return best
     }
 
-    option = ranking[at]
-    if seen.any(shortfall => shortfall.rules_out(card, option, best.peak.height)) { continue }
-    shortfall = search_rivals(card, edit region, option, ranking, best.peak.height)
-    if not best.peak.height.is_at_most(shortfall.peak.height) { best = shortfall }
-    seen.push(shortfall)
+    latest = search_rivals(card, edit region, ranking[lowest], ranking, best.peak.height)
+    if latest.peak.height.is_at_most(best.peak.height) { best = latest }
   }
-
-  best
 }
 
 // Solves a linear program for each rival, and returns the worst shortfall. It stops early at one
-// that reaches `enough`.
+// that's above the `cutoff`.
 fn search_rivals(
   card: Scorecard,
   edit region: Region,
   option: Int,
   rivals: [Int],
-  enough: read Fraction?,
+  cutoff: read Fraction?,
 ) -> Shortfall {
   require card.has(option), region.spans == card.spans
   proved require lists_all(card, rivals)
   claim region.spans == old region.spans and region.limits == old region.limits
   claim result.option == option and result.is_real(card, region.limits)
   claim is_at_most(card, region.limits, option, result.peak.height)
-    or (enough is some(limit) and no_more(limit, result.peak.height))
+    or (cutoff is some(limit) and not no_more(result.peak.height, limit))
 
   var worst = Shortfall { option, rival: option, peak: region.peak(card.lead(option, option)) }
   for at, rival in rivals {
@@ -95,32 +101,35 @@ fn search_rivals(
     prove leads_by_at_most(card, region.limits, rival, option, peak.height)
     if peak.height.is_at_most(worst.peak.height) { continue }
     worst = Shortfall { option, rival, peak }
-    if enough is some(limit) and limit.is_at_most(worst.peak.height) { return worst }
+    if cutoff is some(limit) and not worst.peak.height.is_at_most(limit) { return worst }
   }
 
   worst
 }
 
-// Returns true if the same weights and rival show that another option's regret is at least
-// `regret`.
-fn Shortfall.rules_out(self, card: Scorecard, option: Int, regret: Fraction) -> Bool {
+// Returns how far the same rival leads an option at the same weights, or the floor if that's
+// higher.
+fn Shortfall.raised_floor(self, card: Scorecard, option: Int, floor: Fraction) -> Fraction {
   require card.has(@rival), card.has(option), @peak.weights.size == card.spans.size
-  claim if result { @shows_at_least(card, option, regret) }
+  claim result == floor or @shows_at_least(card, option, result)
+  claim no_more(floor, result)
+  claim covers(
+    result,
+    card.margin(@rival, option, as_weights(@peak.weights)),
+    @peak.height.denominator.value(),
+  )
 
-  lead = vector.dot(card.lead(@rival, option), @peak.weights)
-  lead.sign() >= 0
-    and regret.is_at_most(Fraction { numerator: lead, denominator: @peak.height.denominator })
+  numerator = vector.dot(card.lead(@rival, option), @peak.weights)
+  if numerator.sign() < 0 { return floor }
+  lead = Fraction { numerator, denominator: @peak.height.denominator }
+  if lead.is_at_most(floor) { floor } else { lead }
 }
 
 // Returns every option, with those that are worth most at these weights first.
 fn ranked(card: Scorecard, weights: Vector) -> List<Int> {
   require weights.size == card.spans.size
   claim lists_all(card, result) and result.size > 0
-  claim every later in 0..result.size {
-    every earlier in 0..later {
-      wins_tie(card, as_weights(weights), result[earlier], result[later])
-    }
-  }
+  claim is_ranked(card, as_weights(weights), result)
 
   var rated = List.filled_by(card.merits.size, option => {
     Rated { option, worth: vector.dot(card.merits[option], weights) }

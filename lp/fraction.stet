@@ -42,6 +42,21 @@ pub fn Fraction.in_lowest_terms(self) -> Fraction {
   }
 }
 
+// Returns the position of the least fraction, or of the first if several are equal.
+pub fn find_least(fractions: [Fraction]) -> Size {
+  require fractions.size > 0
+  claim result < fractions.size
+  claim every other in fractions { no_more(fractions[result], other) }
+  claim every earlier in fractions[..result] { not no_more(earlier, fractions[result]) }
+
+  var least: Size = 0
+  for at, fraction in fractions {
+    if not fractions[least].is_at_most(fraction) { least = at }
+  }
+
+  least
+}
+
 fn divide_exactly(number: Integer, divisor: Integer) -> Integer {
   claim result.value() * divisor.value() == number.value() and divisor.value() != 0
 

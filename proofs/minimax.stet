@@ -7,6 +7,12 @@ spec fn lists_all(card: Scorecard, options: [Int]) -> Bool {
     and every option in 0..card.merits.size { options.has(option) }
 }
 
+spec fn is_ranked(card: Scorecard, weights: Weights, options: [Int]) -> Bool {
+  every later in 0..options.size {
+    every earlier in 0..later { wins_tie(card, weights, options[earlier], options[later]) }
+  }
+}
+
 spec fn Shortfall.shows_at_least(self, card: Scorecard, option: Int, regret: Fraction) -> Bool {
   regret.numerator.value() * @peak.height.denominator.value()
     <= card.margin(@rival, option, as_weights(@peak.weights)) * regret.denominator.value()
@@ -24,6 +30,35 @@ proof fn shortfall_is_floor(
 
   about shortfall.is_real(card, limits), is_at_least(card, limits, option, regret)
   claim is_at_least(card, limits, option, regret)
+}
+
+// If the lowest floor reaches a regret, no option has less, and that floor's option wins any tie.
+proof fn lowest_floor_wins(
+  card: Scorecard,
+  limits: [Vector],
+  central_weights: Weights,
+  ranking: [Int],
+  floors: [Fraction],
+  lowest: Int,
+  regret: Fraction,
+) {
+  require lists_all(card, ranking), is_ranked(card, central_weights, ranking)
+  require floors.size == ranking.size, 0 <= lowest < floors.size
+  require every at, option in ranking { is_at_least(card, limits, option, floors[at]) }
+  require no_more(regret, floors[lowest]), every floor in floors { no_more(floors[lowest], floor) }
+  require every earlier in floors[..lowest] { not no_more(earlier, floors[lowest]) }
+  claim every option in 0..card.merits.size { is_at_least(card, limits, option, regret) }
+  claim every option in 0..card.merits.size {
+    if is_at_most(card, limits, option, regret) {
+      wins_tie(card, central_weights, ranking[lowest], option)
+    }
+  }
+
+  prove every floor in floors { no_more(regret, floor) }
+  prove every at in 0..lowest { not no_more(floors[at], regret) }
+  prove every at, option in ranking {
+    if is_at_most(card, limits, option, regret) { lowest <= at }
+  }
 }
 
 proof fn floor_can_be_lowered(

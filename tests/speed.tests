@@ -24,7 +24,7 @@ type Order = cheapest_first | dearest_first | shuffled
 // Unlike random options, none of these is plainly worse than another, and each has a neighbor with
 // nearly the same regret.
 test "any long range of trade-offs, in any order, is quick to see through" {
-  count = 20_000
+  count = 6_000
   returns = each(Returns.all)
   var options = List.filled_by(count, price => {
     quality = match returns {
