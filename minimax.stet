@@ -48,6 +48,8 @@ pub fn least_regret(card: Scorecard, edit region: Region, central_weights: Vecto
   loop {
     // The best so far has a real rival, which the next question will name.
     invariant best.is_real(card, region.limits) and latest.is_real(card, region.limits)
+
+    // Its search wasn't cut off, so its height is its whole regret.
     invariant is_at_most(card, region.limits, best.option, best.peak.height)
     invariant floors.size == ranking.size
     invariant every at, option in ranking { is_at_least(card, region.limits, option, floors[at]) }

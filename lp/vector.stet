@@ -165,10 +165,6 @@ pub proof fn product_of_larger(larger: [Integer], smaller: [Integer], weights: W
   }
 
   prove every n in 0..=larger.size {
-    product_up_to(larger, weights, n) >= product_up_to(smaller, weights, n)
-  }
-
-  prove every n in 0..=larger.size {
     every at in 0..n {
       if weights.items[at] > 0 and larger[at].value() > smaller[at].value() {
         product_up_to(larger, weights, n) > product_up_to(smaller, weights, n)

@@ -55,7 +55,6 @@ proof fn lowest_floor_wins(
   }
 
   prove every floor in floors { no_more(regret, floor) }
-  prove every at in 0..lowest { not no_more(floors[at], regret) }
   prove every at, option in ranking {
     if is_at_most(card, limits, option, regret) { lowest <= at }
   }
