@@ -47,10 +47,12 @@ Options are referred to by their positions in the list. Scores are any Ints, in 
 | `chooser.regret_of(option)` | Returns any option's regret, or none if there's no such option. |
 | `chooser.answers` | Lists the accepted answers. To resume later, give them to a new Chooser. To undo one, keep a copy of the Chooser from before it. |
 
-A regret is an exact `Fraction`, which has `to_float()`, `is_zero()` and `is_at_most(other)`. The last questions often settle very little, so you may want to stop once `regret.is_at_most(Fraction(1, 20))`.
+A regret is an exact `Fraction`, which has `to_float()`, `is_zero()` and `is_at_most(other)`. It's in lowest terms, and `==` compares the terms, so a regret can equal `Fraction(1, 20)` but never `Fraction(5, 100)`. The last questions often settle very little, so you may want to stop once `regret.is_at_most(Fraction(1, 20))`.
 
 ## How it works
 Each criterion is rescaled so that the worst option scores 0 and the best scores 1. An option's worth is a weighted sum of those scores, with unknown weights that are 0 or more and add up to 1. So a regret of 1/20 is 5% of the gap between being best and being worst at everything. If the options differ at all, some of the weight has to be on a criterion on which they do.
+
+Leave out options that nobody would choose, since they stretch the scale. Adding one with a price of 2,100 and a quality of 0 to the example makes the other prices look alike, so Deluxe is recommended with a regret under 5% before any question is asked.
 
 Each answer is a linear limit on the weights, and a linear program finds how far one option could trail another within those limits. The next question sets the recommendation against the rival that could beat it by most. All of the arithmetic is exact, so there are no tolerances.
 
@@ -64,7 +66,7 @@ These are from one run of bench/main.stet, on random scores:
 | 10,000 | 6 | 14 | 116 | 1.2 s |
 | 100 | 12 | 34 | 48 | 270 ms |
 
-Many options and many criteria together are slow: with 1,000 options and 12 criteria, the slowest of the first 50 answers took 2.6 s.
+Many options and many criteria together are slow: with 1,000 options and 12 criteria, the slowest of the first 50 answers took 2.6 s. Each answer also makes the next one slower: with 40 options and 6 criteria, 100 answers to questions of your own took 1.6 s in all, and 200 took 10 s.
 
 ## What's proved
 These hold for every call that returns.
