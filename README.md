@@ -41,7 +41,8 @@ Options are referred to by their positions in the list. Scores are any Ints, in 
 
 | Call | What it does |
 |-|-|
-| `Chooser(criteria, options)` | Starts a choice. It fails with `:no_criteria`, `:no_options` or `:wrong_score_count(option)`. |
+| `Chooser(criteria, options)` | Starts a choice. It fails with `:no_criteria`, `:no_options`, `:wrong_score_count(option)` or `:invalid_range(criterion)`, whichever comes first in that order. |
+| `chooser.criteria`, `chooser.options` | Show what it was started with, ranges included. |
 | `chooser.advice` | Has the `recommendation`, its `regret`, and the next `question`, which is none once the regret is 0. |
 | `chooser.answer(question, choice)` | Records an answer to that question, or to any `Question { first, second }` of your own. It fails with `:contradiction` or `:unknown_option`. |
 | `chooser.regret_of(option)` | Returns any option's regret, or none if there's no such option. |
@@ -50,9 +51,11 @@ Options are referred to by their positions in the list. Scores are any Ints, in 
 A regret is an exact `Fraction`, which has `to_float()`, `is_zero()` and `is_at_most(other)`. It's in lowest terms, and `==` compares the terms, so a regret can equal `Fraction(1, 20)` but never `Fraction(5, 100)`. The last questions often settle very little, so you may want to stop once `regret.is_at_most(Fraction(1, 20))`.
 
 ## How it works
-Each criterion is rescaled so that the worst option scores 0 and the best scores 1. An option's worth is a weighted sum of those scores, with unknown weights that are 0 or more and add up to 1. So a regret of 1/20 is 5% of the gap between being best and being worst at everything. If the options differ at all, some of the weight has to be on a criterion on which they do.
+Each criterion is rescaled so that the worse end of its range scores 0 and the better end scores 1. If it has no range, those ends are the worst and best options. An option's worth is a weighted sum of those scores, with unknown weights that are 0 or more and add up to 1. So a regret of 1/20 is 5% of the gap between the better and the worse end of everything. If the options differ at all, some of the weight has to be on a criterion on which they do.
 
-Leave out options that nobody would choose, since they stretch the scale. Adding one with a price of 2,100 and a quality of 0 to the example makes the other prices look alike, so Deluxe is recommended with a regret under 5% before any question is asked.
+Give a range wherever a stray option could stretch the scale. Adding one with a price of 2,100 and a quality of 0 to the example makes the other prices look alike, so Deluxe is recommended with a regret under 5% before any question is asked. With `Criterion { name: "price", better: :lower, range: Range { low: 20, high: 120 } }`, it's still Middling at 2/5.
+
+A `Range` is in the criterion's own unit, and its `low` has to be below its `high`, whichever direction is better. Scores outside it are allowed, and count in proportion, below 0 or above 1. So a regret can then exceed 1.
 
 Each answer is a linear limit on the weights, and a linear program finds how far one option could trail another within those limits. The next question sets the recommendation against the rival that could beat it by most. All of the arithmetic is exact, so there are no tolerances.
 

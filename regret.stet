@@ -15,6 +15,7 @@ import ./minimax
 import ./scorecard { Scorecard }
 
 pub type Direction = scorecard.Direction
+pub type Range = scorecard.Range
 pub type Criterion = scorecard.Criterion
 pub type Option = scorecard.Option
 pub type SetupError = scorecard.SetupError
@@ -25,8 +26,9 @@ pub type Fraction = fraction.Fraction
 
 // The recommendation is a position in the list of options.
 //
-// The regret is the most by which it could trail the best option, in lowest terms. It runs from 0
-// to 1, where 1 is the gap between being best and being worst on every criterion.
+// The regret is the most by which it could trail the best option, in lowest terms. A regret of 1 is
+// the gap between the better and the worse end of every criterion's scale. It can only be more than
+// that if a score is outside its criterion's range.
 //
 // The question sets the recommendation against the rival that could beat it by most. It's none once
 // the regret is 0.
@@ -66,7 +68,8 @@ pub fn Chooser.new(take criteria: List<Criterion>, take options: List<Option>) -
   claim fails
     == ((old criteria).is_empty()
       or (old options).is_empty()
-      or (old options).any(option => option.scores.size != (old criteria).size))
+      or (old options).any(option => option.scores.size != (old criteria).size)
+      or (old criteria).any(each => each.range is some(range) and range.low >= range.high))
   claim if succeeds {
     result.criteria == old criteria and result.options == old options and result.answers.is_empty()
   }

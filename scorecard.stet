@@ -4,13 +4,19 @@ import big { Integer }
 import ./lp/vector { Vector, Weights, product }
 
 pub type Direction = higher | lower
-pub data Criterion { name: Text, better: Direction }
+
+// Two scores in a criterion's own unit. The worse of them counts as 0, and the better as 1. Scores
+// outside the range count in proportion.
+pub data Range { low: Int, high: Int }
+
+// With no range, the worst option's score counts as 0, and the best option's as 1.
+pub data Criterion { name: Text, better: Direction, range: Range? = none }
 
 // There's one score for each criterion, in the same order. Any unit will do, such as cents or
 // grams.
 pub data Option { name: Text, scores: List<Int> }
 
-pub type SetupError = no_criteria | no_options | wrong_score_count(Size)
+pub type SetupError = no_criteria | no_options | wrong_score_count(Size) | invalid_range(Size)
 
 pub SetupError is Shown {
   fn text(self) -> Text {
@@ -18,12 +24,13 @@ pub SetupError is Shown {
       :no_criteria => "there are no criteria"
       :no_options => "there are no options"
       :wrong_score_count(option) => "option {option} doesn't have one score for each criterion"
+      :invalid_range(criterion) => "the range of criterion {criterion} needs a low below its high"
     }
   }
 }
 
 // An option's merits are its scores, negated where lower is better. A criterion's span is the gap
-// between its best and worst scores.
+// between the ends of its range, or else between its best and worst scores.
 //
 // Scores are never divided by their spans. A weight here is per unit of score, and so a criterion's
 // share of the total is its weight times its span. That keeps every number whole.
@@ -35,7 +42,8 @@ pub fn Scorecard.new(criteria: [Criterion], options: [Option]) -> Scorecard fail
   claim fails
     == (criteria.is_empty()
       or options.is_empty()
-      or options.any(option => option.scores.size != criteria.size))
+      or options.any(option => option.scores.size != criteria.size)
+      or criteria.any(criterion => criterion.range is some(range) and range.low >= range.high))
   claim if succeeds { result.describes(criteria, options) }
 
   if criteria.is_empty() { fail :no_criteria }
@@ -44,9 +52,16 @@ pub fn Scorecard.new(criteria: [Criterion], options: [Option]) -> Scorecard fail
     fail :wrong_score_count(at)
   }
 
+  for at, criterion in criteria {
+    if criterion.range is some(range) and range.low >= range.high { fail :invalid_range(at) }
+  }
+
   Scorecard {
     merits: options.map(option => merits_of(option, criteria)),
-    spans: List.filled_by(criteria.size, criterion => span_of(criterion, options)),
+    spans: List.filled_by(criteria.size, at => match criteria[at].range {
+      some(range) => Integer.from_int(range.high).sub_int(range.low)
+      none => span_of(at, options)
+    }),
   }
 }
 
@@ -147,7 +162,12 @@ pub spec fn Scorecard.describes(self, criteria: [Criterion], options: [Option]) 
   @merits.size == options.size
     and @spans.size == criteria.size
     and (every at, option in options { are_merits(@merits[at], option, criteria) })
-    and every at, span in @spans { is_span(span.value(), at, options) }
+    and every at, span in @spans {
+      match criteria[at].range {
+        some(range) => span.value() == range.high - range.low
+        none => is_span(span.value(), at, options)
+      }
+    }
 }
 
 spec fn are_merits(merits: [Integer], option: Option, criteria: [Criterion]) -> Bool {

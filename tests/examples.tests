@@ -1,6 +1,8 @@
 // Small cases that were worked out by hand, through the package's public names.
 
-import regret { Advice, Chooser, Criterion, Fraction, Option, Question, Rejection, SetupError }
+import regret {
+  Advice, Chooser, Criterion, Fraction, Option, Question, Range, Rejection, SetupError,
+}
 
 const criteria: List<Criterion> = [
   Criterion { name: "price", better: :lower },
@@ -11,14 +13,14 @@ const basic = 0
 const deluxe = 1
 const middling = 2
 
-// Rescaled, these score (1, 0), (0, 1) and (0.7, 0.6).
-fn kettles() -> Chooser {
-  Chooser(criteria, [
-    Option { name: "Basic", scores: [20, 0] },
-    Option { name: "Deluxe", scores: [120, 10] },
-    Option { name: "Middling", scores: [50, 6] },
-  ])
-}
+// Rescaled with no ranges, these score (1, 0), (0, 1) and (0.7, 0.6).
+const kettle_options: List<Option> = [
+  Option { name: "Basic", scores: [20, 0] },
+  Option { name: "Deluxe", scores: [120, 10] },
+  Option { name: "Middling", scores: [50, 6] },
+]
+
+fn kettles() -> Chooser { Chooser(criteria, kettle_options) }
 
 fn versus(first: Int, second: Int) -> Question { Question { first, second } }
 
@@ -134,10 +136,71 @@ test "a lead that a float would lose still gets its question" {
 
 test "a table with no options is refused" { expect Chooser(criteria, []) fails :no_options }
 
+fn range(low: Int, high: Int) -> Range { Range { low, high } }
+
+fn ranged(price: Range?, quality: Range?) -> List<Criterion> {
+  [Criterion { ..criteria[0], range: price }, Criterion { ..criteria[1], range: quality }]
+}
+
+test "a range keeps a stray listing from shrinking the regret" {
+  options = kettle_options + [Option { name: "Gold", scores: [2100, 0] }]
+  chooser = Chooser(ranged(range(20, 120), none), options)
+  expect chooser.advice == advice(middling, Fraction(2, 5), deluxe)
+  expect chooser.regret_of(3) == Fraction(104, 5)
+  expect Chooser(criteria, options).advice == advice(deluxe, Fraction(5, 104), basic)
+}
+
+test "a wide range makes a criterion's differences count for less" {
+  var chooser = Chooser(ranged(range(0, 400), range(0, 10)), kettle_options)
+  expect chooser.advice == advice(deluxe, Fraction(1, 4), basic)
+  chooser.answer(versus(deluxe, basic), :second)
+  expect chooser.advice == advice(basic, Fraction(3, 50), middling)
+}
+
+test "scores outside a range count in proportion, so a regret can exceed 1" {
+  chooser = Chooser(ranged(range(20, 30), range(0, 1)), kettle_options)
+  expect chooser.advice == advice(middling, Fraction(4, 1), deluxe)
+  expect chooser.regret_of(each(basic, deluxe)) == Fraction(10, 1)
+}
+
+test "a range's ends can be any Ints" {
+  widest = range(Int.min_value(), Int.max_value())
+  chooser = Chooser(ranged(widest, widest), kettle_options)
+  expect chooser.advice.recommendation == basic
+  expect "{chooser.advice.regret}" == "2/3689348814741910323"  // That's 10 / (2^64 - 1).
+}
+
+test "a chooser shows its ranges" {
+  chooser = Chooser(ranged(range(0, 400), none), kettle_options)
+  expect chooser.criteria[0].range == range(0, 400) and chooser.criteria[1].range is none
+}
+
+test "the first range whose low isn't below its high is refused" {
+  expect Chooser(ranged(range(20, 120), range(5, 5)), kettle_options) fails :invalid_range(1)
+  expect Chooser(ranged(range(120, 20), range(5, 5)), kettle_options) fails :invalid_range(0)
+}
+
+test "a bad table is refused before a bad range" {
+  invalid = ranged(range(120, 20), range(5, 5))
+  expect Chooser(invalid, []) fails :no_options
+  expect Chooser(invalid, [Option { name: "Short", scores: [20] }]) fails :wrong_score_count(0)
+}
+
+test "a range doesn't let anyone care only for a criterion on which all options tie" {
+  var chooser = Chooser(ranged(range(0, 100), range(0, 10)), [
+    Option { name: "Poor", scores: [10, 1] },
+    Option { name: "Good", scores: [10, 9] },
+  ])
+
+  expect chooser.answer(versus(0, 1), :equal) fails :contradiction
+  expect chooser.advice == advice(1, Fraction(0, 1), none)
+}
+
 test "each failure says what's wrong" {
   expect "{SetupError.no_criteria}" == "there are no criteria"
   expect "{SetupError.no_options}" == "there are no options"
   expect "{SetupError.wrong_score_count(2)}" == "option 2 doesn't have one score for each criterion"
+  expect "{SetupError.invalid_range(1)}" == "the range of criterion 1 needs a low below its high"
   expect "{Rejection.unknown_option}" == "there's no such option"
   expect "{Rejection.contradiction}" == "no priorities agree with that answer and the earlier ones"
 }

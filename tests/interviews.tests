@@ -1,7 +1,7 @@
 // Whole interviews with made-up people, who answer truthfully from weights that they keep hidden.
 
 import random
-import regret { Choice, Chooser, Criterion, Option, Question }
+import regret { Choice, Chooser, Criterion, Option, Question, Range }
 
 // A weight is per point of score, and may be 0.
 pub data Person { weights: List<Int> }
@@ -32,6 +32,17 @@ fn random_person(edit rng: random.Rng, criteria: Size, levels: Size) -> Person {
 
 fn chooser_for(options: [Option]) -> Chooser {
   Chooser(options[0].scores.map(_ => Criterion { name: "", better: :higher }), options)
+}
+
+// About half of the criteria get a range, which has nothing to do with their scores.
+fn ranged_chooser_for(edit rng: random.Rng, options: [Option]) -> Chooser {
+  criteria = options[0].scores.map(_ => {
+    low = rng.between(-1000, 1000)
+    range = Range { low, high: low + rng.between(1, 2000) }
+    Criterion { name: "", better: :higher, range: if rng.chance(0.5) { range } else { none } }
+  })
+
+  Chooser(criteria, options)
 }
 
 // Asks until there's no question left, and returns how many it took.
@@ -156,6 +167,22 @@ test "a criterion on which all options tie changes no regret and no rejection" (
     plain.answer(Question { first, second }, choice) catch :contradiction {}
     other.answer(Question { first, second }, choice) catch :contradiction {}
     expect other.answers == plain.answers and other.advice.regret == plain.advice.regret
+  }
+}
+
+test "ranges change no rejection" (
+  seed: u32,
+  criteria: CriterionCount,
+  levels: Levels,
+  guesses: Guesses,
+) {
+  var rng = random.new(seed)
+  options = random_options(edit rng, 8, criteria, levels.count)
+  var plain = chooser_for(options), ranged = ranged_chooser_for(edit rng, options)
+  for (first, second, choice) in guesses {
+    plain.answer(Question { first, second }, choice) catch :contradiction {}
+    ranged.answer(Question { first, second }, choice) catch :contradiction {}
+    expect ranged.answers == plain.answers
   }
 }
 

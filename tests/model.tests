@@ -3,22 +3,27 @@
 
 import big { Integer }
 import random
-import regret { Answer, Choice, Chooser, Criterion, Fraction, Option, Question }
+import regret { Answer, Choice, Chooser, Criterion, Fraction, Option, Question, Range }
 import ./geometry { Point, times }
 
-// Each option's scores run from 0 for the worst to `full` for the best. Every gap divides it.
+// A score counts as 0 at the worse end of its range, and as `full` at the better end. With no
+// range, the ends are the worst and best options. Every gap between the ends divides it.
 const full = 60
 
 type Model { options: List<Point>, answers: List<Answer>, corners: List<Point> }
 
-fn Model.new(rows: [List<Int>], is_cost: [Bool]) -> Model {
+fn Model.new(rows: [List<Int>], is_cost: [Bool], ranges: [Range?]) -> Model {
   var options = List.filled(rows.size, List.filled(is_cost.size, 0))
   for criterion in 0..is_cost.size {
-    column = rows.map(row => if is_cost[criterion] { -row[criterion] } else { row[criterion] })
+    column = rows.map(row => row[criterion])
     sorted = column.sorted()
-    gap = sorted[sorted.size - 1] - sorted[0]
-    if gap == 0 { continue }
-    for at, score in column { options[at][criterion] = (score - sorted[0]) * full / gap }
+    low = ranges[criterion]?.low else sorted[0]
+    high = ranges[criterion]?.high else sorted[sorted.size - 1]
+    if low == high { continue }
+    (worse, better) = if is_cost[criterion] { (high, low) } else { (low, high) }
+    for at, score in column {
+      options[at][criterion] = (score - worse) * full / (better - worse)
+    }
   }
 
   var model = Model { options, answers: [], corners: [] }
@@ -61,8 +66,11 @@ fn Model.after(self, question: Question, choice: Choice) -> Model? {
   }
 
   // If the options differ at all, a person cares about one of the differences.
-  differ = @options.any(option => option.sum() > 0)
-  if differ and @options.all(option => times(option, middle) == 0) { return none }
+  differences = @axes().filter(axis => {
+    @options.any(option => times(option, axis) != times(@options[0], axis))
+  })
+
+  if differences.size > 0 and differences.all(axis => times(axis, middle) == 0) { return none }
   model
 }
 
@@ -159,10 +167,12 @@ fn expect_same_advice(chooser: Chooser, model: Model) {
 type Pick = Int where 0 <= it < 30
 type Step = suggested(Choice) | own(Pick, Pick, Choice)
 
-fn expect_same_interview(rows: [List<Int>], is_cost: [Bool], steps: [Step]) {
-  var model = Model(rows, is_cost)
+fn expect_same_interview(rows: [List<Int>], is_cost: [Bool], ranges: [Range?], steps: [Step]) {
+  var model = Model(rows, is_cost, ranges)
   var chooser = Chooser(
-    is_cost.map(cost => Criterion { name: "", better: if cost { :lower } else { :higher } }),
+    List.filled_by(is_cost.size, at => {
+      Criterion { name: "", better: if is_cost[at] { :lower } else { :higher }, range: ranges[at] }
+    }),
     rows.map(scores => Option { name: "", scores }),
   )
 
@@ -194,7 +204,22 @@ type Rows = List<[Score; 3]> where 1 <= it.size <= 6
 type Steps = List<Step> where it.size <= 10
 
 test "advice and rejections match the model's" (rows: Rows, is_cost: [Bool; 3], steps: Steps) {
-  expect_same_interview(rows.map(row => row.map(score => Int(score))), is_cost, steps)
+  expect_same_interview(rows.map(row => row.map(score => Int(score))), is_cost, no_ranges(3), steps)
+}
+
+fn no_ranges(criteria: Size) -> List<Range?> { List.filled(criteria, none) }
+
+// A range may be wider or narrower than its scores, or miss them altogether.
+type Width = Int where 1 <= it <= 6
+
+test "advice and rejections match the model's with ranges" (
+  rows: Rows,
+  is_cost: [Bool; 3],
+  extents: [(Score, Width)?; 3],
+  steps: Steps,
+) {
+  ranges = extents.map(extent => extent.map(((low, width)) => Range { low, high: low + width }))
+  expect_same_interview(rows.map(row => row.map(score => Int(score))), is_cost, ranges, steps)
 }
 
 fn random_step(edit rng: random.Rng, options: Int) -> Step {
@@ -212,7 +237,8 @@ test "the model agrees for 1 to 6 criteria, and up to 30 options" (seed: u32) {
   is_cost = List.filled_by(rng.between(1, 6), _ => rng.chance(0.5))
   levels = rng.between(2, 7)
   rows = List.filled_by(rng.between(2, 30), _ => is_cost.map(_ => rng.below(levels)))
-  expect_same_interview(rows, is_cost, List.filled_by(6, _ => random_step(edit rng, rows.size)))
+  steps = List.filled_by(6, _ => random_step(edit rng, rows.size))
+  expect_same_interview(rows, is_cost, no_ranges(is_cost.size), steps)
 }
 
 // Random options seldom tie in regret. These often do, as each has the same scores in some order.
@@ -230,5 +256,5 @@ test "the model agrees on options that are evenly matched" (seed: u32) {
     Step.own(rng.below(rows.size), rng.below(rows.size), Choice.all[rng.below(3)])
   })
 
-  expect_same_interview(rows, scores.map(_ => false), steps)
+  expect_same_interview(rows, scores.map(_ => false), no_ranges(scores.size), steps)
 }
