@@ -44,7 +44,7 @@ Options are referred to by their positions in the list. Scores are any Ints, in 
 | `Chooser(criteria, options)` | Starts a choice. It fails with `:no_criteria`, `:no_options`, `:wrong_score_count(option)` or `:invalid_range(criterion)`, whichever comes first in that order. |
 | `chooser.criteria`, `chooser.options` | Show what it was started with, ranges included. |
 | `chooser.advice` | Has the `recommendation`, its `regret`, and the next `question`, which is none once the regret is 0. |
-| `chooser.answer(question, choice)` | Records an answer to that question, or to any `Question { first, second }` of your own. It fails with `:contradiction` or `:unknown_option`. |
+| `chooser.answer(question, choice)` | Records an answer to that question, or to any `Question { first, second }` of your own. It fails with `:contradiction` or `:unknown_option`. An answer that repeats an earlier one, with the options in either order, is recorded but changes no advice. |
 | `chooser.regret_of(option)` | Returns any option's regret, or none if there's no such option. |
 | `chooser.answers` | Lists the accepted answers. To resume later, give them to a new Chooser. To undo one, keep a copy of the Chooser from before it. |
 
@@ -58,6 +58,8 @@ Give a range wherever a stray option could stretch the scale. Adding one with a 
 A `Range` is in the criterion's own unit, and its `low` has to be below its `high`, whichever direction is better. Scores outside it are allowed, and count in proportion, below 0 or above 1. So a regret can then exceed 1.
 
 Each answer is a linear limit on the weights, and a linear program finds how far one option could trail another within those limits. The next question sets the recommendation against the rival that could beat it by most. All of the arithmetic is exact, so there are no tolerances.
+
+When several options tie for the least regret, the order of the criteria, or of different answers, may decide which of them is recommended. The regret is the same either way.
 
 These are from one run of bench/main.stet, on random scores:
 

@@ -22,6 +22,27 @@ pub fn is_about(card: Scorecard, question: Question) -> Bool {
   card.has(question.first) and card.has(question.second)
 }
 
+// Returns the answers in order, without those that repeat an earlier one.
+pub fn without_repeats(answers: [Answer]) -> List<Answer> {
+  var kept = List<Answer>()
+  for answer in answers {
+    if not kept.has(answer) and not kept.has(answer.mirrored()) { kept.push(answer) }
+  }
+
+  kept
+}
+
+// Returns an answer that says the same, with the two options in the other order.
+fn Answer.mirrored(self) -> Answer {
+  choice: Choice = match @choice {
+    :first => :second
+    :second => :first
+    :equal => :equal
+  }
+
+  Answer { question: Question { first: @question.second, second: @question.first }, choice }
+}
+
 // Returns the weights that agree with the answers, along with their borders, where a preference
 // narrows to a tie. A linear program needs those, and they don't change how high a regret can get.
 // allow(slow-guard): It goes through the answers anyway.

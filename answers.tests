@@ -66,3 +66,14 @@ test "a question is closed once its answer follows from the others, or from the 
   expect not is_open(card(), [said(0, :first, 1), said(1, each(:first, :equal), 2)], question)
   expect not is_open(card(), [], Question { first: 0, second: 3 })
 }
+
+test "only the first of the answers that say the same is kept" {
+  firsts = [said(0, :first, 1), said(2, :equal, 1), said(0, :second, 3)]
+  mirrors = [said(3, :first, 0), said(1, :equal, 2), said(1, :second, 0)]
+  expect without_repeats(firsts[..] + mirrors[..] + firsts[..]) == firsts
+}
+
+test "another answer about the same options isn't a repeat" {
+  answers = [said(0, :first, 1), each(said(1, :first, 0), said(0, :second, 1), said(0, :equal, 1))]
+  expect without_repeats(answers) == answers
+}

@@ -57,11 +57,11 @@ pub type Chooser {
   claim every answer in @answers { is_about(@card, answer.question) }
   claim are_consistent(@card, @answers)
   claim is_sound(@card, @answers, @advice)
-  claim answers.central_weights(@card, @answers) is some(center)
+  claim answers.central_weights(@card, answers.without_repeats(@answers)) is some(center)
     and wins_ties(@card, @answers, center, @advice.recommendation, @advice.regret)
   // The advice depends on nothing but the public fields, so a choice can be resumed from those.
   claim @card == Scorecard(@criteria, @options)
-  claim @advice == advise(@card, @answers)
+  claim @advice == advise(@card, answers.without_repeats(@answers))
 
 pub fn Chooser.new(take criteria: List<Criterion>, take options: List<Option>) -> Chooser
     fails SetupError {
@@ -81,7 +81,7 @@ pub fn Chooser.new(take criteria: List<Criterion>, take options: List<Option>) -
 }
 
 // Records an answer, and brings the advice up to date. The question can be about any two options,
-// and needn't be the one that the advice suggests.
+// and needn't be the one that the advice suggests. A repeat is recorded, but changes no advice.
 pub fn Chooser.answer(edit self, question: Question, choice: Choice) fails Rejection {
   spec with_it = old @answers + [Answer { question, choice }]
 
@@ -110,7 +110,7 @@ pub fn Chooser.answer(edit self, question: Question, choice: Choice) fails Rejec
 
   if not is_about(@card, question) { fail :unknown_option }
   given = @answers + [Answer { question, choice }]
-  @advice = advise(@card, given) else fail :contradiction
+  @advice = advise(@card, answers.without_repeats(given)) else fail :contradiction
   proof promise_still_holds(@card, @answers, given, old @advice.recommendation, old @advice.regret)
   @answers = given
 }

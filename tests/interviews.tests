@@ -186,6 +186,25 @@ test "ranges change no rejection" (
   }
 }
 
+// Few levels make for the ties that a repeat could tip.
+test "repeats change no advice, then or later" (seed: u32, criteria: CriterionCount) {
+  var rng = random.new(seed)
+  options = random_options(edit rng, 8, criteria, Levels.few.count)
+  person = random_person(edit rng, criteria, Levels.few.count)
+  var once = chooser_for(options), repeated = chooser_for(options)
+  for _ in 0..6 {
+    question = Question { first: rng.below(8), second: rng.below(8) }
+    once.answer(question, person.choice(options, question)) catch :contradiction { continue }
+    repeated.answer(question, person.choice(options, question))
+    expect repeated.advice == once.advice
+
+    var again = copy once.answers[rng.below(once.answers.size)].question
+    if rng.chance(0.5) { swap(edit again.first, edit again.second) }
+    repeated.answer(again, person.choice(options, again))
+    expect repeated.advice == once.advice and repeated.answers.size == 2 * once.answers.size
+  }
+}
+
 test "a choice that's resumed at any point gives the same advice" (
   seed: u32,
   criteria: CriterionCount,

@@ -104,12 +104,14 @@ fn is_less(a: (Int, Int), b: (Int, Int)) -> Bool { i128(a.0) * b.1 < i128(b.0) *
 // of each preference, and of each criterion that can have any weight. For each of those directions,
 // this returns all the corners that are equally far.
 fn Model.extremes(self) -> List<List<Point>> {
-  preferences = @answers.filter_map(answer => match answer.choice {
-    :first => some(@gap(answer.question.first, answer.question.second))
-    :second => some(@gap(answer.question.second, answer.question.first))
+  winners_and_losers = @answers.filter_map(answer => match answer.choice {
+    :first => some((answer.question.first, answer.question.second))
+    :second => some((answer.question.second, answer.question.first))
     :equal => none
   })
 
+  // A preference counts once, however often it was given.
+  preferences = Set.of(winners_and_losers).map(((winner, loser)) => @gap(winner, loser))
   var extremes = List<List<Point>>()
   for direction in preferences + @axes() {
     most = largest(@corners.map(weights => share(direction, weights)))

@@ -1,6 +1,6 @@
 // Which option is recommended when several have the least regret, in cases worked out by hand.
 
-import regret { Chooser, Criterion, Option, Question }
+import regret { Chooser, Criterion, Fraction, Option, Question }
 
 fn chooser_for(rows: [[Int; 3]]) -> Chooser {
   criteria = List.filled(3, Criterion { name: "", better: :higher })
@@ -49,4 +49,16 @@ test "a tie doesn't go to an option that the answers show to be no better" {
   expect_tie(chooser, winner: 0, loser: 1)
   chooser.answer(Question { first: 0, second: 1 }, :second)
   expect_tie(chooser, winner: 1, loser: 0)
+}
+
+test "a repeated answer doesn't tip a tie" {
+  var chooser = chooser_for([[4, 0, 2], [3, 2, 1], [0, 4, 3], [2, 4, 2], [1, 0, 3]])
+  chooser.answer(Question { first: 3, second: 2 }, :first)
+  once = chooser.advice
+  expect once.recommendation == 3 and once.regret == Fraction(1, 2)
+
+  chooser.answer(Question { first: 3, second: 2 }, :first)
+  expect chooser.advice == once
+  chooser.answer(Question { first: 2, second: 3 }, :second)
+  expect chooser.advice == once and chooser.answers.size == 3
 }
