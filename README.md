@@ -45,8 +45,9 @@ Options are referred to by their positions in the list. Scores are any Ints, in 
 | `chooser.criteria`, `chooser.options` | Show what it was started with, ranges included. |
 | `chooser.advice` | Has the `recommendation`, its `regret`, and the next `question`, which is none once the regret is 0. |
 | `chooser.answer(question, choice)` | Records an answer to that question, or to any `Question { first, second }` of your own. It fails with `:contradiction` or `:unknown_option`. An answer that repeats an earlier one, with the options in either order, is recorded but changes no advice. |
+| `chooser.answer_all(list)` | Records a list of `Answer { question, choice }` as `answer` would one by one, in about the time that the last would take alone. If any would be rejected, it records none, and fails with a `ListRejection`, which has the first such answer's `position` in the list, and the `reason`. |
 | `chooser.regret_of(option)` | Returns any option's regret, or none if there's no such option. |
-| `chooser.answers` | Lists the accepted answers. To resume later, give them to a new Chooser. To undo one, keep a copy of the Chooser from before it. |
+| `chooser.answers` | Lists the accepted answers. To resume later, give them to `answer_all` of a new Chooser with the same criteria and options. To undo one, keep a copy of the Chooser from before it. |
 
 A regret is an exact `Fraction`, which has `to_float()`, `is_zero()` and `is_at_most(other)`. It's in lowest terms, and `==` compares the terms, so a regret can equal `Fraction(1, 20)` but never `Fraction(5, 100)`. The last questions often settle very little, so you may want to stop once `regret.is_at_most(Fraction(1, 20))`.
 

@@ -72,6 +72,7 @@ pub fn region_of(card: Scorecard, answers: [Answer]) -> Region {
 // It adds up the peaks that are furthest from each border: one for each preference, and one for
 // each criterion that can have any weight. So the result is only on a border if the whole region
 // is.
+// allow(slow-guard): It goes through the answers anyway.
 pub fn central_weights(card: Scorecard, answers: [Answer]) -> Vector? {
   require answers.all(answer => is_about(card, answer.question))
   claim if result is some(weights) {
@@ -115,6 +116,27 @@ pub fn central_weights(card: Scorecard, answers: [Answer]) -> Vector? {
   contested = card.contested()
   if not contested.is_empty() and contested.all(at => sum.weights[at].is_zero()) { return none }
   sum.weights
+}
+
+// Returns the position of the first answer that contradicts those before it. There has to be one,
+// and it can't be among the first `accepted`.
+//
+// No later answer can mend a contradiction, so each check halves the positions where it could be.
+// allow(slow-guard): It goes through the answers anyway.
+pub fn first_contradiction(card: Scorecard, answers: [Answer], accepted: Size) -> Size {
+  require accepted < answers.size, answers.all(answer => is_about(card, answer.question))
+
+  var consistent = accepted, contradictory = answers.size
+  while contradictory - consistent > 1 {
+    count = (consistent + contradictory) / 2
+    if central_weights(card, without_repeats(answers[..count])) is none {
+      contradictory = count
+    } else {
+      consistent = count
+    }
+  }
+
+  consistent
 }
 
 // Returns the lead of the option that was preferred, or none if the answer was a tie.

@@ -45,6 +45,13 @@ pub Rejection is Shown {
   }
 }
 
+// The first answer in a list that was rejected, by its position in that list.
+pub data ListRejection { position: Size, reason: Rejection }
+
+pub ListRejection is Shown {
+  fn text(self) -> Text { "answer {@position} was rejected: {@reason}" }
+}
+
 // One person's progress toward one choice. It's a plain value, so keep a copy to undo an answer.
 pub type Chooser {
   pub readonly criteria: List<Criterion>,
@@ -112,6 +119,25 @@ pub fn Chooser.answer(edit self, question: Question, choice: Choice) fails Rejec
   given = @answers + [Answer { question, choice }]
   @advice = advise(@card, answers.without_repeats(given)) else fail :contradiction
   proof promise_still_holds(@card, @answers, given, old @advice.recommendation, old @advice.regret)
+  @answers = given
+}
+
+// Records a list of answers, as `answer` would one by one, but works out the advice only once. If
+// any of them would be rejected, it records none.
+pub fn Chooser.answer_all(edit self, list: [Answer]) fails ListRejection {
+  if list.is_empty() { return }
+  known = list.find_where(answer => not is_about(@card, answer.question)) else list.size
+  given = @answers + list[..known]
+  advice = advise(@card, answers.without_repeats(given)) else {
+    position = answers.first_contradiction(@card, given, @answers.size) - @answers.size
+    fail ListRejection { position, reason: :contradiction }
+  }
+
+  if known < list.size {
+    fail ListRejection { position: known, reason: :unknown_option }
+  }
+
+  @advice = advice
   @answers = given
 }
 

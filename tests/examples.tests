@@ -1,7 +1,8 @@
 // Small cases that were worked out by hand, through the package's public names.
 
 import regret {
-  Advice, Chooser, Criterion, Fraction, Option, Question, Range, Rejection, SetupError,
+  Advice, Answer, Chooser, Criterion, Fraction, ListRejection, Option, Question, Range, Rejection,
+  SetupError,
 }
 
 const criteria: List<Criterion> = [
@@ -196,6 +197,44 @@ test "a range doesn't let anyone care only for a criterion on which all options 
   expect chooser.advice == advice(1, Fraction(0, 1), none)
 }
 
+fn over(first: Int, second: Int) -> Answer {
+  Answer { question: versus(first, second), choice: :first }
+}
+
+test "a list of two answers settles on the cheap kettle" {
+  var chooser = kettles()
+  list = [over(middling, deluxe), over(basic, middling)]
+  chooser.answer_all(list)
+  expect chooser.advice == advice(basic, Fraction(0, 1), none) and chooser.answers == list
+}
+
+test "an empty list changes nothing" {
+  var chooser = kettles()
+  chooser.answer(versus(middling, deluxe), :first)
+  chooser.answer_all([])
+  expect chooser.advice == advice(basic, Fraction(3, 11), middling) and chooser.answers.size == 1
+}
+
+test "a list fails at its first rejected answer, and changes nothing" {
+  var chooser = kettles()
+  chooser.answer(versus(basic, middling), :first)
+  before = chooser.advice
+  (good, contrary, unknown) = (over(middling, deluxe), over(deluxe, basic), over(basic, 9))
+  expect chooser.answer_all([good, contrary, unknown]) fails ListRejection {
+    position: 1,
+    reason: :contradiction,
+  }
+
+  expect chooser.answers == [over(basic, middling)] and chooser.advice == before
+
+  expect chooser.answer_all([good, unknown, contrary]) fails ListRejection {
+    position: 1,
+    reason: :unknown_option,
+  }
+
+  expect chooser.answers == [over(basic, middling)] and chooser.advice == before
+}
+
 test "each failure says what's wrong" {
   expect "{SetupError.no_criteria}" == "there are no criteria"
   expect "{SetupError.no_options}" == "there are no options"
@@ -203,4 +242,6 @@ test "each failure says what's wrong" {
   expect "{SetupError.invalid_range(1)}" == "the range of criterion 1 needs a low below its high"
   expect "{Rejection.unknown_option}" == "there's no such option"
   expect "{Rejection.contradiction}" == "no priorities agree with that answer and the earlier ones"
+  rejection = ListRejection { position: 3, reason: :unknown_option }
+  expect "{rejection}" == "answer 3 was rejected: there's no such option"
 }

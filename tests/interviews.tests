@@ -1,7 +1,7 @@
 // Whole interviews with made-up people, who answer truthfully from weights that they keep hidden.
 
 import random
-import regret { Choice, Chooser, Criterion, Option, Question, Range }
+import regret { Answer, Choice, Chooser, Criterion, ListRejection, Option, Question, Range }
 
 // A weight is per point of score, and may be 0.
 pub data Person { weights: List<Int> }
@@ -12,25 +12,30 @@ fn Person.worth(self, option: Option) -> Int {
   total
 }
 
-fn Person.choice(self, options: [Option], question: Question) -> Choice {
+pub fn Person.choice(self, options: [Option], question: Question) -> Choice {
   lead = @worth(options[question.first]) - @worth(options[question.second])
   if lead > 0 { :first } else if lead < 0 { :second } else { :equal }
 }
 
-fn random_options(edit rng: random.Rng, count: Size, criteria: Size, levels: Size) -> List<Option> {
+pub fn random_options(
+  edit rng: random.Rng,
+  count: Size,
+  criteria: Size,
+  levels: Size,
+) -> List<Option> {
   List.filled_by(count, _ => Option {
     name: "",
     scores: List.filled_by(criteria, _ => rng.below(levels)),
   })
 }
 
-fn random_person(edit rng: random.Rng, criteria: Size, levels: Size) -> Person {
+pub fn random_person(edit rng: random.Rng, criteria: Size, levels: Size) -> Person {
   var weights = List.filled_by(criteria, _ => Int(rng.below(levels)))
   weights[rng.below(criteria)] += 1
   Person { weights }
 }
 
-fn chooser_for(options: [Option]) -> Chooser {
+pub fn chooser_for(options: [Option]) -> Chooser {
   Chooser(options[0].scores.map(_ => Criterion { name: "", better: :higher }), options)
 }
 
@@ -222,4 +227,51 @@ test "a choice that's resumed at any point gives the same advice" (
     expect resumed.advice == chooser.advice
     expect resumed.regret_of(first) == chooser.regret_of(first)
   }
+}
+
+// Most of these are the person's true answers. The rest are guesses, a few about unknown options.
+fn sloppy_answers(edit rng: random.Rng, options: [Option], person: Person) -> List<Answer> {
+  List.filled_by(rng.below(12), _ => {
+    question = Question { first: rng.below(options.size), second: rng.below(options.size) }
+    match rng.below(20) {
+      0 => Answer { question: Question { ..question, second: options.size }, choice: :first }
+      1..=3 => Answer { question, choice: Choice.all[rng.below(3)] }
+      else => Answer { question, choice: person.choice(options, question) }
+    }
+  })
+}
+
+fn expect_same_as_one_by_one(edit chooser: Chooser, list: [Answer]) {
+  before = copy chooser
+  var stepped = copy chooser
+  for position, answer in list {
+    stepped.answer(answer.question, answer.choice) catch reason {
+      var rejection: ListRejection? = none
+      chooser.answer_all(list) catch failure { rejection = failure }
+      expect rejection == ListRejection { position, reason }
+      expect chooser.answers == before.answers and chooser.advice == before.advice
+      return
+    }
+  }
+
+  chooser.answer_all(list)
+  expect chooser.answers == stepped.answers and chooser.advice == stepped.advice
+}
+
+test "lists do as their answers would one by one, and one list resumes the choice" (
+  seed: u32,
+  criteria: CriterionCount,
+  levels: Levels,
+) {
+  var rng = random.new(seed)
+  options = random_options(edit rng, 8, criteria, levels.count)
+  person = random_person(edit rng, criteria, levels.count)
+  var chooser = ranged_chooser_for(edit rng, options)
+  for _ in 0..3 {
+    expect_same_as_one_by_one(edit chooser, sloppy_answers(edit rng, options, person))
+  }
+
+  var resumed = Chooser(chooser.criteria, chooser.options)
+  resumed.answer_all(chooser.answers)
+  expect resumed.advice == chooser.advice
 }
