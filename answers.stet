@@ -72,8 +72,11 @@ pub fn region_of(card: Scorecard, answers: [Answer]) -> Region {
 // It adds up the peaks that are furthest from each border: one for each preference, and one for
 // each criterion that can have any weight. So the result is only on a border if the whole region
 // is.
+//
+// With `is_rough`, a preference gets no peak if the sum already agrees with it. That's much quicker
+// on a long list and finds the same contradictions, but the weights aren't as central.
 // allow(slow-guard): It goes through the answers anyway.
-pub fn central_weights(card: Scorecard, answers: [Answer]) -> Vector? {
+pub fn central_weights(card: Scorecard, answers: [Answer], is_rough: Bool = false) -> Vector? {
   require answers.all(answer => is_about(card, answer.question))
   claim if result is some(weights) {
     is_interior(card, answers, as_weights(weights))
@@ -86,7 +89,9 @@ pub fn central_weights(card: Scorecard, answers: [Answer]) -> Vector? {
     invariant nearly_fits(card, answers, as_weights(sum.weights))
     invariant every earlier in answers[..at] { agrees(card, earlier, as_weights(sum.weights)) }
 
-    peak = region.peak(preferred_lead(card, answer) else continue)
+    lead = preferred_lead(card, answer) else continue
+    if is_rough and vector.dot(lead, sum.weights).sign() > 0 { continue }
+    peak = region.peak(lead)
     if peak.height.is_zero() { return none }
     spec before = sum
     sum.add(peak)
@@ -129,7 +134,7 @@ pub fn first_contradiction(card: Scorecard, answers: [Answer], accepted: Size) -
   var consistent = accepted, contradictory = answers.size
   while contradictory - consistent > 1 {
     count = (consistent + contradictory) / 2
-    if central_weights(card, without_repeats(answers[..count])) is none {
+    if central_weights(card, without_repeats(answers[..count]), is_rough: true) is none {
       contradictory = count
     } else {
       consistent = count

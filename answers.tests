@@ -11,7 +11,11 @@ fn said(first: Int, choice: Choice, second: Int) -> Answer {
   Answer { question: Question { first, second }, choice }
 }
 
-fn is_consistent(answers: [Answer]) -> Bool { central_weights(card(), answers) is not none }
+fn is_consistent(answers: [Answer]) -> Bool {
+  has_weights = central_weights(card(), answers) is not none
+  expect (central_weights(card(), answers, is_rough: true) is not none) == has_weights
+  has_weights
+}
 
 fn is_open(card: Scorecard, answers: [Answer], question: Question) -> Bool {
   central_weights(card, answers + [Answer { question, choice: :first }]) is not none

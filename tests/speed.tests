@@ -3,8 +3,8 @@
 // them a time limit.
 
 import random
-import regret { Advice, Chooser, Criterion, Fraction, Option, Question }
-import ./interviews { Person, interview }
+import regret { Advice, Answer, Chooser, Criterion, Fraction, ListRejection, Option, Question }
+import ./interviews { Person, chooser_for, interview, random_options, random_person }
 
 test "a long price list, in which each dollar buys one more gigabyte, is quick to advise on" {
   criteria: List<Criterion> = [
@@ -44,4 +44,35 @@ test "any long range of trade-offs, in any order, is quick to see through" {
   }
 
   _ = interview(options, Person { weights: [4, 3] })
+}
+
+// Returns a new chooser of 40 options and 6 criteria, and true answers about different pairs.
+fn saved_choice(count: Size) -> (Chooser, List<Answer>) {
+  var rng = random.new(1), pairs = List<Question>()
+  options = random_options(edit rng, 40, 6, 1000)
+  person = random_person(edit rng, 6, 1000)
+  for first in 0..options.size {
+    for second in 0..first { pairs.push(Question { first, second }) }
+  }
+
+  rng.shuffle(edit pairs)
+  list =
+    pairs[..count].map(question => Answer { question, choice: person.choice(options, question) })
+  (chooser_for(options), list)
+}
+
+// There are 780 pairs in all, and answering those one by one would run out of steps.
+test "a long list of answers is quick to accept" {
+  (fresh, list) = saved_choice(each(300, 780))
+  var chooser = copy fresh
+  chooser.answer_all(list)
+  expect chooser.answers == list
+}
+
+test "a long list that ends with the opposite of its first answer is quick to reject" {
+  (fresh, list) = saved_choice(each(300, 780))
+  opposite = Answer { ..list[0], choice: if list[0].choice is :first { :second } else { :first } }
+  var chooser = copy fresh, rejection: ListRejection? = none
+  chooser.answer_all(list + [opposite]) catch failure { rejection = failure }
+  expect rejection == ListRejection { position: list.size, reason: :contradiction }
 }
