@@ -1,6 +1,6 @@
 // What a person's answers say about their weights.
 
-part proofs/answers, proofs/people
+part proofs/answers, proofs/people, proofs/repeats
 
 import big { Integer }
 import ./lp/region { Peak, Region, is_inside }
@@ -24,8 +24,12 @@ pub fn is_about(card: Scorecard, question: Question) -> Bool {
 
 // Returns the answers in order, without those that repeat an earlier one.
 pub fn without_repeats(answers: [Answer]) -> List<Answer> {
+  claim say_as_much(result, answers)
+
   var kept = List<Answer>()
-  for answer in answers {
+  for at, answer in answers {
+    invariant say_as_much(kept, answers[..at])
+
     if not kept.has(answer) and not kept.has(answer.mirrored()) { kept.push(answer) }
   }
 
@@ -130,11 +134,21 @@ pub fn central_weights(card: Scorecard, answers: [Answer], is_rough: Bool = fals
 // allow(slow-guard): It goes through the answers anyway.
 pub fn first_contradiction(card: Scorecard, answers: [Answer], accepted: Size) -> Size {
   require accepted < answers.size, answers.all(answer => is_about(card, answer.question))
+  claim accepted <= result < answers.size
+  claim if are_consistent(card, answers[..accepted]) and not are_consistent(card, answers) {
+    are_consistent(card, answers[..result]) and not are_consistent(card, answers[..result + 1])
+  }
 
   var consistent = accepted, contradictory = answers.size
   while contradictory - consistent > 1 {
+    invariant accepted <= consistent < contradictory <= answers.size
+    invariant consistent == accepted or are_consistent(card, answers[..consistent])
+    invariant contradictory == answers.size or not are_consistent(card, answers[..contradictory])
+
     count = (consistent + contradictory) / 2
-    if central_weights(card, without_repeats(answers[..count]), is_rough: true) is none {
+    distinct = without_repeats(answers[..count])
+    proof repeats_add_no_limit(card, distinct, answers[..count])
+    if central_weights(card, distinct, is_rough: true) is none {
       contradictory = count
     } else {
       consistent = count
@@ -185,6 +199,23 @@ pub spec fn agrees(card: Scorecard, answer: Answer, weights: Weights) -> Bool {
     :second => lead < 0
     :equal => lead == 0
   }
+}
+
+// Whether both answers are about the same two options, and prefer the same one or neither.
+spec fn is_repeat_of(a: Answer, b: Answer) -> Bool {
+  a == b
+    or (a.question == Question { first: b.question.second, second: b.question.first }
+      and (a.choice is :first) == (b.choice is :second)
+      and (a.choice is :second) == (b.choice is :first))
+}
+
+pub spec fn is_repeat(answers: [Answer], answer: Answer) -> Bool {
+  any earlier in answers { is_repeat_of(answer, earlier) }
+}
+
+// Whether the kept answers are among the given ones, and each given one repeats a kept one.
+pub spec fn say_as_much(kept: [Answer], given: [Answer]) -> Bool {
+  (every answer in kept { given.has(answer) }) and every answer in given { is_repeat(kept, answer) }
 }
 
 // Whether these are somebody's weights, and that person would give all of these answers.

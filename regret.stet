@@ -83,6 +83,7 @@ pub fn Chooser.new(take criteria: List<Criterion>, take options: List<Option>) -
 
   card = Scorecard(criteria, options)
   prove fits(card, [], Weights { items: card.spans.map(_ => 1) })  // So the next line can't panic.
+  prove answers.without_repeats([]) == []
   advice = advise(card, []) else panic("any weights agree with no answers")
   Chooser { criteria, options, answers: [], advice, card }
 }
@@ -117,7 +118,10 @@ pub fn Chooser.answer(edit self, question: Question, choice: Choice) fails Rejec
 
   if not is_about(@card, question) { fail :unknown_option }
   given = @answers + [Answer { question, choice }]
-  @advice = advise(@card, answers.without_repeats(given)) else fail :contradiction
+  distinct = answers.without_repeats(given)
+  proof answers.repeats_add_no_limit(@card, distinct, given)
+  @advice = advise(@card, distinct) else fail :contradiction
+  proof advice_covers_repeats(@card, distinct, given, @advice)
   proof promise_still_holds(@card, @answers, given, old @advice.recommendation, old @advice.regret)
   @answers = given
 }
@@ -125,11 +129,39 @@ pub fn Chooser.answer(edit self, question: Question, choice: Choice) fails Rejec
 // Records a list of answers, as `answer` would one by one, but works out the advice only once. If
 // any of them would be rejected, it records none.
 pub fn Chooser.answer_all(edit self, list: [Answer]) fails ListRejection {
+  claim succeeds
+    == (list.all(answer => is_about(@card, answer.question))
+      and are_consistent(@card, old @answers + list))
+
+  // All the answers before the position would be accepted, and that one wouldn't.
+  claim if fails ListRejection { position, reason } {
+    position < list.size
+      and list[..position].all(answer => is_about(@card, answer.question))
+      and are_consistent(@card, old @answers + list[..position])
+      and if is_about(@card, list[position].question) {
+        reason is :contradiction and not are_consistent(@card, old @answers + list[..position + 1])
+      } else {
+        reason is :unknown_option
+      }
+  }
+
+  claim if fails { identical(self, old self) }
+  claim if succeeds {
+    @answers == old @answers + list and @criteria == old @criteria and @options == old @options
+  }
+
+  claim no_more(@advice.regret, old @advice.regret)
+
   if list.is_empty() { return }
   known = list.find_where(answer => not is_about(@card, answer.question)) else list.size
   given = @answers + list[..known]
-  advice = advise(@card, answers.without_repeats(given)) else {
+  distinct = answers.without_repeats(given)
+  proof answers.repeats_add_no_limit(@card, distinct, given)
+  advice = advise(@card, distinct) else {
     position = answers.first_contradiction(@card, given, @answers.size) - @answers.size
+    prove given[..@answers.size] == @answers
+    prove given[..@answers.size + position] == @answers + list[..position]
+    prove given[..@answers.size + position + 1] == @answers + list[..position + 1]
     fail ListRejection { position, reason: :contradiction }
   }
 
@@ -137,6 +169,8 @@ pub fn Chooser.answer_all(edit self, list: [Answer]) fails ListRejection {
     fail ListRejection { position: known, reason: :unknown_option }
   }
 
+  proof advice_covers_repeats(@card, distinct, given, advice)
+  proof promise_still_holds(@card, @answers, given, @advice.recommendation, @advice.regret)
   @advice = advice
   @answers = given
 }

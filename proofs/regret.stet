@@ -56,6 +56,34 @@ proof fn promise_still_holds(
   }
 }
 
+// Advice that's right without the repeats is right with them.
+proof fn advice_covers_repeats(
+  card: Scorecard,
+  distinct: [Answer],
+  given: [Answer],
+  advice: Advice,
+) {
+  require answers.say_as_much(distinct, given), is_sound(card, distinct, advice)
+  claim is_sound(card, given, advice)
+  claim every option: Int {
+    is_promise(card, distinct, option, advice.regret)
+      == is_promise(card, given, option, advice.regret)
+  }
+
+  answers.repeats_add_no_limit(card, distinct, given)
+  prove every option: Int {
+    every bound: Fraction {
+      is_promise(card, distinct, option, bound) == is_promise(card, given, option, bound)
+    }
+  }
+
+  prove every option: Int {
+    every other: Int {
+      may_prefer(card, distinct, option, other) == may_prefer(card, given, option, other)
+    }
+  }
+}
+
 spec fn are_limits_of(card: Scorecard, given: [Answer], limits: [Vector]) -> Bool {
   every weights: Weights {
     is_inside(card.spans, limits, weights) == nearly_fits(card, given, weights)
