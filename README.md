@@ -72,10 +72,10 @@ These are from one run of bench/main.stet, on random scores:
 | 10,000 | 6 | 14 | 116 | 1.2 s |
 | 100 | 12 | 34 | 48 | 270 ms |
 
-Many options and many criteria together are slow: with 1,000 options and 12 criteria, the slowest of the first 50 answers took 2.6 s. Each answer also makes the next one slower: with 40 options and 6 criteria, 100 answers to questions of your own took 1.6 s in all, and 200 took 10 s.
+Many options and many criteria together are slow: with 1,000 options and 12 criteria, the slowest of the first 50 answers took 2.6 s. Each answer also makes the next one slower: with 40 options and 6 criteria, 100 answers to questions of your own took 1.6 s in all, and 200 took 10 s. So resume with `answer_all`, which took 0.2 s to accept 300 such answers, and 0.1 s to reject them with a contradiction at the end.
 
 ## What's proved
-These hold for every call that returns.
+These hold for every call that returns, with or without ranges.
 - At any weights that agree with the answers, the recommendation trails no option by more than its regret. Nothing smaller could be promised of any option, counting the borderline weights at which a preference becomes a tie. `regret_of` gives the smallest such promise for its option.
 - The recommendation's regret never rises after an answer.
 - An option is never recommended when another is sure to be as good, and may be better. Whatever the answers, it's never recommended when another beats it on every criterion on which the options differ.
@@ -83,8 +83,11 @@ These hold for every call that returns.
 - A question is only asked if two people could give all the earlier answers, and then prefer opposite options. So no pair is asked about twice.
 - The question sets the recommendation against a rival that could beat it by the whole regret, again counting borderline weights. All three answers to it are accepted.
 - An answer about known options is accepted exactly when some weights agree with it and all the earlier ones. A rejected answer changes nothing.
+- Ranges never change which answers are accepted.
+- A list of answers leaves the chooser exactly as giving them one by one would. If that would reject any, the list fails with the first one's position and reason, and changes nothing.
+- A repeated answer is accepted, and the advice is as if it had been given once, both then and after later answers.
 - There's a question exactly when the regret is above 0. When there's none, no option is better than the recommendation at any weights that agree with the answers.
-- A new Chooser with the same criteria and options accepts an old one's answers, given in the same order, and is then identical to it, advice and all. That's within one version of this package.
+- A new Chooser with the same criteria and options accepts an old one's answers, given in the same order, one by one or as a list, and is then identical to it, advice and all. That's within one version of this package.
 
 It's also proved that no index in the package's own code is out of range.
 
@@ -93,10 +96,10 @@ The simplex method isn't proved. Each optimum that it finds is checked against i
 
 ## What's only tested
 - That calls finish, and reach none of those panics. This is tried on generated tables full of ties, on extreme scores, on careless answers, and on tables of 300 options or 14 criteria.
-- That calls are quick, which is tried on ranges of 6,000 trade-offs or more, where no option is plainly worse than another.
+- That calls are quick, which is tried on ranges of 6,000 trade-offs or more, where no option is plainly worse than another, and on lists of 780 answers.
 - That each extreme counts the same in the central weights.
 - That few questions are needed, and that a criterion's unit makes no difference.
 - That a regret is in lowest terms, and how it's printed or turned into a float.
-- Which failure a bad table gets, and the failures' messages.
+- Which failure a bad table or range gets, and the failures' messages.
 
-The tests also compare the advice, the ties and every rejection with a slow model that solves no linear programs, for 1 to 6 criteria and up to 30 options. test/import.sh runs the example above from a separate project.
+The tests also compare the advice, the ties and every rejection with a slow model that solves no linear programs, for 1 to 6 criteria and up to 30 options, and with ranges for 3 criteria and up to 6 options. test/import.sh runs the example above from a separate project.

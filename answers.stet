@@ -24,11 +24,12 @@ pub fn is_about(card: Scorecard, question: Question) -> Bool {
 
 // Returns the answers in order, without those that repeat an earlier one.
 pub fn without_repeats(answers: [Answer]) -> List<Answer> {
-  claim say_as_much(result, answers)
+  claim result == first_of_each(answers) and say_as_much(result, answers)
 
   var kept = List<Answer>()
   for at, answer in answers {
     invariant say_as_much(kept, answers[..at])
+    invariant kept == first_of_each(answers[..at])
 
     if not kept.has(answer) and not kept.has(answer.mirrored()) { kept.push(answer) }
   }
@@ -211,6 +212,13 @@ spec fn is_repeat_of(a: Answer, b: Answer) -> Bool {
 
 pub spec fn is_repeat(answers: [Answer], answer: Answer) -> Bool {
   any earlier in answers { is_repeat_of(answer, earlier) }
+}
+
+// The answers that repeat no earlier one, in order.
+pub spec fn first_of_each(answers: [Answer]) -> [Answer] {
+  last = answers.last() else return []
+  earlier = answers[..answers.size - 1]
+  if is_repeat(earlier, last) { first_of_each(earlier) } else { first_of_each(earlier) + [last] }
 }
 
 // Whether the kept answers are among the given ones, and each given one repeats a kept one.

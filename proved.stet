@@ -1,6 +1,7 @@
-// A law about several calls. This file is only here for its proof, and users can't import it.
+// Laws about several calls. This file is only here for their proofs, and users can't import it.
 
-import ./regret { Chooser }
+import ./answers
+import ./regret { Answer, Chooser, ListRejection, Rejection }
 
 // A new Chooser accepts all of an old one's answers, and is then the same in every way.
 pub fn resume(saved: Chooser) -> Chooser {
@@ -15,4 +16,64 @@ pub fn resume(saved: Chooser) -> Chooser {
   }
 
   chooser
+}
+
+// It's the same if they're given as one list.
+pub fn resume_at_once(saved: Chooser) -> Chooser {
+  claim succeeds and identical(result, saved)
+
+  var chooser = Chooser(saved.criteria, saved.options)
+  chooser.answer_all(saved.answers)
+  chooser
+}
+
+// A list leaves a Chooser as its answers would one by one. If one of them would be rejected, the
+// list fails there for the same reason, and changes nothing.
+pub fn list_is_like_one_by_one(before: Chooser, list: [Answer]) -> ProofOnly<Bool> {
+  claim result
+
+  var at_once = copy before, rejection: ListRejection? = none
+  at_once.answer_all(list) catch failure { rejection = failure }
+
+  var stepped = copy before
+  for position, answer in list {
+    invariant stepped.criteria == before.criteria and stepped.options == before.options
+    invariant stepped.answers == before.answers + list[..position]
+
+    stepped.answer(answer.question, answer.choice) catch reason {
+      proof regret.contradiction_lasts(before, list)
+      return proof_only(
+        rejection == ListRejection { position, reason } and identical(at_once, before),
+      )
+    }
+  }
+
+  proof_only(rejection is none and identical(at_once, stepped))
+}
+
+// A repeat is accepted. After any later answers, or none, the advice is as it would be without it.
+pub fn repeat_changes_no_advice(before: Chooser, again: Answer, later: [Answer]) -> Bool {
+  proved require answers.is_repeat(before.answers, again)
+  claim succeeds and result
+
+  proof regret.repeat_is_left_out(before, again, [])
+  proof regret.repeat_is_left_out(before, again, later)
+  var once = copy before, twice = copy before
+  twice.answer(again.question, again.choice)
+  once.answer_all(later) catch _ {}
+  twice.answer_all(later) catch _ {}
+  twice.advice == once.advice
+}
+
+// Two Choosers that differ only in their criteria's ranges and names accept the same answers.
+pub fn ranges_change_no_rejection(take a: Chooser, take b: Chooser, answer: Answer) -> Bool {
+  require a.options == b.options, a.answers == b.answers, a.criteria.size == b.criteria.size
+  require every at, criterion in a.criteria { criterion.better == b.criteria[at].better }
+  claim result
+
+  proof regret.ranges_add_no_limit(a, b, a.answers + [answer])
+  var a_rejection: Rejection? = none, b_rejection: Rejection? = none
+  a.answer(answer.question, answer.choice) catch reason { a_rejection = reason }
+  b.answer(answer.question, answer.choice) catch reason { b_rejection = reason }
+  a_rejection == b_rejection
 }

@@ -40,6 +40,63 @@ internal proof fn outclassed_is_never_recommended(chooser: Chooser, other: Int) 
   }
 }
 
+// No later answer in a list can mend a contradiction.
+internal proof fn contradiction_lasts(chooser: Chooser, list: [Answer]) {
+  claim every more in 0..=list.size {
+    every fewer in 0..=more {
+      if are_consistent(chooser.card, chooser.answers + list[..more]) {
+        are_consistent(chooser.card, chooser.answers + list[..fewer])
+      }
+    }
+  }
+}
+
+internal proof fn repeat_is_left_out(chooser: Chooser, again: Answer, later: [Answer]) {
+  spec once = chooser.answers + later
+  spec twice = chooser.answers + [again] + later
+
+  require answers.is_repeat(chooser.answers, again)
+
+  claim are_consistent(chooser.card, twice) == are_consistent(chooser.card, once)
+  claim answers.first_of_each(twice) == answers.first_of_each(once)
+
+  answers.repeats_add_no_limit(chooser.card, once, twice)
+  answers.repeat_is_never_first(chooser.answers, again, later)
+}
+
+// A range only changes a span, and whether weights fit depends only on the merits.
+internal proof fn ranges_add_no_limit(a: Chooser, b: Chooser, given: [Answer]) {
+  require a.options == b.options, a.criteria.size == b.criteria.size
+  require every at, criterion in a.criteria { criterion.better == b.criteria[at].better }
+  claim are_consistent(a.card, given) == are_consistent(b.card, given)
+
+  prove every option in 0..a.options.size {
+    every weights: Weights {
+      if weights.items.size == a.criteria.size {
+        product(a.card.merits[option], weights) == product(b.card.merits[option], weights)
+      }
+    }
+  } by {
+    vector.product_is_linear(
+      a.card.merits[option],
+      1,
+      b.card.merits[option],
+      0,
+      b.card.merits[option],
+      weights,
+    )
+  }
+
+  prove every option in 0..a.options.size {
+    every criterion in 0..a.criteria.size {
+      a.card.merits[option][criterion].value() == b.card.merits[option][criterion].value()
+    }
+  }
+
+  prove every criterion: Int { a.card.differs_on(criterion) == b.card.differs_on(criterion) }
+  prove every weights: Weights { fits(a.card, given, weights) == fits(b.card, given, weights) }
+}
+
 // More answers only take weights away.
 proof fn promise_still_holds(
   card: Scorecard,

@@ -11,3 +11,14 @@ pub proof fn repeats_add_no_limit(card: Scorecard, kept: [Answer], given: [Answe
 
   claim are_consistent(card, kept) == are_consistent(card, given)
 }
+
+pub proof fn repeat_is_never_first(before: [Answer], again: Answer, later: [Answer]) {
+  require is_repeat(before, again)
+  claim first_of_each(before + [again] + later) == first_of_each(before + later)
+
+  if later.last() is some(last) {
+    between = later[..later.size - 1]
+    repeat_is_never_first(before, again, between)
+    prove is_repeat(before + [again] + between, last) == is_repeat(before + between, last)
+  }
+}
