@@ -29,7 +29,6 @@ pub fn without_repeats(answers: [Answer]) -> List<Answer> {
   var kept = List<Answer>()
   for at, answer in answers {
     invariant say_as_much(kept, answers[..at])
-    invariant kept == first_of_each(answers[..at])
 
     if not kept.has(answer) and not kept.has(answer.mirrored()) { kept.push(answer) }
   }
@@ -143,6 +142,8 @@ pub fn first_contradiction(card: Scorecard, answers: [Answer], accepted: Size) -
   var consistent = accepted, contradictory = answers.size
   while contradictory - consistent > 1 {
     invariant accepted <= consistent < contradictory <= answers.size
+
+    // Each bound is a count of answers from the start, and the first contradiction is between them.
     invariant consistent == accepted or are_consistent(card, answers[..consistent])
     invariant contradictory == answers.size or not are_consistent(card, answers[..contradictory])
 

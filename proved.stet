@@ -37,7 +37,6 @@ pub fn list_is_like_one_by_one(before: Chooser, list: [Answer]) -> ProofOnly<Boo
 
   var stepped = copy before
   for position, answer in list {
-    invariant stepped.criteria == before.criteria and stepped.options == before.options
     invariant stepped.answers == before.answers + list[..position]
 
     stepped.answer(answer.question, answer.choice) catch reason {

@@ -83,7 +83,6 @@ pub fn Chooser.new(take criteria: List<Criterion>, take options: List<Option>) -
 
   card = Scorecard(criteria, options)
   prove fits(card, [], Weights { items: card.spans.map(_ => 1) })  // So the next line can't panic.
-  prove answers.without_repeats([]) == []
   advice = advise(card, []) else panic("any weights agree with no answers")
   Chooser { criteria, options, answers: [], advice, card }
 }
@@ -159,9 +158,6 @@ pub fn Chooser.answer_all(edit self, list: [Answer]) fails ListRejection {
   proof answers.repeats_add_no_limit(@card, distinct, given)
   advice = advise(@card, distinct) else {
     position = answers.first_contradiction(@card, given, @answers.size) - @answers.size
-    prove given[..@answers.size] == @answers
-    prove given[..@answers.size + position] == @answers + list[..position]
-    prove given[..@answers.size + position + 1] == @answers + list[..position + 1]
     fail ListRejection { position, reason: :contradiction }
   }
 

@@ -19,6 +19,5 @@ pub proof fn repeat_is_never_first(before: [Answer], again: Answer, later: [Answ
   if later.last() is some(last) {
     between = later[..later.size - 1]
     repeat_is_never_first(before, again, between)
-    prove is_repeat(before + [again] + between, last) == is_repeat(before + between, last)
   }
 }
