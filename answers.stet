@@ -13,13 +13,19 @@ pub data Question { first: Int, second: Int }
 // `first` and `second` mean strictly better.
 pub type Choice = first | second | equal
 
-pub data Answer { question: Question, choice: Choice }
+// The two things that an answer compares.
+pub type Topic = options(Question)
 
-pub fn is_about(card: Scorecard, question: Question) -> Bool {
-  claim result
-    == (0 <= question.first < card.merits.size and 0 <= question.second < card.merits.size)
+pub data Answer { topic: Topic, choice: Choice }
 
-  card.has(question.first) and card.has(question.second)
+pub fn is_about(card: Scorecard, topic: Topic) -> Bool {
+  claim result == match topic {
+    :options(pair) => 0 <= pair.first < card.merits.size and 0 <= pair.second < card.merits.size
+  }
+
+  match topic {
+    :options(pair) => card.has(pair.first) and card.has(pair.second)
+  }
 }
 
 // Returns the answers in order, without those that repeat an earlier one.
@@ -36,7 +42,7 @@ pub fn without_repeats(answers: [Answer]) -> List<Answer> {
   kept
 }
 
-// Returns an answer that says the same, with the two options in the other order.
+// Returns an answer that says the same, with its two sides in the other order.
 fn Answer.mirrored(self) -> Answer {
   choice: Choice = match @choice {
     :first => :second
@@ -44,14 +50,20 @@ fn Answer.mirrored(self) -> Answer {
     :equal => :equal
   }
 
-  Answer { question: Question { first: @question.second, second: @question.first }, choice }
+  Answer { topic: @topic.mirrored(), choice }
+}
+
+fn Topic.mirrored(self) -> Topic {
+  match self {
+    :options(pair) => :options(Question { first: pair.second, second: pair.first })
+  }
 }
 
 // Returns the weights that agree with the answers, along with their borders, where a preference
 // narrows to a tie. A linear program needs those, and they don't change how high a regret can get.
 // allow(slow-guard): It goes through the answers anyway.
 pub fn region_of(card: Scorecard, answers: [Answer]) -> Region {
-  require answers.all(answer => is_about(card, answer.question))
+  require answers.all(answer => is_about(card, answer.topic))
   claim result.spans == card.spans
   claim every weights: Weights {
     is_inside(card.spans, result.limits, weights) == nearly_fits(card, answers, weights)
@@ -63,9 +75,8 @@ pub fn region_of(card: Scorecard, answers: [Answer]) -> Region {
       is_inside(card.spans, limits, weights) == nearly_fits(card, answers[..at], weights)
     }
 
-    Question { first, second } = answer.question
-    if answer.choice is not :second { limits.push(card.lead(first, second)) }
-    if answer.choice is not :first { limits.push(card.lead(second, first)) }
+    if answer.choice is not :second { limits.push(lead_of(card, answer.topic)) }
+    if answer.choice is not :first { limits.push(lead_of(card, answer.topic.mirrored())) }
   }
 
   Region(card.spans, limits)
@@ -81,7 +92,7 @@ pub fn region_of(card: Scorecard, answers: [Answer]) -> Region {
 // on a long list and finds the same contradictions, but the weights aren't as central.
 // allow(slow-guard): It goes through the answers anyway.
 pub fn central_weights(card: Scorecard, answers: [Answer], is_rough: Bool = false) -> Vector? {
-  require answers.all(answer => is_about(card, answer.question))
+  require answers.all(answer => is_about(card, answer.topic))
   claim if result is some(weights) {
     is_interior(card, answers, as_weights(weights))
   } else {
@@ -133,7 +144,7 @@ pub fn central_weights(card: Scorecard, answers: [Answer], is_rough: Bool = fals
 // No later answer can mend a contradiction, so each check halves the positions where it could be.
 // allow(slow-guard): It goes through the answers anyway.
 pub fn first_contradiction(card: Scorecard, answers: [Answer], accepted: Size) -> Size {
-  require accepted < answers.size, answers.all(answer => is_about(card, answer.question))
+  require accepted < answers.size, answers.all(answer => is_about(card, answer.topic))
   claim accepted <= result < answers.size
   claim if are_consistent(card, answers[..accepted]) and not are_consistent(card, answers) {
     are_consistent(card, answers[..result]) and not are_consistent(card, answers[..result + 1])
@@ -160,14 +171,29 @@ pub fn first_contradiction(card: Scorecard, answers: [Answer], accepted: Size) -
   consistent
 }
 
-// Returns the lead of the option that was preferred, or none if the answer was a tie.
+// Returns the lead of the side that was preferred, or none if the answer was a tie.
 fn preferred_lead(card: Scorecard, answer: Answer) -> Vector? {
-  require is_about(card, answer.question)
+  require is_about(card, answer.topic)
 
   match answer.choice {
-    :first => card.lead(answer.question.first, answer.question.second)
-    :second => card.lead(answer.question.second, answer.question.first)
+    :first => lead_of(card, answer.topic)
+    :second => lead_of(card, answer.topic.mirrored())
     :equal => none
+  }
+}
+
+// Returns how far the first side is ahead of the second, on each criterion.
+fn lead_of(card: Scorecard, topic: Topic) -> Vector {
+  require is_about(card, topic)
+  claim result.size == card.spans.size
+  claim every weights: Weights {
+    if weights.items.size == card.spans.size {
+      vector.product(result, weights) == margin(card, topic, weights)
+    }
+  }
+
+  match topic {
+    :options(pair) => card.lead(pair.first, pair.second)
   }
 }
 
@@ -188,14 +214,16 @@ fn PeakSum.add(edit self, peak: Peak) {
   @denominator = @denominator.mul(peak.height.denominator)
 }
 
-// How much better the first option is than the second, for someone with these weights.
-pub spec fn margin(card: Scorecard, question: Question, weights: Weights) -> Int {
-  card.margin(question.first, question.second, weights)
+// How much better the first side is than the second, for someone with these weights.
+pub spec fn margin(card: Scorecard, topic: Topic, weights: Weights) -> Int {
+  match topic {
+    :options(pair) => card.margin(pair.first, pair.second, weights)
+  }
 }
 
 // Whether someone with these weights would give this answer.
 pub spec fn agrees(card: Scorecard, answer: Answer, weights: Weights) -> Bool {
-  lead = margin(card, answer.question, weights)
+  lead = margin(card, answer.topic, weights)
   match answer.choice {
     :first => lead > 0
     :second => lead < 0
@@ -206,7 +234,8 @@ pub spec fn agrees(card: Scorecard, answer: Answer, weights: Weights) -> Bool {
 // Whether both answers are about the same two options, and prefer the same one or neither.
 spec fn is_repeat_of(a: Answer, b: Answer) -> Bool {
   a == b
-    or (a.question == Question { first: b.question.second, second: b.question.first }
+    or (b.topic is :options(pair)
+      and a.topic == :options(Question { first: pair.second, second: pair.first })
       and (a.choice is :first) == (b.choice is :second)
       and (a.choice is :second) == (b.choice is :first))
 }
@@ -238,7 +267,7 @@ pub spec fn fits(card: Scorecard, answers: [Answer], weights: Weights) -> Bool {
 // The same, but with the borders too.
 pub spec fn nearly_fits(card: Scorecard, answers: [Answer], weights: Weights) -> Bool {
   weights.items.size == card.spans.size and weights.has_no_negative() and every answer in answers {
-    agrees(card, answer, weights) or margin(card, answer.question, weights) == 0
+    agrees(card, answer, weights) or margin(card, answer.topic, weights) == 0
   }
 }
 

@@ -8,7 +8,7 @@ fn card() -> Scorecard {
 }
 
 fn said(first: Int, choice: Choice, second: Int) -> Answer {
-  Answer { question: Question { first, second }, choice }
+  Answer { topic: :options(Question { first, second }), choice }
 }
 
 fn is_consistent(answers: [Answer]) -> Bool {
@@ -18,8 +18,10 @@ fn is_consistent(answers: [Answer]) -> Bool {
 }
 
 fn is_open(card: Scorecard, answers: [Answer], question: Question) -> Bool {
-  central_weights(card, answers + [Answer { question, choice: :first }]) is not none
-    and central_weights(card, answers + [Answer { question, choice: :second }]) is not none
+  central_weights(card, answers + [Answer { topic: :options(question), choice: :first }])
+      is not none
+    and central_weights(card, answers + [Answer { topic: :options(question), choice: :second }])
+      is not none
 }
 
 test "with no answers, every criterion counts the same" {

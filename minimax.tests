@@ -29,7 +29,7 @@ test "a compromise has the least regret, even if it's never the best" {
 
 test "an answer narrows the weights" {
   // The first weight is now over a half. At a half, option 2 leads option 0 by 6.5 - 5.
-  answer = Answer { question: Question { first: 0, second: 1 }, choice: :first }
+  answer = Answer { topic: :options(Question { first: 0, second: 1 }), choice: :first }
   best = choose(card_of([[10, 0], [0, 10], [7, 6]]), [answer])
   expect best.option == 0 and best.rival == 2 and best.regret() == Fraction(3, 20)
 }

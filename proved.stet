@@ -12,7 +12,7 @@ pub fn resume(saved: Chooser) -> Chooser {
     invariant chooser.criteria == saved.criteria and chooser.options == saved.options
     invariant chooser.answers == saved.answers[..at]
 
-    chooser.answer(answer.question, answer.choice)
+    chooser.record(answer)
   }
 
   chooser
@@ -39,7 +39,7 @@ pub fn list_is_like_one_by_one(before: Chooser, list: [Answer]) -> ProofOnly<Boo
   for position, answer in list {
     invariant stepped.answers == before.answers + list[..position]
 
-    stepped.answer(answer.question, answer.choice) catch reason {
+    stepped.record(answer) catch reason {
       proof regret.contradiction_lasts(before, list)
       return proof_only(
         rejection == ListRejection { position, reason } and identical(at_once, before),
@@ -58,7 +58,7 @@ pub fn repeat_changes_no_advice(before: Chooser, again: Answer, later: [Answer])
   proof regret.repeat_is_left_out(before, again, [])
   proof regret.repeat_is_left_out(before, again, later)
   var once = copy before, twice = copy before
-  twice.answer(again.question, again.choice)
+  twice.record(again)
   once.answer_all(later) catch _ {}
   twice.answer_all(later) catch _ {}
   twice.advice == once.advice
@@ -72,7 +72,7 @@ pub fn ranges_change_no_rejection(take a: Chooser, take b: Chooser, answer: Answ
 
   proof regret.ranges_add_no_limit(a, b, a.answers + [answer])
   var a_rejection: Rejection? = none, b_rejection: Rejection? = none
-  a.answer(answer.question, answer.choice) catch reason { a_rejection = reason }
-  b.answer(answer.question, answer.choice) catch reason { b_rejection = reason }
+  a.record(answer) catch reason { a_rejection = reason }
+  b.record(answer) catch reason { b_rejection = reason }
   a_rejection == b_rejection
 }

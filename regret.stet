@@ -20,6 +20,7 @@ pub type Criterion = scorecard.Criterion
 pub type Option = scorecard.Option
 pub type SetupError = scorecard.SetupError
 pub type Question = answers.Question
+pub type Topic = answers.Topic
 pub type Choice = answers.Choice
 pub type Answer = answers.Answer
 pub type Fraction = fraction.Fraction
@@ -61,7 +62,7 @@ pub type Chooser {
   card: Scorecard,
 }
   claim @card.describes(@criteria, @options)
-  claim every answer in @answers { is_about(@card, answer.question) }
+  claim every answer in @answers { is_about(@card, answer.topic) }
   claim are_consistent(@card, @answers)
   claim is_sound(@card, @answers, @advice)
   claim answers.central_weights(@card, answers.without_repeats(@answers)) is some(center)
@@ -87,21 +88,30 @@ pub fn Chooser.new(take criteria: List<Criterion>, take options: List<Option>) -
   Chooser { criteria, options, answers: [], advice, card }
 }
 
-// Records an answer, and brings the advice up to date. The question can be about any two options,
-// and needn't be the one that the advice suggests. A repeat is recorded, but changes no advice.
+// Records an answer about any two options, which needn't be those that the advice suggests.
 pub fn Chooser.answer(edit self, question: Question, choice: Choice) fails Rejection {
-  spec with_it = old @answers + [Answer { question, choice }]
+  // Whatever is asked, every answer to it is accepted.
+  claim if old @advice.question == question { succeeds }
 
-  claim if not is_about(@card, question) {
+  answer = Answer { topic: :options(question), choice }
+  prove if @advice.question == question { are_consistent(@card, @answers + [answer]) } by {
+    answers.open_question_takes_any_answer(@card, @answers, question, choice)
+  }
+
+  @record(answer)
+}
+
+// Records an answer, and brings the advice up to date. A repeat is recorded, but changes no advice.
+pub fn Chooser.record(edit self, answer: Answer) fails Rejection {
+  spec with_it = old @answers + [answer]
+
+  claim if not is_about(@card, answer.topic) {
     fails :unknown_option
   } else if are_consistent(@card, with_it) {
     succeeds
   } else {
     fails :contradiction
   }
-
-  // Whatever is asked, every answer to it is accepted.
-  claim if old @advice.question == question { succeeds }
 
   claim if fails { identical(self, old self) }
   claim if succeeds {
@@ -111,12 +121,8 @@ pub fn Chooser.answer(edit self, question: Question, choice: Choice) fails Rejec
   // The recommendation's regret never rises.
   claim no_more(@advice.regret, old @advice.regret)
 
-  prove if @advice.question == question { are_consistent(@card, with_it) } by {
-    answers.open_question_takes_any_answer(@card, @answers, question, choice)
-  }
-
-  if not is_about(@card, question) { fail :unknown_option }
-  given = @answers + [Answer { question, choice }]
+  if not is_about(@card, answer.topic) { fail :unknown_option }
+  given = @answers + [answer]
   distinct = answers.without_repeats(given)
   proof answers.repeats_add_no_limit(@card, distinct, given)
   @advice = advise(@card, distinct) else fail :contradiction
@@ -125,19 +131,19 @@ pub fn Chooser.answer(edit self, question: Question, choice: Choice) fails Rejec
   @answers = given
 }
 
-// Records a list of answers, as `answer` would one by one, but works out the advice only once. If
+// Records a list of answers, as `record` would one by one, but works out the advice only once. If
 // any of them would be rejected, it records none.
 pub fn Chooser.answer_all(edit self, list: [Answer]) fails ListRejection {
   claim succeeds
-    == (list.all(answer => is_about(@card, answer.question))
+    == (list.all(answer => is_about(@card, answer.topic))
       and are_consistent(@card, old @answers + list))
 
   // All the answers before the position would be accepted, and that one wouldn't.
   claim if fails ListRejection { position, reason } {
     position < list.size
-      and list[..position].all(answer => is_about(@card, answer.question))
+      and list[..position].all(answer => is_about(@card, answer.topic))
       and are_consistent(@card, old @answers + list[..position])
-      and if is_about(@card, list[position].question) {
+      and if is_about(@card, list[position].topic) {
         reason is :contradiction and not are_consistent(@card, old @answers + list[..position + 1])
       } else {
         reason is :unknown_option
@@ -152,7 +158,7 @@ pub fn Chooser.answer_all(edit self, list: [Answer]) fails ListRejection {
   claim no_more(@advice.regret, old @advice.regret)
 
   if list.is_empty() { return }
-  known = list.find_where(answer => not is_about(@card, answer.question)) else list.size
+  known = list.find_where(answer => not is_about(@card, answer.topic)) else list.size
   given = @answers + list[..known]
   distinct = answers.without_repeats(given)
   proof answers.repeats_add_no_limit(@card, distinct, given)
@@ -191,7 +197,7 @@ pub fn Chooser.regret_of(self, option: Int) -> Fraction? {
 // Returns none if the answers contradict each other.
 // allow(slow-guard): It costs little, and every importer would have to prove a `proved require`.
 fn advise(card: Scorecard, given: [Answer]) -> Advice? {
-  require given.all(answer => is_about(card, answer.question))
+  require given.all(answer => is_about(card, answer.topic))
   claim (result is not none) == are_consistent(card, given)
   claim if result is some(advice) { is_sound(card, given, advice) }
   claim if result is some(advice) {

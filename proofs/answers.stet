@@ -28,9 +28,9 @@ proof fn sum_keeps_agreement(
   p = peak.height.denominator.value()
   q = before.denominator.value()
   prove every answer in answers {
-    margin(card, answer.question, as_weights(after.weights))
-      == p * margin(card, answer.question, as_weights(before.weights))
-        + q * margin(card, answer.question, as_weights(peak.weights))
+    margin(card, answer.topic, as_weights(after.weights))
+      == p * margin(card, answer.topic, as_weights(before.weights))
+        + q * margin(card, answer.topic, as_weights(peak.weights))
   } by {
     margin_is_linear(
       card,

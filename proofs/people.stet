@@ -36,7 +36,7 @@ pub proof fn lead_past_center(
   claim may_prefer(card, answers, option, other)
 
   // The center outweighs everything that's taken from it, so no border is crossed.
-  margins = answers.map(answer => margin(card, answer.question, behind))
+  margins = answers.map(answer => margin(card, answer.topic, behind))
   scale = max(above_all(behind.items), above_all(margins))
   person = vector.blended(scale, center, -1, behind)
   margin_is_linear(card, person, scale, center, -1, behind)
@@ -55,12 +55,12 @@ proof fn tie_between(
   ahead: Weights,
   behind: Weights,
 ) {
-  require fits(card, answers, ahead), margin(card, question, ahead) > 0
-  require fits(card, answers, behind), margin(card, question, behind) < 0
-  claim are_consistent(card, answers + [Answer { question, choice: :equal }])
+  require fits(card, answers, ahead), margin(card, :options(question), ahead) > 0
+  require fits(card, answers, behind), margin(card, :options(question), behind) < 0
+  claim are_consistent(card, answers + [Answer { topic: :options(question), choice: :equal }])
 
-  p = -margin(card, question, behind)
-  q = margin(card, question, ahead)
+  p = -margin(card, :options(question), behind)
+  q = margin(card, :options(question), ahead)
   person = vector.blended(p, ahead, q, behind)
   margin_is_linear(card, person, p, ahead, q, behind)
   prove fits(card, answers, person)
@@ -73,21 +73,21 @@ pub proof fn open_question_takes_any_answer(
   choice: Choice,
 ) {
   require could_go_either_way(card, answers, question)
-  claim are_consistent(card, answers + [Answer { question, choice }])
+  claim are_consistent(card, answers + [Answer { topic: :options(question), choice }])
 
   prove every ahead: Weights {
     every behind: Weights {
       if fits(card, answers, ahead)
-          and margin(card, question, ahead) > 0
+          and margin(card, :options(question), ahead) > 0
           and fits(card, answers, behind)
-          and margin(card, question, behind) < 0 {
-        are_consistent(card, answers + [Answer { question, choice }])
+          and margin(card, :options(question), behind) < 0 {
+        are_consistent(card, answers + [Answer { topic: :options(question), choice }])
       }
     }
   } by {
     // Each of the three answers has someone who'd give it.
-    prove fits(card, answers + [Answer { question, choice: :first }], ahead)
-      and fits(card, answers + [Answer { question, choice: :second }], behind)
+    prove fits(card, answers + [Answer { topic: :options(question), choice: :first }], ahead)
+      and fits(card, answers + [Answer { topic: :options(question), choice: :second }], behind)
     tie_between(card, answers, question, ahead, behind)
   }
 }

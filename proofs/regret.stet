@@ -22,8 +22,8 @@ internal proof fn finished_means_best(chooser: Chooser, weights: Weights, other:
 pub proof fn nothing_is_asked_twice(chooser: Chooser) {
   claim if chooser.advice.question is some(next) {
     every answer in chooser.answers {
-      answer.question != next
-        and answer.question != Question { first: next.second, second: next.first }
+      answer.topic != :options(next)
+        and answer.topic != :options(Question { first: next.second, second: next.first })
     }
   }
 }

@@ -198,7 +198,7 @@ test "a range doesn't let anyone care only for a criterion on which all options 
 }
 
 fn over(first: Int, second: Int) -> Answer {
-  Answer { question: versus(first, second), choice: :first }
+  Answer { topic: :options(versus(first, second)), choice: :first }
 }
 
 test "a list of two answers settles on the cheap kettle" {

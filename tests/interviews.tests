@@ -1,7 +1,7 @@
 // Whole interviews with made-up people, who answer truthfully from weights that they keep hidden.
 
 import random
-import regret { Answer, Choice, Chooser, Criterion, ListRejection, Option, Question, Range }
+import regret { Answer, Choice, Chooser, Criterion, ListRejection, Option, Question, Range, Topic }
 
 // A weight is per point of score, and may be 0.
 pub data Person { weights: List<Int> }
@@ -12,9 +12,16 @@ fn Person.worth(self, option: Option) -> Int {
   total
 }
 
-pub fn Person.choice(self, options: [Option], question: Question) -> Choice {
-  lead = @worth(options[question.first]) - @worth(options[question.second])
-  if lead > 0 { :first } else if lead < 0 { :second } else { :equal }
+pub fn Person.answer(self, options: [Option], topic: Topic) -> Answer {
+  lead = match topic {
+    :options(pair) => @worth(options[pair.first]) - @worth(options[pair.second])
+  }
+
+  Answer { topic, choice: if lead > 0 { :first } else if lead < 0 { :second } else { :equal } }
+}
+
+fn Person.choice(self, options: [Option], question: Question) -> Choice {
+  @answer(options, :options(question)).choice
 }
 
 pub fn random_options(
@@ -54,7 +61,7 @@ fn ranged_chooser_for(edit rng: random.Rng, options: [Option]) -> Chooser {
 pub fn interview(options: [Option], person: Person) -> Int {
   var chooser = chooser_for(options)
   while chooser.advice.question is some(question) {
-    expect not chooser.answers.any(answer => is_same_pair(answer.question, question))
+    expect not chooser.answers.any(answer => is_same_pair(answer.topic, question))
     before = chooser.advice.regret
     chooser.answer(question, person.choice(options, question))
     expect chooser.advice.regret.is_at_most(before)
@@ -66,8 +73,8 @@ pub fn interview(options: [Option], person: Person) -> Int {
   chooser.answers.size
 }
 
-fn is_same_pair(a: Question, b: Question) -> Bool {
-  a == b or a == Question { first: b.second, second: b.first }
+fn is_same_pair(a: Topic, b: Question) -> Bool {
+  a == :options(b) or a == :options(Question { first: b.second, second: b.first })
 }
 
 type CriterionCount = Int where 1 <= it <= 6
@@ -191,6 +198,16 @@ test "ranges change no rejection" (
   }
 }
 
+fn reworded(edit rng: random.Rng, topic: Topic) -> Topic {
+  match topic {
+    :options(pair) => {
+      var again = copy pair
+      if rng.chance(0.5) { swap(edit again.first, edit again.second) }
+      :options(again)
+    }
+  }
+}
+
 // Few levels make for the ties that a repeat could tip.
 test "repeats change no advice, then or later" (seed: u32, criteria: CriterionCount) {
   var rng = random.new(seed)
@@ -203,9 +220,8 @@ test "repeats change no advice, then or later" (seed: u32, criteria: CriterionCo
     repeated.answer(question, person.choice(options, question))
     expect repeated.advice == once.advice
 
-    var again = copy once.answers[rng.below(once.answers.size)].question
-    if rng.chance(0.5) { swap(edit again.first, edit again.second) }
-    repeated.answer(again, person.choice(options, again))
+    earlier = once.answers[rng.below(once.answers.size)]
+    repeated.record(person.answer(options, reworded(edit rng, earlier.topic)))
     expect repeated.advice == once.advice and repeated.answers.size == 2 * once.answers.size
   }
 }
@@ -223,7 +239,7 @@ test "a choice that's resumed at any point gives the same advice" (
     chooser.answer(Question { first, second }, choice) catch :contradiction {}
 
     var resumed = Chooser(chooser.criteria, chooser.options)
-    for answer in chooser.answers { resumed.answer(answer.question, answer.choice) }
+    for answer in chooser.answers { resumed.record(answer) }
     expect resumed.advice == chooser.advice
     expect resumed.regret_of(first) == chooser.regret_of(first)
   }
@@ -234,9 +250,9 @@ fn sloppy_answers(edit rng: random.Rng, options: [Option], person: Person) -> Li
   List.filled_by(rng.below(12), _ => {
     question = Question { first: rng.below(options.size), second: rng.below(options.size) }
     match rng.below(20) {
-      0 => Answer { question: Question { ..question, second: options.size }, choice: :first }
-      1..=3 => Answer { question, choice: Choice.all[rng.below(3)] }
-      else => Answer { question, choice: person.choice(options, question) }
+      0 => Answer { topic: :options(Question { ..question, second: options.size }), choice: :first }
+      1..=3 => Answer { topic: :options(question), choice: Choice.all[rng.below(3)] }
+      else => person.answer(options, :options(question))
     }
   })
 }
@@ -245,7 +261,7 @@ fn expect_same_as_one_by_one(edit chooser: Chooser, list: [Answer]) {
   before = copy chooser
   var stepped = copy chooser
   for position, answer in list {
-    stepped.answer(answer.question, answer.choice) catch reason {
+    stepped.record(answer) catch reason {
       var rejection: ListRejection? = none
       chooser.answer_all(list) catch failure { rejection = failure }
       expect rejection == ListRejection { position, reason }

@@ -3,7 +3,7 @@
 
 import big { Integer }
 import random
-import regret { Answer, Choice, Chooser, Criterion, Fraction, Option, Question, Range }
+import regret { Answer, Choice, Chooser, Criterion, Fraction, Option, Question, Range, Topic }
 import ./geometry { Point, times }
 
 // A score counts as 0 at the worse end of its range, and as `full` at the better end. With no
@@ -35,8 +35,14 @@ fn Model.gap(self, first: Int, second: Int) -> Point {
   List.filled_by(@options[first].size, at => @options[first][at] - @options[second][at])
 }
 
-fn Model.choice_at(self, weights: Point, question: Question) -> Choice {
-  lead = times(@gap(question.first, question.second), weights)
+fn Model.lead(self, topic: Topic) -> Point {
+  match topic {
+    :options(pair) => @gap(pair.first, pair.second)
+  }
+}
+
+fn Model.choice_at(self, weights: Point, topic: Topic) -> Choice {
+  lead = times(@lead(topic), weights)
   if lead > 0 { :first } else if lead < 0 { :second } else { :equal }
 }
 
@@ -48,22 +54,20 @@ fn Model.axes(self) -> List<Point> {
 
 // A corner is where borders cross, on or within all the others.
 fn Model.list_corners(self) -> List<Point> {
-  borders = @axes() + @answers.map(answer => @gap(answer.question.first, answer.question.second))
+  borders = @axes() + @answers.map(answer => @lead(answer.topic))
   geometry.crossings(borders, @options[0].size).filter(weights => {
-    @answers.all(answer => [answer.choice, :equal].has(@choice_at(weights, answer.question)))
+    @answers.all(answer => [answer.choice, :equal].has(@choice_at(weights, answer.topic)))
   })
 }
 
 // Returns none for a contradiction. If any weights agree with all the answers, the sum of the
 // corners does.
-fn Model.after(self, question: Question, choice: Choice) -> Model? {
-  var model = Model { ..self, answers: @answers + [Answer { question, choice }] }
+fn Model.after(self, topic: Topic, choice: Choice) -> Model? {
+  var model = Model { ..self, answers: @answers + [Answer { topic, choice }] }
   model.corners = model.list_corners()
   if model.corners.is_empty() { return none }
   middle = List.filled_by(@options[0].size, at => model.corners.sum(weights => weights[at]))
-  if model.answers.any(answer => @choice_at(middle, answer.question) != answer.choice) {
-    return none
-  }
+  if model.answers.any(answer => @choice_at(middle, answer.topic) != answer.choice) { return none }
 
   // If the options differ at all, a person cares about one of the differences.
   differences = @axes().filter(axis => {
@@ -104,14 +108,8 @@ fn is_less(a: (Int, Int), b: (Int, Int)) -> Bool { i128(a.0) * b.1 < i128(b.0) *
 // of each preference, and of each criterion that can have any weight. For each of those directions,
 // this returns all the corners that are equally far.
 fn Model.extremes(self) -> List<List<Point>> {
-  winners_and_losers = @answers.filter_map(answer => match answer.choice {
-    :first => some((answer.question.first, answer.question.second))
-    :second => some((answer.question.second, answer.question.first))
-    :equal => none
-  })
-
   // A preference counts once, however often it was given.
-  preferences = Set.of(winners_and_losers).map(((winner, loser)) => @gap(winner, loser))
+  preferences = Set.of(@answers.filter_map(preference)).map(topic => @lead(topic))
   var extremes = List<List<Point>>()
   for direction in preferences + @axes() {
     most = largest(@corners.map(weights => share(direction, weights)))
@@ -120,6 +118,18 @@ fn Model.extremes(self) -> List<List<Point>> {
   }
 
   extremes
+}
+
+// Returns what was compared, with the winner first, or none for a tie.
+fn preference(answer: Answer) -> Topic? {
+  if answer.choice is :equal { return none }
+  match answer.topic {
+    :options(pair) => {
+      var ordered = copy pair
+      if answer.choice is :second { swap(edit ordered.first, edit ordered.second) }
+      Topic.options(ordered)
+    }
+  }
 }
 
 // Returns true if the rule for ties can give the option the win. Among corners that are equally
@@ -160,7 +170,7 @@ fn expect_same_advice(chooser: Chooser, model: Model) {
 
   expect (advice.question is none) == (least.0 == 0)
   if advice.question is some(question) {
-    expect Choice.all.all(choice => model.after(question, choice) is not none)
+    expect Choice.all.all(choice => model.after(:options(question), choice) is not none)
     expect question.first == advice.recommendation
     expect model.shortfall(question.first, question.second) == least
   }
@@ -180,18 +190,19 @@ fn expect_same_interview(rows: [List<Int>], is_cost: [Bool], ranges: [Range?], s
 
   expect_same_advice(chooser, model)
   for step in steps {
-    (question, choice) = match step {
-      :suggested(choice) => (chooser.advice.question else continue, choice)
-      :own(a, b, choice) => (Question { first: a % rows.size, second: b % rows.size }, choice)
+    (topic, choice) = match step {
+      :suggested(choice) => (Topic.options(chooser.advice.question else continue), choice)
+      :own(a, b, choice) =>
+        (Topic.options(Question { first: a % rows.size, second: b % rows.size }), choice)
     }
 
     before = chooser.advice
-    if model.after(question, choice) is some(next) {
-      chooser.answer(question, choice)
+    if model.after(topic, choice) is some(next) {
+      chooser.record(Answer { topic, choice })
       model = next
       expect chooser.advice.regret.is_at_most(before.regret)
     } else {
-      expect chooser.answer(question, choice) fails :contradiction
+      expect chooser.record(Answer { topic, choice }) fails :contradiction
       expect chooser.advice == before
     }
 

@@ -56,8 +56,7 @@ fn saved_choice(count: Size) -> (Chooser, List<Answer>) {
   }
 
   rng.shuffle(edit pairs)
-  list =
-    pairs[..count].map(question => Answer { question, choice: person.choice(options, question) })
+  list = pairs[..count].map(question => person.answer(options, :options(question)))
   (chooser_for(options), list)
 }
 
