@@ -5,26 +5,35 @@ part proofs/answers, proofs/people, proofs/repeats
 import big { Integer }
 import ./lp/region { Peak, Region, is_inside }
 import ./lp/vector { Vector, Weights, as_weights }
-import ./scorecard { Scorecard }
+import ./scorecard { Gain, Scorecard, worth_of }
 
 // Two options, by their positions in the list of options.
 pub data Question { first: Int, second: Int }
+
+pub data TradeOff { first: Gain, second: Gain }
 
 // `first` and `second` mean strictly better.
 pub type Choice = first | second | equal
 
 // The two things that an answer compares.
-pub type Topic = options(Question)
+pub type Topic = options(Question) | gains(TradeOff)
 
 pub data Answer { topic: Topic, choice: Choice }
 
+// Whether the options are known, or the gains are valid.
 pub fn is_about(card: Scorecard, topic: Topic) -> Bool {
   claim result == match topic {
     :options(pair) => 0 <= pair.first < card.merits.size and 0 <= pair.second < card.merits.size
+    :gains(pair) => card.differs_on(pair.first.criterion)
+      and card.differs_on(pair.second.criterion)
+      and pair.first.amount >= 0
+      and pair.second.amount >= 0
   }
 
   match topic {
     :options(pair) => card.has(pair.first) and card.has(pair.second)
+    :gains(pair) =>
+      [pair.first, pair.second].all(gain => gain.amount >= 0 and card.is_contested(gain.criterion))
   }
 }
 
@@ -56,6 +65,7 @@ fn Answer.mirrored(self) -> Answer {
 fn Topic.mirrored(self) -> Topic {
   match self {
     :options(pair) => :options(Question { first: pair.second, second: pair.first })
+    :gains(pair) => :gains(TradeOff { first: pair.second, second: pair.first })
   }
 }
 
@@ -194,6 +204,7 @@ fn lead_of(card: Scorecard, topic: Topic) -> Vector {
 
   match topic {
     :options(pair) => card.lead(pair.first, pair.second)
+    :gains(pair) => vector.difference(card.added_by(pair.first), card.added_by(pair.second))
   }
 }
 
@@ -218,6 +229,7 @@ fn PeakSum.add(edit self, peak: Peak) {
 pub spec fn margin(card: Scorecard, topic: Topic, weights: Weights) -> Int {
   match topic {
     :options(pair) => card.margin(pair.first, pair.second, weights)
+    :gains(pair) => worth_of(pair.first, weights) - worth_of(pair.second, weights)
   }
 }
 

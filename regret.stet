@@ -20,6 +20,8 @@ pub type Criterion = scorecard.Criterion
 pub type Option = scorecard.Option
 pub type SetupError = scorecard.SetupError
 pub type Question = answers.Question
+pub type Gain = scorecard.Gain
+pub type TradeOff = answers.TradeOff
 pub type Topic = answers.Topic
 pub type Choice = answers.Choice
 pub type Answer = answers.Answer
@@ -35,12 +37,20 @@ pub type Fraction = fraction.Fraction
 // the regret is 0.
 pub data Advice { recommendation: Int, regret: Fraction, question: Question? }
 
-pub type Rejection = unknown_option | contradiction
+pub type Rejection =
+  | unknown_option
+  | unknown_criterion
+  | negative_amount
+  | all_options_tie
+  | contradiction
 
 pub Rejection is Shown {
   fn text(self) -> Text {
     match self {
       :unknown_option => "there's no such option"
+      :unknown_criterion => "there's no such criterion"
+      :negative_amount => "an amount can't be negative"
+      :all_options_tie => "all the options tie on that criterion"
       :contradiction => "no priorities agree with that answer and the earlier ones"
     }
   }
@@ -101,12 +111,18 @@ pub fn Chooser.answer(edit self, question: Question, choice: Choice) fails Rejec
   @record(answer)
 }
 
-// Records an answer, and brings the advice up to date. A repeat is recorded, but changes no advice.
+// Records which of two gains the person would rather have.
+pub fn Chooser.answer_trade_off(edit self, trade_off: TradeOff, choice: Choice) fails Rejection {
+  @record(Answer { topic: :gains(trade_off), choice })
+}
+
+// Records an answer of either kind, and brings the advice up to date. A repeat is recorded, but
+// changes no advice.
 pub fn Chooser.record(edit self, answer: Answer) fails Rejection {
   spec with_it = old @answers + [answer]
 
-  claim if not is_about(@card, answer.topic) {
-    fails :unknown_option
+  claim if flaw_in(@card, answer.topic) is some(flaw) {
+    fails Rejection(reason) and reason == flaw
   } else if are_consistent(@card, with_it) {
     succeeds
   } else {
@@ -121,7 +137,7 @@ pub fn Chooser.record(edit self, answer: Answer) fails Rejection {
   // The recommendation's regret never rises.
   claim no_more(@advice.regret, old @advice.regret)
 
-  if not is_about(@card, answer.topic) { fail :unknown_option }
+  if flaw_in(@card, answer.topic) is some(reason) { fail reason }
   given = @answers + [answer]
   distinct = answers.without_repeats(given)
   proof answers.repeats_add_no_limit(@card, distinct, given)
@@ -146,7 +162,7 @@ pub fn Chooser.answer_all(edit self, list: [Answer]) fails ListRejection {
       and if is_about(@card, list[position].topic) {
         reason is :contradiction and not are_consistent(@card, old @answers + list[..position + 1])
       } else {
-        reason is :unknown_option
+        reason == flaw_in(@card, list[position].topic)
       }
   }
 
@@ -158,8 +174,8 @@ pub fn Chooser.answer_all(edit self, list: [Answer]) fails ListRejection {
   claim no_more(@advice.regret, old @advice.regret)
 
   if list.is_empty() { return }
-  known = list.find_where(answer => not is_about(@card, answer.topic)) else list.size
-  given = @answers + list[..known]
+  valid = list.find_where(answer => not is_about(@card, answer.topic)) else list.size
+  given = @answers + list[..valid]
   distinct = answers.without_repeats(given)
   proof answers.repeats_add_no_limit(@card, distinct, given)
   advice = advise(@card, distinct) else {
@@ -167,8 +183,9 @@ pub fn Chooser.answer_all(edit self, list: [Answer]) fails ListRejection {
     fail ListRejection { position, reason: :contradiction }
   }
 
-  if known < list.size {
-    fail ListRejection { position: known, reason: :unknown_option }
+  if valid < list.size {
+    reason = flaw_in(@card, list[valid].topic) else panic("the valid answers end at a flawed one")
+    fail ListRejection { position: valid, reason }
   }
 
   proof advice_covers_repeats(@card, distinct, given, advice)
@@ -192,6 +209,20 @@ pub fn Chooser.regret_of(self, option: Int) -> Fraction? {
   proof promise_from_search(@card, @answers, limits, option, worst.peak.height, regret)
   proof floor_from_search(@card, @answers, limits, option, worst.peak.height, regret)
   regret
+}
+
+// Returns why no answer on this topic could be accepted, or none if one could.
+fn flaw_in(card: Scorecard, topic: Topic) -> Rejection? {
+  claim (result is none) == is_about(card, topic)
+  claim if result is some(reason) {
+    reason is not :contradiction and (reason is :unknown_option) == (topic is :options(_))
+  }
+
+  if is_about(card, topic) { return none }
+  :gains(pair) = topic else return :unknown_option
+  gains = [pair.first, pair.second]
+  if not gains.all(gain => 0 <= gain.criterion < card.spans.size) { return :unknown_criterion }
+  if gains.any(gain => gain.amount < 0) { :negative_amount } else { :all_options_tie }
 }
 
 // Returns none if the answers contradict each other.

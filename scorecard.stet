@@ -16,6 +16,10 @@ pub data Criterion { name: Text, better: Direction, range: Range? = none }
 // grams.
 pub data Option { name: Text, scores: List<Int> }
 
+// An improvement on one criterion, which is given by its position. The amount is in that
+// criterion's unit, and always in its better direction, so a gain of 20 on price is 20 off.
+pub data Gain { criterion: Int, amount: Int }
+
 pub type SetupError = no_criteria | no_options | wrong_score_count(Size) | invalid_range(Size)
 
 pub SetupError is Shown {
@@ -113,6 +117,26 @@ pub fn Scorecard.lead(self, option: Int, other: Int) -> Vector {
   vector.difference(@merits[option], @merits[other])
 }
 
+// Returns what a gain would add to any option's merits.
+pub fn Scorecard.added_by(self, gain: Gain) -> Vector {
+  require 0 <= gain.criterion < @spans.size
+  claim result.size == @spans.size
+  claim every weights: Weights {
+    if weights.items.size == @spans.size { product(result, weights) == worth_of(gain, weights) }
+  }
+
+  vector.scaled(gain.amount, vector.unit(@spans.size, gain.criterion))
+}
+
+// Returns false if all the options tie on the criterion, or if there's no such criterion.
+pub fn Scorecard.is_contested(self, criterion: Int) -> Bool {
+  claim result == @differs_on(criterion)
+  claim if result { 0 <= criterion < @spans.size }
+
+  0 <= criterion < @spans.size
+    and @merits.any(merits => merits[criterion].compare(@merits[0][criterion]) != 0)
+}
+
 // Returns the criteria on which the options differ.
 pub fn Scorecard.contested(self) -> List<Size> {
   claim every criterion in result { @differs_on(criterion) }
@@ -121,8 +145,8 @@ pub fn Scorecard.contested(self) -> List<Size> {
   }
 
   var contested = List<Size>()
-  for criterion, first in @merits[0] {
-    if @merits.any(merits => merits[criterion].compare(first) != 0) { contested.push(criterion) }
+  for criterion in 0..@spans.size {
+    if @is_contested(criterion) { contested.push(criterion) }
   }
 
   contested
@@ -132,6 +156,11 @@ pub fn Scorecard.contested(self) -> List<Size> {
 pub spec fn Scorecard.margin(self, option: Int, other: Int, weights: Weights) -> Int {
   if not (0 <= option < @merits.size and 0 <= other < @merits.size) { return 0 }
   product(@merits[option], weights) - product(@merits[other], weights)
+}
+
+// What the gain would add to any option's worth, for someone with these weights.
+pub spec fn worth_of(gain: Gain, weights: Weights) -> Int {
+  gain.amount * (weights.items.get(gain.criterion) else 0)
 }
 
 // Whether the options aren't all the same on this criterion.

@@ -28,6 +28,12 @@ pub fn dot(a: [Integer], b: [Integer]) -> Integer {
   total
 }
 
+pub fn scaled(factor: Int, a: [Integer]) -> Vector {
+  claim is_combination(result, factor, a, 0, a)
+
+  a.map(item => item.mul_int(factor))
+}
+
 // Returns a + factor * b.
 pub fn plus_multiple(a: [Integer], factor: Integer, b: [Integer]) -> Vector {
   require a.size == b.size

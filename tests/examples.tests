@@ -5,27 +5,27 @@ import regret {
   SetupError,
 }
 
-const criteria: List<Criterion> = [
+pub const criteria: List<Criterion> = [
   Criterion { name: "price", better: :lower },
   Criterion { name: "quality", better: :higher },
 ]
 
-const basic = 0
-const deluxe = 1
-const middling = 2
+pub const basic = 0
+pub const deluxe = 1
+pub const middling = 2
 
 // Rescaled with no ranges, these score (1, 0), (0, 1) and (0.7, 0.6).
-const kettle_options: List<Option> = [
+pub const kettle_options: List<Option> = [
   Option { name: "Basic", scores: [20, 0] },
   Option { name: "Deluxe", scores: [120, 10] },
   Option { name: "Middling", scores: [50, 6] },
 ]
 
-fn kettles() -> Chooser { Chooser(criteria, kettle_options) }
+pub fn kettles() -> Chooser { Chooser(criteria, kettle_options) }
 
 fn versus(first: Int, second: Int) -> Question { Question { first, second } }
 
-fn advice(recommendation: Int, regret: Fraction, rival: Int?) -> Advice {
+pub fn advice(recommendation: Int, regret: Fraction, rival: Int?) -> Advice {
   Advice { recommendation, regret, question: rival.map(other => versus(recommendation, other)) }
 }
 
@@ -137,9 +137,9 @@ test "a lead that a float would lose still gets its question" {
 
 test "a table with no options is refused" { expect Chooser(criteria, []) fails :no_options }
 
-fn range(low: Int, high: Int) -> Range { Range { low, high } }
+pub fn range(low: Int, high: Int) -> Range { Range { low, high } }
 
-fn ranged(price: Range?, quality: Range?) -> List<Criterion> {
+pub fn ranged(price: Range?, quality: Range?) -> List<Criterion> {
   [Criterion { ..criteria[0], range: price }, Criterion { ..criteria[1], range: quality }]
 }
 
@@ -197,7 +197,7 @@ test "a range doesn't let anyone care only for a criterion on which all options 
   expect chooser.advice == advice(1, Fraction(0, 1), none)
 }
 
-fn over(first: Int, second: Int) -> Answer {
+pub fn over(first: Int, second: Int) -> Answer {
   Answer { topic: :options(versus(first, second)), choice: :first }
 }
 
@@ -241,6 +241,9 @@ test "each failure says what's wrong" {
   expect "{SetupError.wrong_score_count(2)}" == "option 2 doesn't have one score for each criterion"
   expect "{SetupError.invalid_range(1)}" == "the range of criterion 1 needs a low below its high"
   expect "{Rejection.unknown_option}" == "there's no such option"
+  expect "{Rejection.unknown_criterion}" == "there's no such criterion"
+  expect "{Rejection.negative_amount}" == "an amount can't be negative"
+  expect "{Rejection.all_options_tie}" == "all the options tie on that criterion"
   expect "{Rejection.contradiction}" == "no priorities agree with that answer and the earlier ones"
   rejection = ListRejection { position: 3, reason: :unknown_option }
   expect "{rejection}" == "answer 3 was rejected: there's no such option"

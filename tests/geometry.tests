@@ -9,6 +9,8 @@ pub fn times(a: [Int], b: [Int]) -> Int {
   total
 }
 
+pub fn minus(a: [Int], b: [Int]) -> Point { List.filled_by(a.size, at => a[at] - b[at]) }
+
 // A border is a plane through 0, given by its normal. Returns a point on each line where borders
 // cross, if it has no negative coordinate.
 pub fn crossings(borders: [Point], dimensions: Size) -> List<Point> {

@@ -1,7 +1,9 @@
 // Whole interviews with made-up people, who answer truthfully from weights that they keep hidden.
 
 import random
-import regret { Answer, Choice, Chooser, Criterion, ListRejection, Option, Question, Range, Topic }
+import regret {
+  Answer, Choice, Chooser, Criterion, ListRejection, Option, Question, Range, Topic, TradeOff,
+}
 
 // A weight is per point of score, and may be 0.
 pub data Person { weights: List<Int> }
@@ -15,6 +17,8 @@ fn Person.worth(self, option: Option) -> Int {
 pub fn Person.answer(self, options: [Option], topic: Topic) -> Answer {
   lead = match topic {
     :options(pair) => @worth(options[pair.first]) - @worth(options[pair.second])
+    :gains(TradeOff { first, second }) =>
+      first.amount * @weights[first.criterion] - second.amount * @weights[second.criterion]
   }
 
   Answer { topic, choice: if lead > 0 { :first } else if lead < 0 { :second } else { :equal } }
@@ -204,6 +208,11 @@ fn reworded(edit rng: random.Rng, topic: Topic) -> Topic {
       var again = copy pair
       if rng.chance(0.5) { swap(edit again.first, edit again.second) }
       :options(again)
+    }
+    :gains(pair) => {
+      var again = copy pair
+      if rng.chance(0.5) { swap(edit again.first, edit again.second) }
+      :gains(again)
     }
   }
 }

@@ -3,42 +3,51 @@
 
 import big { Integer }
 import random
-import regret { Answer, Choice, Chooser, Criterion, Fraction, Option, Question, Range, Topic }
-import ./geometry { Point, times }
+import regret { Answer, Choice, Chooser, Criterion, Fraction, Gain, Option, Question, Range, Topic }
+import ./geometry { Point, minus, times }
 
 // A score counts as 0 at the worse end of its range, and as `full` at the better end. With no
 // range, the ends are the worst and best options. Every gap between the ends divides it.
 const full = 60
 
-type Model { options: List<Point>, answers: List<Answer>, corners: List<Point> }
+// `units` has what a gain of 1 adds to a rescaled score, for each criterion.
+type Model { options: List<Point>, units: List<Int>, answers: List<Answer>, corners: List<Point> }
 
 fn Model.new(rows: [List<Int>], is_cost: [Bool], ranges: [Range?]) -> Model {
   var options = List.filled(rows.size, List.filled(is_cost.size, 0))
+  var units = List.filled(is_cost.size, 0)
   for criterion in 0..is_cost.size {
     column = rows.map(row => row[criterion])
     sorted = column.sorted()
     low = ranges[criterion]?.low else sorted[0]
     high = ranges[criterion]?.high else sorted[sorted.size - 1]
     if low == high { continue }
+    units[criterion] = full / (high - low)
     (worse, better) = if is_cost[criterion] { (high, low) } else { (low, high) }
     for at, score in column {
       options[at][criterion] = (score - worse) * full / (better - worse)
     }
   }
 
-  var model = Model { options, answers: [], corners: [] }
+  var model = Model { options, units, answers: [], corners: [] }
   model.corners = model.list_corners()
   model
 }
 
-fn Model.gap(self, first: Int, second: Int) -> Point {
-  List.filled_by(@options[first].size, at => @options[first][at] - @options[second][at])
-}
+fn Model.gap(self, first: Int, second: Int) -> Point { minus(@options[first], @options[second]) }
 
 fn Model.lead(self, topic: Topic) -> Point {
   match topic {
     :options(pair) => @gap(pair.first, pair.second)
+    :gains(pair) => minus(@improved(pair.first), @improved(pair.second))
   }
+}
+
+// Returns the first option as it would be with the gain.
+fn Model.improved(self, gain: Gain) -> Point {
+  var option = copy @options[0]
+  option[gain.criterion] += gain.amount * @units[gain.criterion]
+  option
 }
 
 fn Model.choice_at(self, weights: Point, topic: Topic) -> Choice {
@@ -128,6 +137,11 @@ fn preference(answer: Answer) -> Topic? {
       var ordered = copy pair
       if answer.choice is :second { swap(edit ordered.first, edit ordered.second) }
       Topic.options(ordered)
+    }
+    :gains(pair) => {
+      var ordered = copy pair
+      if answer.choice is :second { swap(edit ordered.first, edit ordered.second) }
+      Topic.gains(ordered)
     }
   }
 }

@@ -1,0 +1,152 @@
+// Trade-offs, in cases that were worked out by hand.
+
+import regret {
+  Answer, Choice, Chooser, Criterion, Fraction, Gain, ListRejection, Option, Range, Rejection,
+  TradeOff,
+}
+import ./examples {
+  advice, basic, criteria, deluxe, kettle_options, kettles, middling, over, range, ranged,
+}
+
+// The kettles' criteria, and then the laptops'. Both begin with price.
+const price = 0
+const quality = 1
+const warranty = 2
+const battery = 1
+const mass = 2
+
+const sparrow = 0
+const wren = 1
+const heron = 2
+const swift = 3
+const albatross = 4
+
+fn laptops() -> Chooser {
+  laptop_criteria: List<Criterion> = [
+    Criterion { name: "dollars", better: :lower },
+    Criterion { name: "hours of battery", better: :higher },
+    Criterion { name: "grams", better: :lower },
+  ]
+
+  Chooser(laptop_criteria, [
+    Option { name: "Sparrow", scores: [450, 7, 1900] },
+    Option { name: "Wren", scores: [700, 9, 1250] },
+    Option { name: "Heron", scores: [850, 16, 1700] },
+    Option { name: "Swift", scores: [1200, 12, 950] },
+    Option { name: "Albatross", scores: [1600, 21, 1350] },
+    Option { name: "Pelican", scores: [1000, 20, 2300] },
+  ])
+}
+
+fn kettles_with_one_warranty(warranty_range: Range?) -> Chooser {
+  Chooser(
+    criteria + [Criterion { name: "warranty", better: :higher, range: warranty_range }],
+    kettle_options.map(option => Option { ..option, scores: option.scores + [12] }),
+  )
+}
+
+fn gain(amount: Int, criterion: Int) -> Gain { Gain { criterion, amount } }
+fn dollars(amount: Int) -> Gain { gain(amount, price) }
+fn points(amount: Int) -> Gain { gain(amount, quality) }
+fn hours(amount: Int) -> Gain { gain(amount, battery) }
+fn grams(amount: Int) -> Gain { gain(amount, mass) }
+
+fn said(first: Gain, choice: Choice, second: Gain) -> Answer {
+  Answer { topic: :gains(TradeOff { first, second }), choice }
+}
+
+test "two bounds on a point's worth narrow the regret, and a range only rescales it" {
+  (price_range, least) =
+    each<(Range?, Fraction)>((none, Fraction(3, 70)), (range(0, 400), Fraction(3, 220)))
+  var chooser = Chooser(ranged(price_range, none), kettle_options)
+  chooser.answer_trade_off(TradeOff { first: points(1), second: dollars(4) }, :first)
+  chooser.answer_trade_off(TradeOff { first: dollars(10), second: points(1) }, :first)
+  expect chooser.advice == advice(middling, least, basic)
+}
+
+test "a trade-off can contradict a comparison, or settle the choice" {
+  var chooser = kettles()
+  chooser.record(over(middling, deluxe))
+  before = copy chooser
+  expect chooser.record(said(points(2), each(:first, :equal), dollars(35))) fails :contradiction
+  expect chooser.answers == before.answers and chooser.advice == before.advice
+
+  chooser.record(said(points(1), :first, dollars(5)))
+  expect chooser.advice == advice(middling, Fraction(0, 1), none)
+}
+
+test "a list may mix both kinds of answer, and resumes the choice" {
+  var chooser = kettles(), resumed = kettles()
+  list = [said(points(1), :first, dollars(5)), over(middling, deluxe), over(basic, middling)]
+  expect chooser.answer_all(list) fails ListRejection { position: 2, reason: :contradiction }
+  expect chooser.answers.is_empty() and chooser.advice == kettles().advice
+
+  chooser.answer_all(list[..2])
+  expect chooser.advice == advice(middling, Fraction(0, 1), none) and chooser.answers == list[..2]
+  resumed.answer_all(chooser.answers)
+  expect resumed.answers == chooser.answers and resumed.advice == chooser.advice
+}
+
+test "bounds on an hour and on 100 grams narrow down the laptops" {
+  var chooser = laptops()
+  chooser.answer_all([
+    said(hours(1), :first, dollars(20)),
+    said(hours(1), :second, dollars(50)),
+    said(grams(100), :first, dollars(10)),
+    said(grams(100), :second, dollars(40)),
+  ])
+
+  expect chooser.advice == advice(sparrow, Fraction(13, 239), heron)
+
+  chooser.record(over(heron, sparrow))
+  expect chooser.advice == advice(heron, Fraction(73, 1969), wren)
+}
+
+test "a tie with a gain of 0 rules a criterion out, but not the last one" {
+  var chooser = laptops()
+  chooser.record(said(grams(1), :equal, grams(0)))
+  expect chooser.advice == advice(heron, Fraction(5, 14), albatross)
+  expect chooser.record(over(swift, heron)) fails :contradiction
+
+  chooser.record(said(hours(1), :equal, dollars(0)))
+  expect chooser.advice == advice(sparrow, Fraction(0, 1), none)
+  expect chooser.record(said(dollars(1), :equal, dollars(0))) fails :contradiction
+}
+
+test "preferring more of a criterion to less says that it matters" {
+  var chooser = laptops()
+  expect chooser.record(said(grams(2), :first, grams(each(2, 3)))) fails :contradiction
+  chooser.record(said(grams(3), :first, grams(2)))
+  expect chooser.record(said(grams(100), :equal, dollars(0))) fails :contradiction
+}
+
+test "two gains of 0 can only tie" {
+  var chooser = kettles()
+  expect chooser.record(said(points(0), each(:first, :second), dollars(0))) fails :contradiction
+  chooser.record(said(points(0), :equal, dollars(0)))
+  expect chooser.advice == kettles().advice
+}
+
+test "a trade-off is rejected for the first reason that applies to either gain" {
+  var chooser = kettles_with_one_warranty(each(none, some(range(0, 24))))
+  (one, other, reason) = each(
+    (dollars(-1), gain(1, 3), Rejection.unknown_criterion),
+    (gain(1, warranty), gain(1, -1), Rejection.unknown_criterion),
+    (gain(1, warranty), dollars(-1), Rejection.negative_amount),
+    (points(1), dollars(-1), Rejection.negative_amount),
+    (gain(1, warranty), dollars(5), Rejection.all_options_tie),
+    (gain(0, warranty), dollars(0), Rejection.all_options_tie),
+    (points(0), dollars(0), Rejection.contradiction),
+  )
+
+  answer = each(said(one, :first, other), said(other, :first, one))
+  before = chooser.advice
+  var alone: Rejection? = none, listed: ListRejection? = none
+  chooser.record(answer) catch failure { alone = failure }
+  chooser.answer_all([over(middling, deluxe), answer, over(basic, 9)]) catch failure {
+    listed = failure
+  }
+
+  expect alone == reason and listed == ListRejection { position: 1, reason }
+  expect chooser.answers.is_empty() and chooser.advice == before
+}
