@@ -45,10 +45,33 @@ pub fn without_repeats(answers: [Answer]) -> List<Answer> {
   for at, answer in answers {
     invariant say_as_much(kept, answers[..at])
 
-    if not kept.has(answer) and not kept.has(answer.mirrored()) { kept.push(answer) }
+    mirrored = answer.mirrored()
+    if not kept.any(earlier => answer.matches(earlier) or mirrored.matches(earlier)) {
+      kept.push(answer)
+    }
   }
 
   kept
+}
+
+// Whether the answers are the same, apart from a positive factor in a trade-off's amounts.
+fn Answer.matches(self, other: Answer) -> Bool {
+  if @topic is :gains(pair) and other.topic is :gains(other_pair) {
+    @choice == other.choice and pair.is_in_proportion_to(other_pair)
+  } else {
+    self == other
+  }
+}
+
+fn TradeOff.is_in_proportion_to(self, other: TradeOff) -> Bool {
+  claim result == is_rescaled(self, other)
+
+  // The cross products alone would match two gains of 0 with any amounts.
+  @first.criterion == other.first.criterion
+    and @second.criterion == other.second.criterion
+    and @first.amount.sign() == other.first.amount.sign()
+    and @second.amount.sign() == other.second.amount.sign()
+    and i128(@first.amount) * other.second.amount == i128(@second.amount) * other.first.amount
 }
 
 // Returns an answer that says the same, with its two sides in the other order.
@@ -243,13 +266,42 @@ pub spec fn agrees(card: Scorecard, answer: Answer, weights: Weights) -> Bool {
   }
 }
 
-// Whether both answers are about the same two options, and prefer the same one or neither.
+// Whether both answers compare the same two things, and prefer the same one or neither.
 spec fn is_repeat_of(a: Answer, b: Answer) -> Bool {
-  a == b
-    or (b.topic is :options(pair)
-      and a.topic == :options(Question { first: pair.second, second: pair.first })
+  (is_same_topic(a.topic, b.topic) and a.choice == b.choice)
+    or (is_same_topic(swapped(a.topic), b.topic)
       and (a.choice is :first) == (b.choice is :second)
       and (a.choice is :second) == (b.choice is :first))
+}
+
+spec fn swapped(topic: Topic) -> Topic {
+  match topic {
+    :options(Question { first, second }) => :options(Question { first: second, second: first })
+    :gains(TradeOff { first, second }) => :gains(TradeOff { first: second, second: first })
+  }
+}
+
+spec fn is_same_topic(a: Topic, b: Topic) -> Bool {
+  match a {
+    :options(_) => a == b
+    :gains(pair) => b is :gains(other) and is_rescaled(pair, other)
+  }
+}
+
+// Whether one trade-off is the other, with both amounts scaled by one positive factor, p / q.
+spec fn is_rescaled(a: TradeOff, b: TradeOff) -> Bool {
+  any p: Int {
+    any q: Int { is_rescaled_by(a, b, p, q) }
+  }
+}
+
+spec fn is_rescaled_by(a: TradeOff, b: TradeOff, p: Int, q: Int) -> Bool {
+  p > 0
+    and q > 0
+    and a.first.criterion == b.first.criterion
+    and a.second.criterion == b.second.criterion
+    and q * a.first.amount == p * b.first.amount
+    and q * a.second.amount == p * b.second.amount
 }
 
 pub spec fn is_repeat(answers: [Answer], answer: Answer) -> Bool {

@@ -83,3 +83,42 @@ test "another answer about the same options isn't a repeat" {
   answers = [said(0, :first, 1), each(said(1, :first, 0), said(0, :second, 1), said(0, :equal, 1))]
   expect without_repeats(answers) == answers
 }
+
+// Each gain is an amount and then a criterion.
+fn traded(one: (Int, Int), choice: Choice, other: (Int, Int)) -> Answer {
+  first = Gain { amount: one.0, criterion: one.1 }
+  second = Gain { amount: other.0, criterion: other.1 }
+  Answer { topic: :gains(TradeOff { first, second }), choice }
+}
+
+test "a trade-off is a repeat in either order, and at any positive scale" {
+  (a, b) = each((2, 3), (0, 3), (0, 0))
+  scale = each(1, 2, 3, Int.max_value() / 3)
+  (choice, opposite) =
+    each<(Choice, Choice)>((:first, :second), (:second, :first), (:equal, :equal))
+  first = traded((2 * a, 0), choice, (2 * b, 1))
+  scaled = traded((scale * a, 0), choice, (scale * b, 1))
+  mirrored = traded((scale * b, 1), opposite, (scale * a, 0))
+  expect without_repeats([first, scaled, mirrored]) == [first]
+}
+
+test "another proportion, criterion, choice or kind of answer isn't a repeat" {
+  top = Int.max_value()
+  answers = [
+    traded((0, 0), :equal, (0, 1)),
+    traded((0, 0), :equal, (3, 1)),
+    traded((0, 2), :equal, (3, 1)),
+    traded((2, 0), :equal, (0, 1)),
+    traded((2, 0), :equal, (3, 1)),
+    traded((3, 0), :equal, (2, 1)),
+    traded((2, 0), :equal, (3, 2)),
+    traded((2, 0), :first, (3, 1)),
+    traded((3, 1), :first, (2, 0)),
+    traded((top, 0), :first, (top - 1, 1)),
+    traded((top - 1, 0), :first, (top - 2, 1)),
+    traded((1, 0), :first, (1, 1)),
+    said(0, :first, 1),
+  ]
+
+  expect without_repeats(answers) == answers
+}

@@ -64,6 +64,14 @@ test "two bounds on a point's worth narrow the regret, and a range only rescales
   expect chooser.advice == advice(middling, least, basic)
 }
 
+test "a trade-off that's turned around and doubled is recorded, and changes nothing else" {
+  var chooser = kettles()
+  chooser.answer_all([said(points(1), :first, dollars(4)), said(dollars(10), :first, points(1))])
+  before = copy chooser
+  chooser.answer_trade_off(TradeOff { first: dollars(8), second: points(2) }, :second)
+  expect chooser.answers.size == 3 and chooser.advice == before.advice
+}
+
 test "a trade-off can contradict a comparison, or settle the choice" {
   var chooser = kettles()
   chooser.record(over(middling, deluxe))
