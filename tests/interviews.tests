@@ -2,7 +2,7 @@
 
 import random
 import regret {
-  Answer, Choice, Chooser, Criterion, ListRejection, Option, Question, Range, Topic, TradeOff,
+  Answer, Choice, Chooser, Criterion, Gain, ListRejection, Option, Question, Range, Topic, TradeOff,
 }
 
 // A weight is per point of score, and may be 0.
@@ -44,6 +44,18 @@ pub fn random_person(edit rng: random.Rng, criteria: Size, levels: Size) -> Pers
   var weights = List.filled_by(criteria, _ => Int(rng.below(levels)))
   weights[rng.below(criteria)] += 1
   Person { weights }
+}
+
+pub fn random_trade_off(edit rng: random.Rng, criteria: Size, levels: Size) -> Topic {
+  :gains(TradeOff {
+    first: Gain { criterion: rng.below(criteria), amount: rng.below(levels) },
+    second: Gain { criterion: rng.below(criteria), amount: rng.below(levels) },
+  })
+}
+
+fn random_topic(edit rng: random.Rng, options: [Option]) -> Topic {
+  if rng.chance(0.3) { return random_trade_off(edit rng, options[0].scores.size, 4) }
+  :options(Question { first: rng.below(options.size), second: rng.below(options.size) })
 }
 
 pub fn chooser_for(options: [Option]) -> Chooser {
@@ -147,10 +159,35 @@ test "careless answers about extreme scores keep to the rules" (
   rows: [[Int; 5]; 8],
   guesses: Guesses,
 ) {
+  list = guesses.map(((first, second, choice)) => {
+    Answer { topic: :options(Question { first, second }), choice }
+  })
+
+  expect_rules_kept(rows, list)
+}
+
+type Column = Int where 0 <= it < 5
+type Amount = Int where it >= 0
+type Trades = List<([(Column, Amount); 2], Choice)> where it.size <= 8
+
+test "careless trade-offs of extreme amounts keep to the rules" (
+  rows: [[Int; 5]; 4],
+  trades: Trades,
+) {
+  list = trades.map(((sides, choice)) => {
+    gains = sides.map(((criterion, amount)) => Gain { criterion, amount })
+    Answer { topic: :gains(TradeOff { first: gains[0], second: gains[1] }), choice }
+  })
+
+  // With the last two options, every gain is valid.
+  expect_rules_kept(rows[..] + [[0, 1, 0, 1, 0], [1, 0, 1, 0, 1]], list)
+}
+
+fn expect_rules_kept(rows: [[Int; 5]], list: [Answer]) {
   var chooser = chooser_for(rows.map(row => Option { name: "", scores: row[..] }))
-  for (first, second, choice) in guesses {
+  for answer in list {
     before = copy chooser
-    chooser.answer(Question { first, second }, choice) catch :contradiction {
+    chooser.record(answer) catch :contradiction {
       expect chooser.answers == before.answers and chooser.advice == before.advice
       continue
     }
@@ -211,6 +248,9 @@ fn reworded(edit rng: random.Rng, topic: Topic) -> Topic {
     }
     :gains(pair) => {
       var again = copy pair
+      factor = rng.between(1, 3)
+      again.first.amount *= factor
+      again.second.amount *= factor
       if rng.chance(0.5) { swap(edit again.first, edit again.second) }
       :gains(again)
     }
@@ -223,10 +263,10 @@ test "repeats change no advice, then or later" (seed: u32, criteria: CriterionCo
   options = random_options(edit rng, 8, criteria, Levels.few.count)
   person = random_person(edit rng, criteria, Levels.few.count)
   var once = chooser_for(options), repeated = chooser_for(options)
-  for _ in 0..6 {
-    question = Question { first: rng.below(8), second: rng.below(8) }
-    once.answer(question, person.choice(options, question)) catch :contradiction { continue }
-    repeated.answer(question, person.choice(options, question))
+  for _ in 0..9 {
+    answer = person.answer(options, random_topic(edit rng, options))
+    once.record(answer) catch :contradiction | :all_options_tie { continue }
+    repeated.record(answer)
     expect repeated.advice == once.advice
 
     earlier = once.answers[rng.below(once.answers.size)]
@@ -257,11 +297,14 @@ test "a choice that's resumed at any point gives the same advice" (
 // Most of these are the person's true answers. The rest are guesses, a few about unknown options.
 fn sloppy_answers(edit rng: random.Rng, options: [Option], person: Person) -> List<Answer> {
   List.filled_by(rng.below(12), _ => {
-    question = Question { first: rng.below(options.size), second: rng.below(options.size) }
+    topic = random_topic(edit rng, options)
     match rng.below(20) {
-      0 => Answer { topic: :options(Question { ..question, second: options.size }), choice: :first }
-      1..=3 => Answer { topic: :options(question), choice: Choice.all[rng.below(3)] }
-      else => person.answer(options, :options(question))
+      0 => Answer {
+        topic: :options(Question { first: rng.below(options.size), second: options.size }),
+        choice: :first,
+      }
+      1..=3 => Answer { topic, choice: Choice.all[rng.below(3)] }
+      else => person.answer(options, topic)
     }
   })
 }

@@ -3,7 +3,10 @@
 
 import big { Integer }
 import random
-import regret { Answer, Choice, Chooser, Criterion, Fraction, Gain, Option, Question, Range, Topic }
+import regret {
+  Answer, Choice, Chooser, Criterion, Fraction, Gain, Option, Question, Range, Rejection, Topic,
+  TradeOff,
+}
 import ./geometry { Point, minus, times }
 
 // A score counts as 0 at the worse end of its range, and as `full` at the better end. With no
@@ -69,6 +72,20 @@ fn Model.list_corners(self) -> List<Point> {
   })
 }
 
+// Returns the first reason, other than a contradiction, for which a trade-off is rejected.
+fn Model.flaw(self, topic: Topic) -> Rejection? {
+  :gains(pair) = topic else return none
+  gains = [pair.first, pair.second]
+  if gains.any(gain => @units.get(gain.criterion) is none) { return :unknown_criterion }
+  if gains.any(gain => gain.amount < 0) { return :negative_amount }
+  if gains.any(gain => @is_tied(gain.criterion)) { return :all_options_tie }
+  none
+}
+
+fn Model.is_tied(self, criterion: Int) -> Bool {
+  Set.of(@options.map(option => option[criterion])).size == 1
+}
+
 // Returns none for a contradiction. If any weights agree with all the answers, the sum of the
 // corners does.
 fn Model.after(self, topic: Topic, choice: Choice) -> Model? {
@@ -129,7 +146,8 @@ fn Model.extremes(self) -> List<List<Point>> {
   extremes
 }
 
-// Returns what was compared, with the winner first, or none for a tie.
+// Returns what was compared, with the winner first and any amounts in lowest terms, or none for a
+// tie.
 fn preference(answer: Answer) -> Topic? {
   if answer.choice is :equal { return none }
   match answer.topic {
@@ -141,6 +159,9 @@ fn preference(answer: Answer) -> Topic? {
     :gains(pair) => {
       var ordered = copy pair
       if answer.choice is :second { swap(edit ordered.first, edit ordered.second) }
+      common = pair.first.amount.gcd(pair.second.amount)
+      ordered.first.amount /= common
+      ordered.second.amount /= common
       Topic.gains(ordered)
     }
   }
@@ -191,7 +212,18 @@ fn expect_same_advice(chooser: Chooser, model: Model) {
 }
 
 type Pick = Int where 0 <= it < 30
-type Step = suggested(Choice) | own(Pick, Pick, Choice)
+type Amount = Int where 0 <= it <= 4
+type Step = suggested(Choice) | own(Pick, Pick, Choice) | traded(Pick, Amount, Pick, Amount, Choice)
+
+// Most picks give a valid gain.
+fn gain_of(pick: Pick, amount: Amount, criteria: Size) -> Gain {
+  match pick {
+    26 => Gain { criterion: -1, amount }
+    27 => Gain { criterion: criteria, amount }
+    28 => Gain { criterion: pick % criteria, amount: -amount }
+    else => Gain { criterion: pick % criteria, amount }
+  }
+}
 
 fn expect_same_interview(rows: [List<Int>], is_cost: [Bool], ranges: [Range?], steps: [Step]) {
   var model = Model(rows, is_cost, ranges)
@@ -208,15 +240,22 @@ fn expect_same_interview(rows: [List<Int>], is_cost: [Bool], ranges: [Range?], s
       :suggested(choice) => (Topic.options(chooser.advice.question else continue), choice)
       :own(a, b, choice) =>
         (Topic.options(Question { first: a % rows.size, second: b % rows.size }), choice)
+      :traded(a, a_amount, b, b_amount, choice) => {
+        first = gain_of(a, a_amount, is_cost.size)
+        second = gain_of(b, b_amount, is_cost.size)
+        (Topic.gains(TradeOff { first, second }), choice)
+      }
     }
 
     before = chooser.advice
-    if model.after(topic, choice) is some(next) {
+    if model.flaw(topic) is none and model.after(topic, choice) is some(next) {
       chooser.record(Answer { topic, choice })
       model = next
       expect chooser.advice.regret.is_at_most(before.regret)
     } else {
-      expect chooser.record(Answer { topic, choice }) fails :contradiction
+      var rejection: Rejection? = none
+      chooser.record(Answer { topic, choice }) catch reason { rejection = reason }
+      expect rejection == (model.flaw(topic) else :contradiction)
       expect chooser.advice == before
     }
 
@@ -258,13 +297,23 @@ fn random_step(edit rng: random.Rng, options: Int) -> Step {
   }
 }
 
+// Puts up to two trade-offs among the steps.
+fn mix_in_trade_offs(edit rng: random.Rng, edit steps: List<Step>) {
+  for _ in 0..rng.below(3) {
+    choice = Choice.all[rng.below(3)]
+    step = Step.traded(rng.below(30), rng.below(5), rng.below(30), rng.below(5), choice)
+    steps.insert(rng.below(steps.size + 1), step)
+  }
+}
+
 test "the model agrees for 1 to 6 criteria, and up to 30 options" (seed: u32) {
   set_time_limit(120s)
   var rng = random.new(seed)
   is_cost = List.filled_by(rng.between(1, 6), _ => rng.chance(0.5))
   levels = rng.between(2, 7)
   rows = List.filled_by(rng.between(2, 30), _ => is_cost.map(_ => rng.below(levels)))
-  steps = List.filled_by(6, _ => random_step(edit rng, rows.size))
+  var steps = List.filled_by(6, _ => random_step(edit rng, rows.size))
+  mix_in_trade_offs(edit rng, edit steps)
   expect_same_interview(rows, is_cost, no_ranges(is_cost.size), steps)
 }
 
@@ -279,9 +328,10 @@ test "the model agrees on options that are evenly matched" (seed: u32) {
     rows.push(scores)
   }
 
-  steps = List.filled_by(3, _ => {
+  var steps = List.filled_by(3, _ => {
     Step.own(rng.below(rows.size), rng.below(rows.size), Choice.all[rng.below(3)])
   })
 
+  mix_in_trade_offs(edit rng, edit steps)
   expect_same_interview(rows, scores.map(_ => false), no_ranges(scores.size), steps)
 }
