@@ -102,6 +102,17 @@ pub fn region_of(card: Scorecard, answers: [Answer]) -> Region {
     is_inside(card.spans, result.limits, weights) == nearly_fits(card, answers, weights)
   }
 
+  Region(card.spans, limits_of(card, answers))
+}
+
+// allow(slow-guard): It goes through the answers anyway.
+pub fn limits_of(card: Scorecard, answers: [Answer]) -> List<Vector> {
+  require answers.all(answer => is_about(card, answer.topic))
+  claim every limit in result { limit.size == card.spans.size }
+  claim every weights: Weights {
+    is_inside(card.spans, result, weights) == nearly_fits(card, answers, weights)
+  }
+
   var limits = List<Vector>()
   for at, answer in answers {
     invariant every weights: Weights {
@@ -112,7 +123,7 @@ pub fn region_of(card: Scorecard, answers: [Answer]) -> Region {
     if answer.choice is not :first { limits.push(lead_of(card, answer.topic.mirrored())) }
   }
 
-  Region(card.spans, limits)
+  limits
 }
 
 // Returns weights that agree with all the answers, or none if the answers contradict each other.

@@ -12,6 +12,7 @@ import ./lp/fraction { covers, no_more }
 import ./lp/region { is_inside }
 import ./lp/vector { Vector, Weights, as_weights, product }
 import ./minimax
+import ./rates
 import ./scorecard { Scorecard }
 
 pub type Direction = scorecard.Direction
@@ -26,6 +27,7 @@ pub type Topic = answers.Topic
 pub type Choice = answers.Choice
 pub type Answer = answers.Answer
 pub type Fraction = fraction.Fraction
+pub type Rate = rates.Rate
 
 // The recommendation is a position in the list of options.
 //
@@ -209,6 +211,25 @@ pub fn Chooser.regret_of(self, option: Int) -> Fraction? {
   proof promise_from_search(@card, @answers, limits, option, worst.peak.height, regret)
   proof floor_from_search(@card, @answers, limits, option, worst.peak.height, regret)
   regret
+}
+
+// Returns the least and the most that a gain of 1 on a criterion could be worth, in units of
+// another, to anyone who could have given the answers and cares about that other one.
+//
+// It's none if either is unknown, if all the options tie on either, or if the answers leave no
+// weight for the unit.
+pub fn Chooser.rate_of(self, criterion: Int, unit: Int) -> Rate? {
+  claim if @card.differs_on(criterion) and @card.differs_on(unit) {
+    rates.is_rate(@card, @answers, criterion, unit, result)
+  } else {
+    result is none
+  }
+
+  if not @card.is_contested(criterion) or not @card.is_contested(unit) { return none }
+
+  // Repeats would change no rate, but could make it much slower than an answer.
+  distinct = answers.without_repeats(@answers)
+  rates.rate_of(@card, distinct, criterion, unit)
 }
 
 // Returns why no answer on this topic could be accepted, or none if one could.

@@ -160,7 +160,7 @@ pub spec fn Scorecard.margin(self, option: Int, other: Int, weights: Weights) ->
 
 // What the gain would add to any option's worth, for someone with these weights.
 pub spec fn worth_of(gain: Gain, weights: Weights) -> Int {
-  gain.amount * (weights.items.get(gain.criterion) else 0)
+  gain.amount * weights.on(gain.criterion)
 }
 
 // Whether the options aren't all the same on this criterion.

@@ -1,7 +1,8 @@
 // The weights that some limits allow, and the highest that a linear objective gets among them.
 //
 // Weights are whole numbers, and only their proportions matter. Their total is spans · weights, and
-// an objective is measured as a share of that total.
+// an objective is measured as a share of that total. A span of 0 leaves a weight out of the total,
+// so an objective mustn't be positive there, or it might have no peak.
 
 import big { Integer }
 import ./fraction { Fraction, covers }
@@ -19,7 +20,7 @@ pub data Peak { weights: Vector, height: Fraction }
 
 // allow(slow-guard): It costs little, and every importer would have to prove a `proved require`.
 pub fn Region.new(take spans: Vector, take limits: List<Vector>) -> Region {
-  require spans.all(span => span.sign() > 0), limits.all(limit => limit.size == spans.size)
+  require spans.all(span => span.sign() >= 0), limits.all(limit => limit.size == spans.size)
   claim result.spans == old spans and result.limits == old limits
 
   Region { tableau: Tableau.new(spans, limits), spans, limits }

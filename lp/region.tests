@@ -18,6 +18,12 @@ test "a peak has its weights and its height" {
   expect region.peak(vector.of([1, -1])).height.is_zero()
 }
 
+test "a span of 0 leaves a weight out of the total" {
+  var region = Region(vector.of([1, 0]), wedge().limits)
+  expect region.peak(vector.of([1, 0]))
+    == Peak { weights: vector.of([1, 2]), height: Fraction(1, 1) }
+}
+
 test "the check refuses each kind of wrong solution" {
   expect is_certified([1, 2], [1], 3)
   expect not is_certified([1, 3], [1], 4)  // It's in the region, but not the highest.

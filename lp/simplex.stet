@@ -2,9 +2,9 @@
 //
 //     maximize objective · x, where x >= 0, limit · x >= 0 for each limit, and spans · x <= 1
 //
-// With x = 0 always feasible, no first phase is needed, and with positive spans every program has
-// an optimum. All the numbers are whole, and share one denominator (Bareiss's method), so a pivot
-// needs no greatest common divisors.
+// With x = 0 always feasible, no first phase is needed. Spans are 0 or more, and an objective may
+// only be positive where its span is, so every program has an optimum. All the numbers are whole,
+// and share one denominator (Bareiss's method), so a pivot needs no greatest common divisors.
 
 import big { Integer }
 import ./vector { Vector }
@@ -26,7 +26,7 @@ pub type Tableau {
 pub data Solution { point: Vector, multipliers: Vector, denominator: Integer }
 
 pub fn Tableau.new(spans: [Integer], limits: [Vector]) -> Tableau {
-  require spans.all(span => span.sign() > 0), limits.all(limit => limit.size == spans.size)
+  require spans.all(span => span.sign() >= 0), limits.all(limit => limit.size == spans.size)
   claim result.width() == spans.size
 
   var rows = limits.map(limit => limit + vector.of([0]))
@@ -100,7 +100,7 @@ fn Tableau.leaving_row(self, column: Size) -> Size {
     best = row
   }
 
-  best else panic("positive spans bound every variable")
+  best else panic("the spans bound the objective")
 }
 
 fn Tableau.leaves_before(self, a: Size, b: Size, column: Size) -> Bool {

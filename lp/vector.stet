@@ -74,6 +74,8 @@ pub spec fn as_weights(a: [Integer]) -> Weights {
   Weights { items: a.map(item => item.value()) }
 }
 
+pub spec fn Weights.on(self, criterion: Int) -> Int { @items.get(criterion) else 0 }
+
 pub spec fn Weights.has_no_negative(self) -> Bool {
   every item in @items { item >= 0 }
 }

@@ -2,7 +2,8 @@
 
 import random
 import regret {
-  Answer, Choice, Chooser, Criterion, Gain, ListRejection, Option, Question, Range, Topic, TradeOff,
+  Answer, Choice, Chooser, Criterion, Fraction, Gain, ListRejection, Option, Question, Range, Topic,
+  TradeOff,
 }
 
 // A weight is per point of score, and may be 0.
@@ -342,4 +343,28 @@ test "lists do as their answers would one by one, and one list resumes the choic
   var resumed = Chooser(chooser.criteria, chooser.options)
   resumed.answer_all(chooser.answers)
   expect resumed.advice == chooser.advice
+}
+
+test "a truthful person's own rate is between the ends, which no range changes" (
+  seed: u32,
+  criteria: CriterionCount,
+  levels: Levels,
+) {
+  var rng = random.new(seed)
+  worst = Option { name: "", scores: List.filled(criteria, -1) }  // So no criterion is tied.
+  options = random_options(edit rng, 7, criteria, levels.count) + [worst]
+  person = random_person(edit rng, criteria, levels.count)
+  var plain = chooser_for(options), ranged = ranged_chooser_for(edit rng, options)
+  for _ in 0..8 {
+    answer = person.answer(options, random_topic(edit rng, options))
+    plain.record(answer)
+    ranged.record(answer)
+    (criterion, unit) = (rng.below(criteria), rng.below(criteria))
+    expect ranged.rate_of(criterion, unit) == plain.rate_of(criterion, unit)
+    if person.weights[unit] == 0 { continue }
+    own = Fraction(person.weights[criterion], person.weights[unit])
+    expect plain.rate_of(criterion, unit) is some(rate)
+      and rate.least.is_at_most(own)
+      and own.is_at_most(rate.most else own)
+  }
 }

@@ -4,8 +4,8 @@
 import big { Integer }
 import random
 import regret {
-  Answer, Choice, Chooser, Criterion, Fraction, Gain, Option, Question, Range, Rejection, Topic,
-  TradeOff,
+  Answer, Choice, Chooser, Criterion, Fraction, Gain, Option, Question, Range, Rate, Rejection,
+  Topic, TradeOff,
 }
 import ./geometry { Point, minus, times }
 
@@ -186,6 +186,31 @@ fn sign_of_sum(fractions: [(Int, Int)]) -> Int {
   numerator.sign()
 }
 
+// Everyone's weights are a blend of the corners, so their rate is between the corners' rates. It
+// has no limit if a corner has weight on the criterion and none on the unit.
+fn Model.rate(self, criterion: Int, unit: Int) -> Rate? {
+  if @is_tied(criterion) or @is_tied(unit) { return none }
+  worths =
+    @corners.map(weights => (weights[criterion] * @units[criterion], weights[unit] * @units[unit]))
+  rates = worths.filter(worth => worth.1 > 0)
+  if rates.is_empty() { return none }
+  negated_least = largest(rates.map(((top, bottom)) => (-top, bottom)))
+  most = largest(rates)
+  is_unlimited = worths.any(worth => worth.0 > 0 and worth.1 == 0)
+  Rate {
+    least: Fraction(-negated_least.0, negated_least.1),
+    most: if is_unlimited { none } else { Fraction(most.0, most.1) },
+  }
+}
+
+fn expect_same_rates(chooser: Chooser, model: Model) {
+  for criterion in 0..model.units.size {
+    for unit in 0..model.units.size {
+      expect chooser.rate_of(criterion, unit) == model.rate(criterion, unit)
+    }
+  }
+}
+
 fn expect_same_advice(chooser: Chooser, model: Model) {
   advice = chooser.advice
   least = model.regret(advice.recommendation)
@@ -235,6 +260,7 @@ fn expect_same_interview(rows: [List<Int>], is_cost: [Bool], ranges: [Range?], s
   )
 
   expect_same_advice(chooser, model)
+  expect_same_rates(chooser, model)
   for step in steps {
     (topic, choice) = match step {
       :suggested(choice) => (Topic.options(chooser.advice.question else continue), choice)
@@ -252,6 +278,7 @@ fn expect_same_interview(rows: [List<Int>], is_cost: [Bool], ranges: [Range?], s
       chooser.record(Answer { topic, choice })
       model = next
       expect chooser.advice.regret.is_at_most(before.regret)
+      expect_same_rates(chooser, model)
     } else {
       var rejection: Rejection? = none
       chooser.record(Answer { topic, choice }) catch reason { rejection = reason }

@@ -4,7 +4,9 @@
 
 import random
 import regret { Advice, Answer, Chooser, Criterion, Fraction, ListRejection, Option, Question }
-import ./interviews { Person, chooser_for, interview, random_options, random_person }
+import ./interviews {
+  Person, chooser_for, interview, random_options, random_person, random_trade_off,
+}
 
 test "a long price list, in which each dollar buys one more gigabyte, is quick to advise on" {
   criteria: List<Criterion> = [
@@ -74,4 +76,18 @@ test "a long list that ends with the opposite of its first answer is quick to re
   var chooser = copy fresh, rejection: ListRejection? = none
   chooser.answer_all(list + [opposite]) catch failure { rejection = failure }
   expect rejection == ListRejection { position: list.size, reason: :contradiction }
+}
+
+// As many more answers would run out of steps.
+test "after a long list of trade-offs, every rate is quick" {
+  var rng = random.new(1)
+  options = random_options(edit rng, 40, 6, 1000)
+  person = random_person(edit rng, 6, 1000)
+  var chooser = chooser_for(options)
+  chooser.answer_all(
+    List.filled_by(780, _ => person.answer(options, random_trade_off(edit rng, 6, 1000)))
+  )
+  for criterion in 0..6 {
+    for unit in 0..6 { expect chooser.rate_of(criterion, unit) is not none }
+  }
 }

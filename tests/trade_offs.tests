@@ -1,7 +1,7 @@
 // Trade-offs, in cases that were worked out by hand.
 
 import regret {
-  Answer, Choice, Chooser, Criterion, Fraction, Gain, ListRejection, Option, Range, Rejection,
+  Answer, Choice, Chooser, Criterion, Fraction, Gain, ListRejection, Option, Range, Rate, Rejection,
   TradeOff,
 }
 import ./examples {
@@ -55,6 +55,9 @@ fn said(first: Gain, choice: Choice, second: Gain) -> Answer {
   Answer { topic: :gains(TradeOff { first, second }), choice }
 }
 
+fn whole(number: Int) -> Fraction { Fraction(number, 1) }
+fn rate(least: Fraction, most: Fraction?) -> Rate { Rate { least, most } }
+
 test "two bounds on a point's worth narrow the regret, and a range only rescales it" {
   (price_range, least) =
     each<(Range?, Fraction)>((none, Fraction(3, 70)), (range(0, 400), Fraction(3, 220)))
@@ -70,6 +73,8 @@ test "a trade-off that's turned around and doubled is recorded, and changes noth
   before = copy chooser
   chooser.answer_trade_off(TradeOff { first: dollars(8), second: points(2) }, :second)
   expect chooser.answers.size == 3 and chooser.advice == before.advice
+  expect chooser.rate_of(quality, price) == before.rate_of(quality, price)
+  expect chooser.rate_of(price, quality) == before.rate_of(price, quality)
 }
 
 test "a trade-off can contradict a comparison, or settle the choice" {
@@ -105,15 +110,20 @@ test "bounds on an hour and on 100 grams narrow down the laptops" {
   ])
 
   expect chooser.advice == advice(sparrow, Fraction(13, 239), heron)
+  expect chooser.rate_of(battery, mass) == rate(whole(50), whole(500))
 
   chooser.record(over(heron, sparrow))
   expect chooser.advice == advice(heron, Fraction(73, 1969), wren)
+  expect chooser.rate_of(battery, price) == rate(Fraction(320, 9), whole(50))
+  expect chooser.rate_of(mass, price) == rate(Fraction(1, 10), Fraction(2, 5))
 }
 
 test "a tie with a gain of 0 rules a criterion out, but not the last one" {
   var chooser = laptops()
   chooser.record(said(grams(1), :equal, grams(0)))
   expect chooser.advice == advice(heron, Fraction(5, 14), albatross)
+  expect chooser.rate_of(mass, price) == rate(whole(0), whole(0))
+  expect chooser.rate_of(each(price, mass), mass) is none
   expect chooser.record(over(swift, heron)) fails :contradiction
 
   chooser.record(said(hours(1), :equal, dollars(0)))
@@ -157,4 +167,43 @@ test "a trade-off is rejected for the first reason that applies to either gain" 
 
   expect alone == reason and listed == ListRejection { position: 1, reason }
   expect chooser.answers.is_empty() and chooser.advice == before
+}
+
+test "each bound on a point's worth shows in its rate, with or without a range" {
+  var chooser = Chooser(ranged(each(none, some(range(0, 400))), none), kettle_options)
+  expect chooser.rate_of(quality, price) == rate(whole(0), none)
+  chooser.record(said(points(1), :first, dollars(4)))
+  expect chooser.rate_of(quality, price) == rate(whole(4), none)
+  expect chooser.rate_of(price, quality) == rate(whole(0), Fraction(1, 4))
+  chooser.record(said(dollars(10), :first, points(1)))
+  expect chooser.rate_of(quality, price) == rate(whole(4), whole(10))
+}
+
+test "comparing options limits a rate too" {
+  var chooser = kettles()
+  chooser.record(over(middling, deluxe))
+  expect chooser.rate_of(quality, price) == rate(whole(0), Fraction(35, 2))
+  chooser.record(said(points(1), :first, dollars(5)))
+  expect chooser.rate_of(quality, price) == rate(whole(5), Fraction(35, 2))
+}
+
+test "a criterion's rate in itself is 1 to 1" {
+  criterion = each(price, quality)
+  expect kettles().rate_of(criterion, criterion) == rate(whole(1), whole(1))
+}
+
+test "there's no rate for an unknown criterion, or one on which all options tie" {
+  chooser = kettles_with_one_warranty(each(none, some(range(0, 24))))
+  odd = each(warranty, -1, 3)
+  expect chooser.rate_of(odd, price) is none and chooser.rate_of(price, odd) is none
+  expect chooser.rate_of(odd, odd) is none
+}
+
+test "a rate is exact, even beyond an Int" {
+  var chooser = laptops()
+  top = Int.max_value()
+  chooser.answer_all([said(hours(1), :equal, grams(top)), said(grams(1), :equal, dollars(top))])
+  expect chooser.rate_of(battery, price) is some(found)
+    and found.most == found.least
+    and "{found.least}" == "85070591730234615847396907784232501249/1"
 }
