@@ -1,8 +1,19 @@
-// Helps you choose a laptop, by asking which of two you'd rather have.
+// Helps you choose a laptop, by asking what battery life and lightness are worth to you, and then
+// which of two laptops you'd rather have.
 
 import io
-import regret { Choice, Chooser, Criterion, Option }
+import regret { Choice, Chooser, Criterion, Fraction, Gain, Option, TradeOff }
 import system
+
+// These are positions in the list of criteria.
+const price = 0
+const battery = 1
+const mass = 2
+
+table Feature | title: Str           | criterion: Int | amount: Int {
+  longer_life | "an hour of battery" | battery        | 1
+  lightness   | "saving 100 grams"   | mass           | 100
+}
 
 fn laptops() -> Chooser {
   criteria: List<Criterion> = [
@@ -23,16 +34,75 @@ fn laptops() -> Chooser {
 
 fn main() {
   var chooser = laptops()
+  for feature in Feature.all {
+    if not ask_for_bound(edit chooser, feature, "more", :first) { return }
+    if not ask_for_bound(edit chooser, feature, "less", :second) { return }
+  }
+
   while chooser.advice.question is some(question) {
     name = chooser.options[chooser.advice.recommendation].name
     percent = (chooser.advice.regret.to_float() * 100.0).to_fixed(1)
     Console.print("So far: {name}, which trails your best choice by at most {percent}%.")
+    print_rates(chooser)
     Console.print("  1. {describe(chooser, question.first)}")
     Console.print("  2. {describe(chooser, question.second)}")
     chooser.answer(question, read_choice() else return)
   }
 
   Console.print("Nothing beats {describe(chooser, chooser.advice.recommendation)} for you.")
+  print_rates(chooser)
+}
+
+// Asks for dollars to set against the feature, until they're accepted or skipped. Returns false if
+// the input ends.
+fn ask_for_bound(edit chooser: Chooser, feature: Feature, relation: Str, choice: Choice) -> Bool {
+  loop {
+    Console.print(
+      "How many dollars is {feature.title} surely worth {relation} than? Enter skips this."
+    )
+    line = io.read_stdin_line(system.no_limit) else return false
+    if line.trim().is_empty() { return true }
+    dollars = line.trim().to_int() else {
+      Console.print("That isn't a number that I can use. Type whole dollars, such as 25.")
+      continue
+    }
+
+    trade_off = TradeOff {
+      first: Gain { criterion: feature.criterion, amount: feature.amount },
+      second: Gain { criterion: price, amount: dollars },
+    }
+
+    chooser.answer_trade_off(trade_off, choice) catch reason {
+      verdict = if reason is :contradiction { "a contradiction" } else { "not allowed" }
+      Console.print("That's {verdict}: {reason}.")
+      continue
+    }
+
+    return true
+  }
+}
+
+fn print_rates(chooser: Chooser) {
+  for feature in Feature.all {
+    Console.print("To you, {feature.title} {describe_worth(chooser, feature)}.")
+  }
+}
+
+// The ends are rounded outward, so that the person's own rate is still between them.
+fn describe_worth(chooser: Chooser, feature: Feature) -> Text {
+  rate =
+    chooser.rate_of(feature.criterion, price) else return "has no price, as dollars don't matter"
+  least = format_dollars(rate.least, feature.amount, :floor)
+  most = rate.most else return "is worth {least} dollars or more, with no upper limit"
+  "is worth {least} to {format_dollars(most, feature.amount, :ceiling)} dollars"
+}
+
+// Shows rate * amount to the cent, or as a whole number if there are no cents.
+fn format_dollars(rate: Fraction, amount: Int, rounding: Round) -> Text {
+  cents = rate.numerator.mul_int(100 * amount).div_rounded(rate.denominator, rounding)
+    else panic("a denominator isn't 0")
+  digits = "{cents}".pad_start(3, '0')
+  "{digits[..digits.size - 2]}.{digits.last_bytes(2)}".trim_suffix(".00")
 }
 
 fn describe(chooser: Chooser, at: Int) -> Text {

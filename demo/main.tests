@@ -9,11 +9,69 @@ fn run(typed: Str) -> List<Text> {
 }
 
 test "three answers choose a laptop, and a typo is asked again" {
-  lines = run("1\nyes\n2\n1\n")
-  expect lines[0] == "So far: Heron, which trails your best choice by at most 55.6%."
+  lines = run("\n\n\n\n1\nyes\n2\n1\n")
+  expect lines[4..9] == [
+    "So far: Heron, which trails your best choice by at most 55.6%.",
+    "To you, an hour of battery is worth 0 dollars or more, with no upper limit.",
+    "To you, saving 100 grams is worth 0 dollars or more, with no upper limit.",
+    "  1. Heron (850 dollars, 16 hours of battery, 1700 grams)",
+    "  2. Swift (1200 dollars, 12 hours of battery, 950 grams)",
+  ]
+
   expect lines.count(line => line.starts_with("Which do you prefer?")) == 4
-  expect lines.last()
+  expect lines[lines.size - 3]
     == "Nothing beats Albatross (1600 dollars, 21 hours of battery, 1350 grams) for you."
 }
 
-test "it stops when the input ends" { expect run("").size == 4 }
+test "it stops when the input ends" {
+  expect run("").size == 1 and run("20\n").size == 2
+  expect run("\n\n\n\n").size == 10
+}
+
+test "a bad or rejected bound is explained and asked again" {
+  expect run("20\n10\nlots\n50\n10\n40\n") == [
+    "How many dollars is an hour of battery surely worth more than? Enter skips this.",
+    "How many dollars is an hour of battery surely worth less than? Enter skips this.",
+    "That's a contradiction: no priorities agree with that answer and the earlier ones.",
+    "How many dollars is an hour of battery surely worth less than? Enter skips this.",
+    "That isn't a number that I can use. Type whole dollars, such as 25.",
+    "How many dollars is an hour of battery surely worth less than? Enter skips this.",
+    "How many dollars is saving 100 grams surely worth more than? Enter skips this.",
+    "How many dollars is saving 100 grams surely worth less than? Enter skips this.",
+    "So far: Sparrow, which trails your best choice by at most 5.4%.",
+    "To you, an hour of battery is worth 20 to 50 dollars.",
+    "To you, saving 100 grams is worth 10 to 40 dollars.",
+    "  1. Sparrow (450 dollars, 7 hours of battery, 1900 grams)",
+    "  2. Heron (850 dollars, 16 hours of battery, 1700 grams)",
+    "Which do you prefer? Type 1, 2, or = if you like them equally.",
+  ]
+}
+
+test "a negative bound is explained and asked again" {
+  lines = run("-5\n")
+  expect lines[1..] == ["That's not allowed: an amount can't be negative.", lines[0]]
+}
+
+test "a lower end is rounded down, and an upper end up" {
+  // Preferring Heron makes an hour worth over 320/9 dollars, and Sparrow under 380/9.
+  expect run("20\n50\n10\n40\n2\n").has("To you, an hour of battery is worth 35.55 to 50 dollars.")
+  expect run("20\n50\n10\n40\n1\n").has("To you, an hour of battery is worth 20 to 42.23 dollars.")
+}
+
+test "the last recommendation has its rates too" {
+  expect run("\n1\n\n2\n")[4..] == [
+    "Nothing beats Sparrow (450 dollars, 7 hours of battery, 1900 grams) for you.",
+    "To you, an hour of battery is worth 0 to 1 dollars.",
+    "To you, saving 100 grams is worth 0 to 2 dollars.",
+  ]
+}
+
+test "nothing has a price to someone who doesn't care about dollars" {
+  var chooser = laptops()
+  dollar = Gain { criterion: price, amount: 1 }
+  chooser.answer_trade_off(TradeOff { first: dollar, second: Gain { ..dollar, amount: 0 } }, :equal)
+  expect describe_worth(chooser, :lightness) == "has no price, as dollars don't matter"
+}
+
+expect format_dollars(Fraction(1, 2000), 100, :floor) == "0.05"
+expect format_dollars(Fraction(Int.max_value(), 100), 100, :ceiling) == "9223372036854775807"
