@@ -45,6 +45,7 @@ pub fn without_repeats(answers: [Answer]) -> List<Answer> {
   for at, answer in answers {
     invariant say_as_much(kept, answers[..at])
 
+    proof repeats_itself(answer)
     mirrored = answer.mirrored()
     if not kept.any(earlier => answer.matches(earlier) or mirrored.matches(earlier)) {
       kept.push(answer)
@@ -56,6 +57,8 @@ pub fn without_repeats(answers: [Answer]) -> List<Answer> {
 
 // Whether the answers are the same, apart from a positive factor in a trade-off's amounts.
 fn Answer.matches(self, other: Answer) -> Bool {
+  claim result == (is_same_topic(@topic, other.topic) and @choice == other.choice)
+
   if @topic is :gains(pair) and other.topic is :gains(other_pair) {
     @choice == other.choice and pair.is_in_proportion_to(other_pair)
   } else {
@@ -65,6 +68,8 @@ fn Answer.matches(self, other: Answer) -> Bool {
 
 fn TradeOff.is_in_proportion_to(self, other: TradeOff) -> Bool {
   claim result == is_rescaled(self, other)
+
+  proof rescaled_means_in_proportion(self, other)
 
   // The cross products alone would match two gains of 0 with any amounts.
   @first.criterion == other.first.criterion
@@ -301,8 +306,8 @@ spec fn is_same_topic(a: Topic, b: Topic) -> Bool {
 
 // Whether one trade-off is the other, with both amounts scaled by one positive factor, p / q.
 spec fn is_rescaled(a: TradeOff, b: TradeOff) -> Bool {
-  any p: Int {
-    any q: Int { is_rescaled_by(a, b, p, q) }
+  any p: i128 {
+    any q: i128 { is_rescaled_by(a, b, p, q) }
   }
 }
 

@@ -1,7 +1,25 @@
 // Laws about several calls. This file is only here for their proofs, and users can't import it.
 
 import ./answers
+import ./rates
 import ./regret { Answer, Chooser, ListRejection, Rejection }
+
+// The call for each kind of answer does just what `record` does, so the laws below cover those too.
+pub fn each_call_is_like_record(before: Chooser, answer: Answer) -> ProofOnly<Bool> {
+  claim result
+
+  var recorded = copy before, answered = copy before
+  var record_rejection: Rejection? = none, rejection: Rejection? = none
+  recorded.record(answer) catch reason { record_rejection = reason }
+  match answer.topic {
+    :options(pair) => answered.answer(pair, answer.choice) catch reason { rejection = reason }
+    :gains(pair) => answered.answer_trade_off(pair, answer.choice) catch reason {
+      rejection = reason
+    }
+  }
+
+  proof_only(rejection == record_rejection and identical(answered, recorded))
+}
 
 // A new Chooser accepts all of an old one's answers, and is then the same in every way.
 pub fn resume(saved: Chooser) -> Chooser {
@@ -75,4 +93,16 @@ pub fn ranges_change_no_rejection(take a: Chooser, take b: Chooser, answer: Answ
   a.record(answer) catch reason { a_rejection = reason }
   b.record(answer) catch reason { b_rejection = reason }
   a_rejection == b_rejection
+}
+
+// They give the same rates too.
+pub fn ranges_change_no_rate(a: Chooser, b: Chooser, criterion: Int, unit: Int) -> ProofOnly<Bool> {
+  require a.options == b.options, a.answers == b.answers, a.criteria.size == b.criteria.size
+  require every at, each in a.criteria { each.better == b.criteria[at].better }
+  claim result
+
+  a_rate = a.rate_of(criterion, unit)
+  b_rate = b.rate_of(criterion, unit)
+  proof regret.ranges_keep_rate(a, b, criterion, unit, a_rate)
+  proof_only(rates.are_same(a_rate, b_rate))
 }

@@ -3,11 +3,13 @@
 // A weight is per unit of score, so a person's own rate is their weight on the criterion, divided
 // by their weight on the unit.
 
+part proofs/rates
+
 import big { Integer }
-import ./answers { Answer, are_consistent, fits, is_about }
+import ./answers { Answer, are_consistent, fits, is_about, nearly_fits }
 import ./lp/fraction { Fraction, covers, no_more }
-import ./lp/region { Region }
-import ./lp/vector { Weights }
+import ./lp/region { Peak, Region }
+import ./lp/vector { Weights, as_weights }
 import ./scorecard { Scorecard }
 
 // Both ends are in lowest terms, and `most` is none if there's no upper limit.
@@ -28,20 +30,33 @@ pub fn rate_of(card: Scorecard, given: [Answer], criterion: Size, unit: Size) ->
   of_both = vector.plus_multiple(of_criterion, Integer.from_int(1), of_unit)
   var region = Region(of_both, answers.limits_of(card, given))
   unit_peak = region.peak(of_unit)
+  prove is_top_share(card, given, unit, criterion, unit_peak)
+  prove if unit_peak.height.is_zero() { is_rate(card, given, criterion, unit, none) } by {
+    nobody_cares(card, given, criterion, unit, unit_peak)
+  }
+
   least = try ratio(rest_of(unit_peak.height), unit_peak.height.numerator)
   criterion_peak = region.peak(of_criterion)
+  prove is_top_share(card, given, criterion, unit, criterion_peak)
   most = ratio(criterion_peak.height.numerator, rest_of(criterion_peak.height))
-  Rate { least, most }
+  rate = Rate { least, most }
+  proof rate_from_peaks(card, given, criterion, unit, unit_peak, criterion_peak, rate)
+  rate
 }
 
 // Returns the numerator of 1 - share.
-fn rest_of(share: Fraction) -> Integer { share.denominator.sub(share.numerator) }
+fn rest_of(share: Fraction) -> Integer {
+  claim result.value() == rest(share) and result.sign() == rest(share).sign()
+
+  share.denominator.sub(share.numerator)
+}
 
 // Returns none if the denominator is 0.
 fn ratio(numerator: Integer, denominator: Integer) -> Fraction? {
-  require numerator.sign() >= 0, denominator.sign() >= 0
+  proved require numerator.sign() >= 0, denominator.sign() >= 0
+  claim is_ratio(result, numerator.value(), denominator.value())
 
-  if denominator.is_zero() { return none }
+  if denominator.sign() == 0 { return none }
   Fraction { numerator, denominator }.in_lowest_terms()
 }
 
@@ -88,4 +103,12 @@ spec fn holds(rate: Rate, part: Int, whole: Int) -> Bool {
 spec fn is_within(inner: Rate, outer: Rate) -> Bool {
   no_more(outer.least, inner.least)
     and if outer.most is some(limit) { inner.most is some(most) and no_more(most, limit) }
+}
+
+pub spec fn are_same(a: Rate?, b: Rate?) -> Bool {
+  if a is some(one) and b is some(other) {
+    is_within(one, other) and is_within(other, one)
+  } else {
+    a is none and b is none
+  }
 }

@@ -229,7 +229,10 @@ pub fn Chooser.rate_of(self, criterion: Int, unit: Int) -> Rate? {
 
   // Repeats would change no rate, but could make it much slower than an answer.
   distinct = answers.without_repeats(@answers)
-  rates.rate_of(@card, distinct, criterion, unit)
+  proof answers.repeats_add_no_limit(@card, distinct, @answers)
+  rate = rates.rate_of(@card, distinct, criterion, unit)
+  proof rates.same_people_same_rate(@card, distinct, @card, @answers, criterion, unit, rate)
+  rate
 }
 
 // Returns why no answer on this topic could be accepted, or none if one could.

@@ -2,6 +2,22 @@
 
 part of answers
 
+// Weights that are between a border and somebody's own are somebody's too.
+pub proof fn inside_border(
+  card: Scorecard,
+  answers: [Answer],
+  person: Weights,
+  scale: Int,
+  border: Weights,
+  center: Weights,
+) {
+  require fits(card, answers, center), nearly_fits(card, answers, border)
+  require scale > 0, person.is_blend(scale, border, 1, center)
+  claim fits(card, answers, person)
+
+  margin_is_linear(card, person, scale, border, 1, center)
+}
+
 // A lead on a border is still a lead just inside it.
 pub proof fn lead_on_border(
   card: Scorecard,

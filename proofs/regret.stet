@@ -57,9 +57,11 @@ internal proof fn repeat_is_left_out(chooser: Chooser, again: Answer, later: [An
 
   require answers.is_repeat(chooser.answers, again)
 
+  claim is_about(chooser.card, again.topic)
   claim are_consistent(chooser.card, twice) == are_consistent(chooser.card, once)
   claim answers.first_of_each(twice) == answers.first_of_each(once)
 
+  answers.repeat_is_valid(chooser.card, chooser.answers, again)
   answers.repeats_add_no_limit(chooser.card, once, twice)
   answers.repeat_is_never_first(chooser.answers, again, later)
 }
@@ -69,6 +71,8 @@ internal proof fn ranges_add_no_limit(a: Chooser, b: Chooser, given: [Answer]) {
   require a.options == b.options, a.criteria.size == b.criteria.size
   require every at, criterion in a.criteria { criterion.better == b.criteria[at].better }
   claim are_consistent(a.card, given) == are_consistent(b.card, given)
+  claim every weights: Weights { fits(a.card, given, weights) == fits(b.card, given, weights) }
+  claim every criterion: Int { a.card.differs_on(criterion) == b.card.differs_on(criterion) }
 
   prove every option in 0..a.options.size {
     every weights: Weights {
@@ -95,6 +99,26 @@ internal proof fn ranges_add_no_limit(a: Chooser, b: Chooser, given: [Answer]) {
 
   prove every criterion: Int { a.card.differs_on(criterion) == b.card.differs_on(criterion) }
   prove every weights: Weights { fits(a.card, given, weights) == fits(b.card, given, weights) }
+}
+
+internal proof fn ranges_keep_rate(
+  a: Chooser,
+  b: Chooser,
+  criterion: Int,
+  unit: Int,
+  found: Rate?,
+) {
+  require a.options == b.options, a.answers == b.answers, a.criteria.size == b.criteria.size
+  require every at, each in a.criteria { each.better == b.criteria[at].better }
+  claim every at: Int { a.card.differs_on(at) == b.card.differs_on(at) }
+  claim if rates.is_rate(a.card, a.answers, criterion, unit, found) {
+    rates.is_rate(b.card, b.answers, criterion, unit, found)
+  }
+
+  ranges_add_no_limit(a, b, a.answers)
+  if rates.is_rate(a.card, a.answers, criterion, unit, found) {
+    rates.same_people_same_rate(a.card, a.answers, b.card, b.answers, criterion, unit, found)
+  }
 }
 
 // More answers only take weights away.
