@@ -34,10 +34,53 @@ The regret is 3/11. Basic or Middling?
 Choose Basic.
 ```
 
-demo/main.stet asks you about laptops. Build it with `stet build demo/main.stet -o tmp/demo`, and run `tmp/demo`.
+A person can also say what a gain is worth to them, which can save many questions, and see what their answers imply:
+
+```stet
+import choice/regret { Chooser, Criterion, Gain, Option, TradeOff }
+
+// These are positions in the list of criteria.
+const price = 0
+const quality = 1
+
+fn dollars(amount: Int) -> Gain { Gain { criterion: price, amount } }
+
+fn main() {
+  criteria: List<Criterion> = [
+    Criterion { name: "price", better: :lower },
+    Criterion { name: "quality", better: :higher },
+  ]
+
+  var chooser = Chooser(criteria, [
+    Option { name: "Basic", scores: [20, 0] },
+    Option { name: "Deluxe", scores: [120, 10] },
+    Option { name: "Middling", scores: [50, 6] },
+  ])
+
+  // One more point is better than 4 dollars off, but not as good as 10 dollars off.
+  point = Gain { criterion: quality, amount: 1 }
+  chooser.answer_trade_off(TradeOff { first: point, second: dollars(4) }, :first)
+  chooser.answer_trade_off(TradeOff { first: point, second: dollars(10) }, :second)
+
+  if chooser.rate_of(quality, unit: price) is some(rate) {
+    Console.print("A point is worth at least {rate.least} dollars.")
+    if rate.most is some(most) { Console.print("It's worth at most {most}.") }
+  }
+
+  name = chooser.options[chooser.advice.recommendation].name
+  Console.print("{name} has a regret of {chooser.advice.regret}.")
+}
+```
+```text
+A point is worth at least 4/1 dollars.
+It's worth at most 10/1.
+Middling has a regret of 3/70.
+```
+
+demo/main.stet asks what battery life and lightness are worth to you, and then about laptops. Build it with `stet build demo/main.stet -o tmp/demo`, and run `tmp/demo`.
 
 ## The calls
-Options are referred to by their positions in the list. Scores are any Ints, in any unit, so give 4.5 stars as 45 and $9.99 as 999.
+Options and criteria are referred to by their positions in their lists. Scores are any Ints, in any unit, so give 4.5 stars as 45 and $9.99 as 999.
 
 | Call | What it does |
 |-|-|
@@ -45,20 +88,32 @@ Options are referred to by their positions in the list. Scores are any Ints, in 
 | `chooser.criteria`, `chooser.options` | Show what it was started with, ranges included. |
 | `chooser.advice` | Has the `recommendation`, its `regret`, and the next `question`, which is none once the regret is 0. |
 | `chooser.answer(question, choice)` | Records an answer to that question, or to any `Question { first, second }` of your own. It fails with `:contradiction` or `:unknown_option`. An answer that repeats an earlier one, with the options in either order, is recorded but changes no advice. |
-| `chooser.answer_all(list)` | Records a list of `Answer { question, choice }` as `answer` would one by one, in about the time that the last would take alone. If any would be rejected, it records none, and fails with a `ListRejection`, which has the first such answer's `position` in the list, and the `reason`. |
+| `chooser.answer_trade_off(trade_off, choice)` | Records which of the two gains in a `TradeOff { first, second }` is better, at any time. It fails with the first of `:unknown_criterion`, `:negative_amount` and `:all_options_tie` that applies to either gain, or else with `:contradiction`. It's a repeat if it says the same as an earlier one, in either order, even with both amounts scaled by one positive factor. |
+| `chooser.record(answer)` | Records an `Answer { topic, choice }` of either kind, as those two calls do. Its topic is `:options(question)` or `:gains(trade_off)`. |
+| `chooser.answer_all(list)` | Records a list of Answers, which may mix the kinds, as `record` would one by one, in about the time that the last would take alone. If any would be rejected, it records none, and fails with a `ListRejection`, which has the first such answer's `position` in the list, and the `reason`. |
 | `chooser.regret_of(option)` | Returns any option's regret, or none if there's no such option. |
-| `chooser.answers` | Lists the accepted answers. To resume later, give them to `answer_all` of a new Chooser with the same criteria and options. To undo one, keep a copy of the Chooser from before it. |
+| `chooser.rate_of(criterion, unit)` | Returns a `Rate { least, most }`: what a gain of 1 on the first criterion could be worth in units of the second, to anyone who could have given all the answers and cares at all about the second. `most` is none if there's no upper limit. The rate is none if either criterion is unknown, if all the options tie on either, or if the answers leave no weight for the second. |
+| `chooser.answers` | Lists the accepted answers of both kinds, in one order. To resume later, give them to `answer_all` of a new Chooser with the same criteria and options. To undo one, keep a copy of the Chooser from before it. |
 
-A regret is an exact `Fraction`, which has `to_float()`, `is_zero()` and `is_at_most(other)`. It's in lowest terms, and `==` compares the terms, so a regret can equal `Fraction(1, 20)` but never `Fraction(5, 100)`. The last questions often settle very little, so you may want to stop once `regret.is_at_most(Fraction(1, 20))`.
+A `Gain { criterion, amount }` is an improvement of 0 or more, in that criterion's unit. It's always in the better direction, so a gain of 20 on price is 20 off. Both gains in a trade-off may be on one criterion. A gain of 0 is worth nothing, so "100 grams equals 0 dollars" says that grams don't matter. Preferences are strict, and an end of a rate may be a borderline that one excludes, as 4 and 10 are above.
+
+A regret, like each end of a rate, is an exact `Fraction`, which has `to_float()`, `is_zero()` and `is_at_most(other)`. It's in lowest terms, and `==` compares the terms, so a regret can equal `Fraction(1, 20)` but never `Fraction(5, 100)`. The last questions often settle very little, so you may want to stop once `regret.is_at_most(Fraction(1, 20))`.
+
+## If your code is from before trade-offs
+Code that only starts a choice, calls `answer` and reads the advice needs no change. Otherwise:
+- Build an Answer as `Answer { topic: :options(question), choice }`, in place of `Answer { question, choice }`.
+- In place of `answer.question`, match `answer.topic`, as in `if answer.topic is :options(question)`. To replay an answer, call `chooser.record(answer)`.
+- If you saved Answers in a format that follows their fields, read the old ones into your own record with a `question` and a `choice`, and convert them as above.
+- A `match` over every `Rejection` needs three more arms: `:unknown_criterion`, `:negative_amount` and `:all_options_tie`.
 
 ## How it works
 Each criterion is rescaled so that the worse end of its range scores 0 and the better end scores 1. If it has no range, those ends are the worst and best options. An option's worth is a weighted sum of those scores, with unknown weights that are 0 or more and add up to 1. So a regret of 1/20 is 5% of the gap between the better and the worse end of everything. If the options differ at all, some of the weight has to be on a criterion on which they do.
 
-Give a range wherever a stray option could stretch the scale. Adding one with a price of 2,100 and a quality of 0 to the example makes the other prices look alike, so Deluxe is recommended with a regret under 5% before any question is asked. With `Criterion { name: "price", better: :lower, range: Range { low: 20, high: 120 } }`, it's still Middling at 2/5.
+Give a range wherever a stray option could stretch the scale. Adding one with a price of 2,100 and a quality of 0 to the first example makes the other prices look alike, so Deluxe is recommended with a regret under 5% before any question is asked. With `Criterion { name: "price", better: :lower, range: Range { low: 20, high: 120 } }`, it's still Middling at 2/5.
 
 A `Range` is in the criterion's own unit, and its `low` has to be below its `high`, whichever direction is better. Scores outside it are allowed, and count in proportion, below 0 or above 1. So a regret can then exceed 1.
 
-Each answer is a linear limit on the weights, and a linear program finds how far one option could trail another within those limits. The next question sets the recommendation against the rival that could beat it by most. All of the arithmetic is exact, so there are no tolerances.
+Each answer is a linear limit on the weights, and a linear program finds how far one option could trail another within those limits. The next question sets the recommendation against the rival that could beat it by most. A rate takes two more linear programs, one for each end. All of the arithmetic is exact, so there are no tolerances.
 
 When several options tie for the least regret, the order of the criteria, or of different answers, may decide which of them is recommended. The regret is the same either way.
 
@@ -72,20 +127,21 @@ These are from one run of bench/main.stet, on random scores:
 | 10,000 | 6 | 14 | 116 | 1.2 s |
 | 100 | 12 | 34 | 48 | 270 ms |
 
-Many options and many criteria together are slow: with 1,000 options and 12 criteria, the slowest of the first 50 answers took 2.6 s. Each answer also makes the next one slower: with 40 options and 6 criteria, 100 answers to questions of your own took 1.6 s in all, and 200 took 10 s. So resume with `answer_all`, which took 0.2 s to accept 300 such answers, and 0.1 s to reject them with a contradiction at the end.
+Many options and many criteria together are slow: with 1,000 options and 12 criteria, the slowest of the first 50 answers took 2.6 s. Each answer also makes the next one slower: with 40 options and 6 criteria, 100 answers to questions of your own took 1.6 s in all, and 200 took 10 s. So resume with `answer_all`, which took 0.2 s to accept 300 such answers, and 0.1 s to reject them with a contradiction at the end. A rate is quicker than an answer: after 300 trade-offs it took 4 ms, and an answer took 110 ms.
 
 ## What's proved
-These hold for every call that returns, with or without ranges.
+These hold for every call that returns, with or without ranges, and for any mix of the two kinds of answer.
 - At any weights that agree with the answers, the recommendation trails no option by more than its regret. Nothing smaller could be promised of any option, counting the borderline weights at which a preference becomes a tie. `regret_of` gives the smallest such promise for its option.
 - The recommendation's regret never rises after an answer.
 - An option is never recommended when another is sure to be as good, and may be better. Whatever the answers, it's never recommended when another beats it on every criterion on which the options differ.
 - A tie for the least regret goes to the option that's worth most at the central weights, and then to the one that's listed first. Those weights agree with every answer, and give something to each criterion that can have any. That they're the average that NOTES.md describes is only tested.
 - A question is only asked if two people could give all the earlier answers, and then prefer opposite options. So no pair is asked about twice.
 - The question sets the recommendation against a rival that could beat it by the whole regret, again counting borderline weights. All three answers to it are accepted.
-- An answer about known options is accepted exactly when some weights agree with it and all the earlier ones. A rejected answer changes nothing.
-- Ranges never change which answers are accepted.
+- An answer about known options, or about gains of 0 or more on criteria on which the options differ, is accepted exactly when some weights agree with it and all the earlier ones. Any other answer is rejected. A rejected answer changes nothing.
+- If a person's weights agree with the answers, and they care about the second criterion, their own rate lies between the ends that `rate_of` gives. No narrower ends could promise that. There's a rate exactly when the options differ on both criteria and there could be such a person.
+- Ranges never change which answers are accepted, whether there's a rate, or the values of its ends.
 - A list of answers leaves the chooser exactly as giving them one by one would. If that would reject any, the list fails with the first one's position and reason, and changes nothing.
-- A repeated answer is accepted, and the advice is as if it had been given once, both then and after later answers.
+- A repeated answer is accepted, even if it's turned around or rescaled, and the advice is as if it had been given once, both then and after later answers.
 - There's a question exactly when the regret is above 0. When there's none, no option is better than the recommendation at any weights that agree with the answers.
 - A new Chooser with the same criteria and options accepts an old one's answers, given in the same order, one by one or as a list, and is then identical to it, advice and all. That's within one version of this package.
 
@@ -95,11 +151,12 @@ It's also proved that no index in the package's own code is out of range.
 The simplex method isn't proved. Each optimum that it finds is checked against its dual before anything uses it, and it's proved that only a true optimum passes. Putting a regret in lowest terms checks that its divisions are exact. The call would panic if either check failed, or if the simplex method found no pivot or a pivot of 0.
 
 ## What's only tested
-- That calls finish, and reach none of those panics. This is tried on generated tables full of ties, on extreme scores, on careless answers, and on tables of 300 options or 14 criteria.
-- That calls are quick, which is tried on ranges of 6,000 trade-offs or more, where no option is plainly worse than another, and on lists of 780 answers.
+- That calls finish, and reach none of those panics. This is tried on generated tables full of ties, on extreme scores and amounts, on careless answers, and on tables of 300 options or 14 criteria.
+- That calls are quick, which is tried on tables of 6,000 options or more, of which none is plainly worse than another, on lists of 780 answers, and on rates after 780 trade-offs.
 - That each extreme counts the same in the central weights.
 - That few questions are needed, and that a criterion's unit makes no difference.
-- That a regret is in lowest terms, and how it's printed or turned into a float.
-- Which failure a bad table or range gets, and the failures' messages.
+- That a regret or an end of a rate is in lowest terms, and how it's printed or turned into a float.
+- Which failure a bad table or range gets, which of its three reasons a trade-off with a bad gain gets, and the failures' messages.
+- The demo, including how it rounds rates.
 
-The tests also compare the advice, the ties and every rejection with a slow model that solves no linear programs, for 1 to 6 criteria and up to 30 options, and with ranges for 3 criteria and up to 6 options. test/import.sh runs the example above from a separate project.
+The tests also compare the advice, the ties, the rates and every rejection with a slow model that solves no linear programs, for 1 to 6 criteria and up to 30 options, and with ranges for 3 criteria and up to 6 options. test/import.sh runs both examples above from a separate project.
