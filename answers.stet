@@ -201,10 +201,10 @@ pub fn first_contradiction(card: Scorecard, answers: [Answer], accepted: Size) -
 
   var consistent = accepted, contradictory = answers.size
   while contradictory - consistent > 1 {
-    invariant accepted <= consistent < contradictory <= answers.size
-
     // Each bound is a count of answers from the start, and the first contradiction is between them.
     invariant consistent == accepted or are_consistent(card, answers[..consistent])
+
+    // So when the bounds meet, the one answer between them is the contradiction.
     invariant contradictory == answers.size or not are_consistent(card, answers[..contradictory])
 
     count = (consistent + contradictory) / 2

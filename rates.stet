@@ -31,9 +31,6 @@ pub fn rate_of(card: Scorecard, given: [Answer], criterion: Size, unit: Size) ->
   var region = Region(of_both, answers.limits_of(card, given))
   unit_peak = region.peak(of_unit)
   prove is_top_share(card, given, unit, criterion, unit_peak)
-  prove if unit_peak.height.is_zero() { is_rate(card, given, criterion, unit, none) } by {
-    nobody_cares(card, given, criterion, unit, unit_peak)
-  }
 
   least = try ratio(rest_of(unit_peak.height), unit_peak.height.numerator)
   criterion_peak = region.peak(of_criterion)

@@ -56,10 +56,6 @@ proof fn margin_is_linear(card: Scorecard, sum: Weights, p: Int, a: Weights, q: 
     margin(card, topic, sum) == p * margin(card, topic, a) + q * margin(card, topic, b)
   }
 
-  prove every gain: Gain {
-    worth_of(gain, sum) == p * worth_of(gain, a) + q * worth_of(gain, b)
-  }
-
   prove every merits in card.merits {
     vector.product(merits, sum) == p * vector.product(merits, a) + q * vector.product(merits, b)
   } by {

@@ -31,17 +31,6 @@ spec fn is_ratio(found: Fraction?, part: Int, whole: Int) -> Bool {
 
 spec fn rest(share: Fraction) -> Int { share.denominator.value() - share.numerator.value() }
 
-proof fn nobody_cares(card: Scorecard, given: [Answer], criterion: Int, unit: Int, low: Peak) {
-  require is_top_share(card, given, unit, criterion, low), low.height.numerator.value() == 0
-  claim is_rate(card, given, criterion, unit, none)
-
-  prove every weights: Weights {
-    if fits(card, given, weights) { weights.on(unit) <= 0 }
-  } by {
-    prove nearly_fits(card, given, weights)
-  }
-}
-
 proof fn rate_from_peaks(
   card: Scorecard,
   given: [Answer],
@@ -106,17 +95,14 @@ proof fn ends_hold_borders(
   claim holds(rate, border.on(criterion), border.on(unit))
 
   (top, bottom) = (rate.least.numerator.value(), rate.least.denominator.value())
-  near_least = just_inside(border, center, criterion, unit, bottom, -top)
   inside_keeps_sign(card, given, border, center, criterion, unit, bottom, -top)
-  prove holds(rate, near_least.on(criterion), near_least.on(unit))
   if rate.most is some(most) {
     (p, q) = (-most.denominator.value(), most.numerator.value())
-    near_most = just_inside(border, center, criterion, unit, p, q)
     inside_keeps_sign(card, given, border, center, criterion, unit, p, q)
-    prove holds(rate, near_most.on(criterion), near_most.on(unit))
   }
 }
 
+// With p and q taken from an end of a rate, this is negative for weights that are beyond that end.
 spec fn tilt(weights: Weights, criterion: Int, unit: Int, p: Int, q: Int) -> Int {
   p * weights.on(criterion) + q * weights.on(unit)
 }
@@ -153,7 +139,6 @@ proof fn inside_keeps_sign(
   scale = tilt(center, criterion, unit, p, q).abs() + 1
   answers.inside_border(card, given, person, scale, border, center)
   prove person.on(criterion) == scale * border.on(criterion) + center.on(criterion)
-  prove person.on(unit) == scale * border.on(unit) + center.on(unit)
   prove tilt(person, criterion, unit, p, q)
     == scale * tilt(border, criterion, unit, p, q) + tilt(center, criterion, unit, p, q)
 }
@@ -171,13 +156,4 @@ pub proof fn same_people_same_rate(
   require every weights: Weights { fits(a, a_given, weights) == fits(b, b_given, weights) }
   require is_rate(a, a_given, criterion, unit, found)
   claim is_rate(b, b_given, criterion, unit, found)
-
-  prove every weights: Weights {
-    cares(a, a_given, unit, weights) == cares(b, b_given, unit, weights)
-  }
-
-  prove every rate: Rate {
-    holds_every_rate(a, a_given, criterion, unit, rate)
-      == holds_every_rate(b, b_given, criterion, unit, rate)
-  }
 }

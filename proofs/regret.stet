@@ -116,9 +116,6 @@ internal proof fn ranges_keep_rate(
   }
 
   ranges_add_no_limit(a, b, a.answers)
-  if rates.is_rate(a.card, a.answers, criterion, unit, found) {
-    rates.same_people_same_rate(a.card, a.answers, b.card, b.answers, criterion, unit, found)
-  }
 }
 
 // More answers only take weights away.

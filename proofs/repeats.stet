@@ -39,14 +39,6 @@ pub proof fn repeat_is_never_first(before: [Answer], again: Answer, later: [Answ
 pub proof fn repeat_is_valid(card: Scorecard, before: [Answer], again: Answer) {
   require is_repeat(before, again), every answer in before { is_about(card, answer.topic) }
   claim is_about(card, again.topic)
-
-  prove every a: TradeOff {
-    every b: TradeOff {
-      if is_rescaled(a, b) { is_about(card, :gains(a)) == is_about(card, :gains(b)) }
-    }
-  } by {
-    rescaled_means_in_proportion(a, b)
-  }
 }
 
 spec fn is_in_proportion(a: TradeOff, b: TradeOff) -> Bool {
@@ -66,19 +58,9 @@ proof fn rescaled_means_in_proportion(a: TradeOff, b: TradeOff) {
       or is_rescaled_by(a, b, a.second.amount.abs(), b.second.amount.abs())
       or is_rescaled_by(a, b, 1, 1)
   }
-
-  prove every p: i128 {
-    every q: i128 {
-      if is_rescaled_by(a, b, p, q) { is_in_proportion(a, b) }
-    }
-  }
 }
 
-proof fn repeats_itself(answer: Answer) {
-  claim is_repeat_of(answer, answer)
-
-  if answer.topic is :gains(pair) { prove is_rescaled_by(pair, pair, 1, 1) }
-}
+proof fn repeats_itself(answer: Answer) { claim is_repeat_of(answer, answer) }
 
 proof fn same_topic_chains(a: Topic, b: Topic, c: Topic) {
   claim if is_same_topic(a, b) and is_same_topic(b, c) { is_same_topic(a, c) }
@@ -86,19 +68,14 @@ proof fn same_topic_chains(a: Topic, b: Topic, c: Topic) {
   if a is :gains(x) and b is :gains(y) and c is :gains(z) {
     rescaled_means_in_proportion(x, y)
     rescaled_means_in_proportion(y, z)
-    rescaled_means_in_proportion(x, z)
   }
 }
 
 proof fn same_topic_swaps(a: Topic, b: Topic) {
   claim is_same_topic(a, b) == is_same_topic(swapped(a), swapped(b))
-
-  if a is :gains(x) and b is :gains(y) and swapped(a) is :gains(v) and swapped(b) is :gains(w) {
-    rescaled_means_in_proportion(x, y)
-    rescaled_means_in_proportion(v, w)
-  }
 }
 
+// So a new answer need only be compared with those that were kept.
 proof fn repeats_chain(a: Answer, b: Answer, c: Answer) {
   require is_repeat_of(a, b), is_repeat_of(b, c)
 
@@ -106,11 +83,7 @@ proof fn repeats_chain(a: Answer, b: Answer, c: Answer) {
   claim is_repeat_of(a, c)
 
   same_topic_swaps(a.topic, b.topic)
-  same_topic_swaps(swapped(a.topic), b.topic)
   same_topic_chains(a.topic, b.topic, c.topic)
-  same_topic_chains(a.topic, swapped(b.topic), c.topic)
-  same_topic_chains(swapped(a.topic), b.topic, c.topic)
-  same_topic_chains(swapped(a.topic), swapped(b.topic), c.topic)
 }
 
 proof fn same_topic_same_side(card: Scorecard, a: Topic, b: Topic, weights: Weights) {
