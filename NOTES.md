@@ -1,10 +1,10 @@
 # Notes
 
 ## Open questions about the spec
-None.
+- **Should the questions end once I've skipped all that are left?** The ticket on skips says that a skipped pair is passed over from then on, and doesn't say what to ask when no other rival could beat the recommendation. Rule 5 wants a question while there's regret, and rule 3 forbids a settled one. Both are kept, so the chooser asks about two other options, and if I've skipped those too, it asks a skipped question again. To end there instead, rule 5 would have to change.
 
 ## Rules that must always hold
-Each holds with or without ranges, and whether my answers compare options, are trade-offs, or mix the two.
+Each holds with or without ranges or skips, and whether my answers compare options, are trade-offs, or mix the two.
 1. Whatever my priorities are, if they agree with my answers, the recommendation trails the best option by no more than the regret that I'm shown. No other option could promise less.
 2. The recommendation's regret never rises after I give a consistent answer.
 3. I'm never asked a question whose answer follows from my earlier ones.
@@ -17,6 +17,8 @@ Each holds with or without ranges, and whether my answers compare options, are t
 10. Saying the same thing twice changes no advice, then or after later answers.
 11. If my priorities agree with my answers, and I care about the second criterion, my own rate lies between the ends that I'm shown. No narrower ends could promise that.
 12. Ranges never change a rate.
+13. A skip says nothing about my priorities. It never changes the recommendation, a regret, a rate, or which answers are accepted.
+14. A new chooser that's given my answers and my skips, each in their own order, is identical to mine, however the two are interleaved.
 
 ## Other rules
 - An option's worth is a weighted sum of its rescaled scores. Weights are 0 or more, and add up to 1.
@@ -38,10 +40,16 @@ Each holds with or without ranges, and whether my answers compare options, are t
 - An answer that no weights agree with is a contradiction even if it's the first, as when it prefers an option that's worse at everything, or prefers an option to itself.
 - An answer that already follows from the earlier ones is accepted and recorded.
 - A question isn't asked if one option is sure to be at least as good as the other, even when a tie is still possible.
+- Any pair of known options can be skipped, in either order, even one that's settled or that has the same option twice. A skip lasts through later answers, and is about that pair alone. It isn't an answer, and the pair may still be answered.
+- Skipped pairs are shown in the order and form in which each was first skipped. Skipping one again changes nothing.
+- The question sets the recommendation against the rival that could beat it by most, among those whose pair with it isn't skipped. If rivals tie, it's the one that's worth most at the central weights, and then the one that's listed first.
+- If no such rival could beat it, the question is about two other options whose pair is neither settled nor skipped. With the options ranked at the central weights, its second is the highest that's in such a pair with one above it, and its first is the highest of those.
+- A skipped pair is only asked about when there's regret left and every unsettled pair is skipped. The question is then the one that would be asked with no skips.
 - A person may care nothing for some criteria, but not for all. A tie that leaves them caring for no difference between the options is rejected, with or without ranges, unless the options are all the same.
 - A rate is the least and the most that a gain of 1 on one criterion could be worth in units of a second, to anyone who could have given all the answers and cares at all about the second. Its ends are exact, in lowest terms, and may be borderlines that a strict preference excludes. There may be no upper end.
 - There's no rate if either criterion is unknown, if all the options tie on either, or if the answers leave no weight for the second. Otherwise a criterion's rate in itself is 1 to 1.
 - A rate takes no longer than about one answer does.
 - The demo first asks for a lower and an upper bound, in whole dollars, on an hour of battery and then on 100 grams. An empty line skips a bound, and a bad or rejected one is explained and asked again. It stops when its input ends.
+- In the demo, `?` skips a question about two laptops, and the prompt says so. If a skipped question has to be asked again, the demo says why.
 - With each recommendation, the demo shows what an hour and 100 grams could be worth. It rounds the lower end down and the upper end up, to the cent, so that my own rate is still between them.
 - Names are only for the caller to show. They may be empty or repeated.
