@@ -77,9 +77,9 @@ pub fn least_regret(card: Scorecard, edit region: Region, central_weights: Vecto
   }
 }
 
-// Solves a linear program for each rival, and returns the worst shortfall. It stops early at one
-// that's above the `cutoff`.
-fn search_rivals(
+// Solves a linear program for each rival, and returns the worst shortfall, which is 0 if none of
+// them could lead. It stops early at one that's above the `cutoff`.
+pub fn search_rivals(
   card: Scorecard,
   edit region: Region,
   option: Int,
@@ -87,11 +87,12 @@ fn search_rivals(
   cutoff: read Fraction?,
 ) -> Shortfall {
   require card.has(option), region.spans == card.spans
-  proved require lists_all(card, rivals)
+  proved require every rival in rivals { card.has(rival) }
   claim region.spans == old region.spans and region.limits == old region.limits
   claim result.option == option and result.is_real(card, region.limits)
-  claim is_at_most(card, region.limits, option, result.peak.height)
-    or (cutoff is some(limit) and not no_more(result.peak.height, limit))
+  claim (every rival in rivals {
+    leads_by_at_most(card, region.limits, rival, option, result.peak.height)
+  }) or (cutoff is some(limit) and not no_more(result.peak.height, limit))
 
   var worst = Shortfall { option, rival: option, peak: region.peak(card.lead(option, option)) }
   for at, rival in rivals {
@@ -128,7 +129,7 @@ fn Shortfall.raised_floor(self, card: Scorecard, option: Int, floor: Fraction) -
 }
 
 // Returns every option, with those that are worth most at these weights first.
-fn ranked(card: Scorecard, weights: Vector) -> List<Int> {
+pub fn ranked(card: Scorecard, weights: Vector) -> List<Int> {
   require weights.size == card.spans.size
   claim lists_all(card, result) and result.size > 0
   claim is_ranked(card, as_weights(weights), result)

@@ -14,6 +14,7 @@ import ./lp/vector { Vector, Weights, as_weights, product }
 import ./minimax
 import ./rates
 import ./scorecard { Scorecard }
+import ./skips
 
 pub type Direction = scorecard.Direction
 pub type Range = scorecard.Range
@@ -35,8 +36,9 @@ pub type Rate = rates.Rate
 // the gap between the better and the worse end of every criterion's scale. It can only be more than
 // that if a score is outside its criterion's range.
 //
-// The question sets the recommendation against the rival that could beat it by most. It's none once
-// the regret is 0.
+// The question sets the recommendation against the rival that could beat it by most, among those
+// whose pair with it isn't skipped. It's none once the regret is 0, and not before, so if no such
+// rival could beat it, a skipped question is asked again.
 pub data Advice { recommendation: Int, regret: Fraction, question: Question? }
 
 pub type Rejection =
@@ -70,6 +72,7 @@ pub type Chooser {
   pub readonly criteria: List<Criterion>,
   pub readonly options: List<Option>,
   pub readonly answers: List<Answer>,
+  pub readonly skipped: List<Question>,
   pub readonly advice: Advice,
   card: Scorecard,
 }
@@ -81,7 +84,7 @@ pub type Chooser {
     and wins_ties(@card, @answers, center, @advice.recommendation, @advice.regret)
   // The advice depends on nothing but the public fields, so a choice can be resumed from those.
   claim @card == Scorecard(@criteria, @options)
-  claim @advice == advise(@card, answers.without_repeats(@answers))
+  claim @advice == advise(@card, answers.without_repeats(@answers), @skipped)
 
 pub fn Chooser.new(take criteria: List<Criterion>, take options: List<Option>) -> Chooser
     fails SetupError {
@@ -96,8 +99,8 @@ pub fn Chooser.new(take criteria: List<Criterion>, take options: List<Option>) -
 
   card = Scorecard(criteria, options)
   prove fits(card, [], Weights { items: card.spans.map(_ => 1) })  // So the next line can't panic.
-  advice = advise(card, []) else panic("any weights agree with no answers")
-  Chooser { criteria, options, answers: [], advice, card }
+  advice = advise(card, [], []) else panic("any weights agree with no answers")
+  Chooser { criteria, options, answers: [], skipped: [], advice, card }
 }
 
 // Records an answer about any two options, which needn't be those that the advice suggests.
@@ -143,7 +146,7 @@ pub fn Chooser.record(edit self, answer: Answer) fails Rejection {
   given = @answers + [answer]
   distinct = answers.without_repeats(given)
   proof answers.repeats_add_no_limit(@card, distinct, given)
-  @advice = advise(@card, distinct) else fail :contradiction
+  @advice = advise(@card, distinct, @skipped) else fail :contradiction
   proof advice_covers_repeats(@card, distinct, given, @advice)
   proof promise_still_holds(@card, @answers, given, old @advice.recommendation, old @advice.regret)
   @answers = given
@@ -180,7 +183,7 @@ pub fn Chooser.answer_all(edit self, list: [Answer]) fails ListRejection {
   given = @answers + list[..valid]
   distinct = answers.without_repeats(given)
   proof answers.repeats_add_no_limit(@card, distinct, given)
-  advice = advise(@card, distinct) else {
+  advice = advise(@card, distinct, @skipped) else {
     position = answers.first_contradiction(@card, given, @answers.size) - @answers.size
     fail ListRejection { position, reason: :contradiction }
   }
@@ -195,6 +198,20 @@ pub fn Chooser.answer_all(edit self, list: [Answer]) fails ListRejection {
   @advice = advice
   @answers = given
 }
+
+// Passes over a pair of options from now on, whichever is put first. It needn't be the pair that
+// the advice suggests. A skip isn't an answer, so it changes no advice but the question.
+pub fn Chooser.skip(edit self, pair: Question) fails Rejection {
+  if not is_about(@card, :options(pair)) { fail :unknown_option }
+  if @has_skipped(pair) { return }
+  skipped = @skipped + [pair]
+  @advice = advise(@card, answers.without_repeats(@answers), skipped)
+    else panic("the accepted answers are consistent")
+  @skipped = skipped
+}
+
+// Whether the pair has been skipped, in either order.
+pub fn Chooser.has_skipped(self, pair: Question) -> Bool { skips.is_skipped(@skipped, pair) }
 
 // Returns the most by which any one option could trail the best, or none if there's no such option.
 pub fn Chooser.regret_of(self, option: Int) -> Fraction? {
@@ -251,7 +268,7 @@ fn flaw_in(card: Scorecard, topic: Topic) -> Rejection? {
 
 // Returns none if the answers contradict each other.
 // allow(slow-guard): It costs little, and every importer would have to prove a `proved require`.
-fn advise(card: Scorecard, given: [Answer]) -> Advice? {
+fn advise(card: Scorecard, given: [Answer], skipped: [Question]) -> Advice? {
   require given.all(answer => is_about(card, answer.topic))
   claim (result is not none) == are_consistent(card, given)
   claim if result is some(advice) { is_sound(card, given, advice) }
@@ -281,8 +298,9 @@ fn advise(card: Scorecard, given: [Answer]) -> Advice? {
     return Advice { recommendation: worst.option, regret, question: none }
   }
 
-  question = Question { first: worst.option, second: worst.rival }
+  usual = Question { first: worst.option, second: worst.rival }
   proof question_from_search(card, given, limits, as_weights(central_weights), worst, regret)
+  question = skips.next_question(card, given, central_weights, skipped, usual)
   Advice { recommendation: worst.option, regret, question }
 }
 

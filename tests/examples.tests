@@ -23,7 +23,7 @@ pub const kettle_options: List<Option> = [
 
 pub fn kettles() -> Chooser { Chooser(criteria, kettle_options) }
 
-fn versus(first: Int, second: Int) -> Question { Question { first, second } }
+pub fn versus(first: Int, second: Int) -> Question { Question { first, second } }
 
 pub fn advice(recommendation: Int, regret: Fraction, rival: Int?) -> Advice {
   Advice { recommendation, regret, question: rival.map(other => versus(recommendation, other)) }

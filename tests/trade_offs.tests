@@ -9,19 +9,19 @@ import ./examples {
 }
 
 // The kettles' criteria, and then the laptops'. Both begin with price.
-const price = 0
+pub const price = 0
 const quality = 1
 const warranty = 2
-const battery = 1
+pub const battery = 1
 const mass = 2
 
-const sparrow = 0
-const wren = 1
-const heron = 2
-const swift = 3
-const albatross = 4
+pub const sparrow = 0
+pub const wren = 1
+pub const heron = 2
+pub const swift = 3
+pub const albatross = 4
 
-fn laptops() -> Chooser {
+pub fn laptops() -> Chooser {
   laptop_criteria: List<Criterion> = [
     Criterion { name: "dollars", better: :lower },
     Criterion { name: "hours of battery", better: :higher },
@@ -46,17 +46,17 @@ fn kettles_with_one_warranty(warranty_range: Range?) -> Chooser {
 }
 
 fn gain(amount: Int, criterion: Int) -> Gain { Gain { criterion, amount } }
-fn dollars(amount: Int) -> Gain { gain(amount, price) }
-fn points(amount: Int) -> Gain { gain(amount, quality) }
-fn hours(amount: Int) -> Gain { gain(amount, battery) }
-fn grams(amount: Int) -> Gain { gain(amount, mass) }
+pub fn dollars(amount: Int) -> Gain { gain(amount, price) }
+pub fn points(amount: Int) -> Gain { gain(amount, quality) }
+pub fn hours(amount: Int) -> Gain { gain(amount, battery) }
+pub fn grams(amount: Int) -> Gain { gain(amount, mass) }
 
-fn said(first: Gain, choice: Choice, second: Gain) -> Answer {
+pub fn said(first: Gain, choice: Choice, second: Gain) -> Answer {
   Answer { topic: :gains(TradeOff { first, second }), choice }
 }
 
-fn whole(number: Int) -> Fraction { Fraction(number, 1) }
-fn rate(least: Fraction, most: Fraction?) -> Rate { Rate { least, most } }
+pub fn whole(number: Int) -> Fraction { Fraction(number, 1) }
+pub fn rate(least: Fraction, most: Fraction?) -> Rate { Rate { least, most } }
 
 test "two bounds on a point's worth narrow the regret, and a range only rescales it" {
   (price_range, least) =

@@ -1,0 +1,102 @@
+// Skipped pairs, in cases that were worked out by hand.
+
+import regret { Fraction }
+import ./examples { advice, basic, kettles, middling, over, versus }
+import ./trade_offs {
+  albatross, battery, dollars, grams, heron, hours, laptops, points, price, rate, said, sparrow,
+  swift, whole, wren,
+}
+
+test "each skip moves on to the next rival, and isn't an answer" {
+  var chooser = laptops()
+  expect chooser.advice == advice(heron, Fraction(5, 9), swift)
+  chooser.skip(versus(heron, swift))
+  expect chooser.advice == advice(heron, Fraction(5, 9), albatross)
+  chooser.skip(versus(heron, albatross))
+  expect chooser.advice == advice(heron, Fraction(5, 9), sparrow)
+  expect chooser.answers.is_empty()
+  expect chooser.skipped == [versus(heron, swift), versus(heron, albatross)]
+}
+
+test "any known pair can be skipped, and is shown once, as it was first given" {
+  var chooser = laptops()
+  chooser.skip(versus(wren, heron))
+  expect chooser.advice == laptops().advice and chooser.has_skipped(versus(heron, wren))
+
+  before = copy chooser
+  chooser.skip(each(versus(heron, wren), versus(wren, heron)))
+  expect chooser == before and chooser.skipped == [versus(wren, heron)]
+  expect chooser.skip(each(versus(2, 6), versus(-1, 3))) fails :unknown_option
+  expect chooser == before
+}
+
+test "a pair may be skipped even if it could never be asked about" {
+  var chooser = laptops()
+  chooser.record(over(heron, albatross))
+  before = chooser.advice
+  pair = each(versus(heron, heron), versus(albatross, heron))
+  chooser.skip(pair)
+  expect chooser.advice == before and chooser.skipped == [pair]
+}
+
+test "a skip lasts through an answer, and the choice resumes in either order" {
+  var chooser = laptops()
+  chooser.skip(versus(swift, heron))
+  chooser.record(over(heron, albatross))
+  expect chooser.advice == advice(heron, Fraction(8, 23), sparrow)
+  chooser.skip(versus(heron, sparrow))
+  expect chooser.advice == advice(heron, Fraction(8, 23), wren)
+
+  var skips_first = laptops(), answers_first = laptops()
+  answers_first.answer_all(chooser.answers)
+  for pair in chooser.skipped {
+    skips_first.skip(pair)
+    answers_first.skip(pair)
+  }
+
+  skips_first.answer_all(chooser.answers)
+  expect skips_first == chooser and answers_first == chooser
+}
+
+test "a skipped option may still be set against a third" {
+  var chooser = laptops()
+  chooser.skip(versus(heron, swift))
+  chooser.record(over(albatross, heron))
+  expect chooser.advice == advice(albatross, Fraction(88, 283), swift)
+}
+
+test "a skipped pair may be answered after all" {
+  var chooser = laptops()
+  chooser.skip(versus(heron, swift))
+  chooser.record(over(swift, heron))
+  expect chooser.advice == advice(swift, Fraction(103, 318), albatross)
+  expect chooser.answers == [over(swift, heron)] and chooser.skipped == [versus(heron, swift)]
+}
+
+test "a skip changes no regret and no rate" {
+  var chooser = laptops()
+  chooser.answer_all([
+    said(hours(1), :first, dollars(20)),
+    said(hours(1), :second, dollars(50)),
+    said(grams(100), :first, dollars(10)),
+    said(grams(100), :second, dollars(40)),
+  ])
+
+  expect chooser.advice == advice(sparrow, Fraction(13, 239), heron)
+  chooser.skip(versus(sparrow, heron))
+  expect chooser.advice == advice(sparrow, Fraction(13, 239), wren)
+  expect chooser.regret_of(sparrow) == Fraction(13, 239)
+  expect chooser.regret_of(heron) == Fraction(40, 313)
+  expect chooser.rate_of(battery, price) == rate(whole(20), whole(50))
+}
+
+test "the only question that's left is asked again, and not one that's settled" {
+  // At under 10 dollars a point, Deluxe is worse than both the others.
+  var chooser = kettles()
+  chooser.record(said(points(1), :second, dollars(10)))
+  chooser.skip(versus(basic, middling))
+  expect chooser.advice == advice(basic, Fraction(3, 20), middling)
+
+  chooser.record(over(middling, basic))
+  expect chooser.advice == advice(middling, Fraction(0, 1), none)
+}
