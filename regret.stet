@@ -37,8 +37,9 @@ pub type Rate = rates.Rate
 // that if a score is outside its criterion's range.
 //
 // The question sets the recommendation against the rival that could beat it by most, among those
-// whose pair with it isn't skipped. It's none once the regret is 0, and not before, so if no such
-// rival could beat it, a skipped question is asked again.
+// whose pair with it isn't skipped. It's none once the regret is 0, and not before. So if no such
+// rival could beat it, the question is about two other options, and if every unsettled pair is
+// skipped, it's the one that would be asked with no skips.
 pub data Advice { recommendation: Int, regret: Fraction, question: Question? }
 
 pub type Rejection =
