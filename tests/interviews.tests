@@ -368,3 +368,61 @@ test "a truthful person's own rate is between the ends, which no range changes" 
       and own.is_at_most(rate.most else own)
   }
 }
+
+test "skips change nothing but the question, and resume however they're interleaved" (
+  seed: u32,
+  criteria: CriterionCount,
+  levels: Levels,
+) {
+  var rng = random.new(seed)
+  options = random_options(edit rng, 6, criteria, levels.count)
+  person = random_person(edit rng, criteria, levels.count)
+  fresh = ranged_chooser_for(edit rng, options)
+  var plain = copy fresh, skipping = copy fresh
+  for answer in sloppy_answers(edit rng, options, person) {
+    for _ in 0..rng.below(4) {
+      own = Question { first: rng.below(options.size), second: rng.below(options.size) }
+      skipping.skip(if rng.chance(0.7) { skipping.advice.question else own } else { own })
+    }
+
+    plain.record(answer) catch _ {}
+    skipping.record(answer) catch _ {}
+    expect skipping.answers == plain.answers
+    expect skipping.advice.recommendation == plain.advice.recommendation
+    expect skipping.advice.regret == plain.advice.regret
+    expect (skipping.advice.question is none) == (plain.advice.question is none)
+  }
+
+  var resumed = copy fresh
+  for pair in skipping.skipped {
+    rest = skipping.answers[resumed.answers.size..]
+    resumed.answer_all(rest.first_items(rng.below(3)))
+    resumed.skip(pair)
+  }
+
+  resumed.answer_all(skipping.answers[resumed.answers.size..])
+  expect resumed == skipping
+}
+
+test "a person who skips close calls is only told of no regret on their best option" (
+  seed: u32,
+  criteria: CriterionCount,
+) {
+  var rng = random.new(seed)
+  options = random_options(edit rng, 8, criteria, Levels.many.count)
+  person = random_person(edit rng, criteria, Levels.many.count)
+  var chooser = chooser_for(options)
+  while chooser.advice.question is some(question) and not chooser.has_skipped(question) {
+    lead = person.worth(options[question.first]) - person.worth(options[question.second])
+    if lead.abs() < 100 * person.weights.sum() {
+      chooser.skip(question)
+    } else {
+      chooser.answer(question, person.choice(options, question))
+    }
+  }
+
+  chosen = person.worth(options[chooser.advice.recommendation])
+  if chooser.advice.regret.is_zero() {
+    expect options.all(option => person.worth(option) <= chosen)
+  }
+}

@@ -14,7 +14,13 @@ import ./geometry { Point, minus, times }
 const full = 60
 
 // `units` has what a gain of 1 adds to a rescaled score, for each criterion.
-type Model { options: List<Point>, units: List<Int>, answers: List<Answer>, corners: List<Point> }
+type Model {
+  options: List<Point>,
+  units: List<Int>,
+  answers: List<Answer>,
+  skipped: List<Question>,
+  corners: List<Point>,
+}
 
 fn Model.new(rows: [List<Int>], is_cost: [Bool], ranges: [Range?]) -> Model {
   var options = List.filled(rows.size, List.filled(is_cost.size, 0))
@@ -32,7 +38,7 @@ fn Model.new(rows: [List<Int>], is_cost: [Bool], ranges: [Range?]) -> Model {
     }
   }
 
-  var model = Model { options, units, answers: [], corners: [] }
+  var model = Model { options, units, answers: [], skipped: [], corners: [] }
   model.corners = model.list_corners()
   model
 }
@@ -203,6 +209,39 @@ fn Model.rate(self, criterion: Int, unit: Int) -> Rate? {
   }
 }
 
+fn Model.has_skipped(self, a: Int, b: Int) -> Bool {
+  @skipped.has(Question { first: a, second: b }) or @skipped.has(Question { first: b, second: a })
+}
+
+// Whether each of the two could be the better.
+fn Model.is_open(self, a: Int, b: Int) -> Bool { @shortfall(a, b).0 > 0 and @shortfall(b, a).0 > 0 }
+
+fn expect_right_question(model: Model, recommendation: Int, question: Question) {
+  expect Choice.all.all(choice => model.after(:options(question), choice) is not none)
+  options = List.filled_by(model.options.size, option => option)
+  rivals = options.filter(rival => {
+    model.is_open(recommendation, rival) and not model.has_skipped(recommendation, rival)
+  })
+
+  is_any_left =
+    options.any(a => options.any(b => not model.has_skipped(a, b) and model.is_open(a, b)))
+  expect model.has_skipped(question.first, question.second) == not is_any_left
+  if is_any_left and rivals.is_empty() {
+    expect model.may_win_tie(question.first, question.second)
+    return
+  }
+
+  candidates = if is_any_left { rivals } else { options }
+  most = largest(candidates.map(rival => model.shortfall(recommendation, rival)))
+  expect question.first == recommendation
+  expect model.shortfall(recommendation, question.second) == most
+  for rival in candidates {
+    if model.shortfall(recommendation, rival) == most {
+      expect model.may_win_tie(question.second, rival)
+    }
+  }
+}
+
 fn expect_same_rates(chooser: Chooser, model: Model) {
   for criterion in 0..model.units.size {
     for unit in 0..model.units.size {
@@ -230,15 +269,19 @@ fn expect_same_advice(chooser: Chooser, model: Model) {
 
   expect (advice.question is none) == (least.0 == 0)
   if advice.question is some(question) {
-    expect Choice.all.all(choice => model.after(:options(question), choice) is not none)
-    expect question.first == advice.recommendation
-    expect model.shortfall(question.first, question.second) == least
+    expect_right_question(model, advice.recommendation, question)
   }
 }
 
 type Pick = Int where 0 <= it < 30
 type Amount = Int where 0 <= it <= 4
-type Step = suggested(Choice) | own(Pick, Pick, Choice) | traded(Pick, Amount, Pick, Amount, Choice)
+
+type Step =
+  | suggested(Choice)
+  | own(Pick, Pick, Choice)
+  | traded(Pick, Amount, Pick, Amount, Choice)
+  | skip_suggested
+  | skip_own(Pick, Pick)
 
 // Most picks give a valid gain.
 fn gain_of(pick: Pick, amount: Amount, criteria: Size) -> Gain {
@@ -248,6 +291,16 @@ fn gain_of(pick: Pick, amount: Amount, criteria: Size) -> Gain {
     28 => Gain { criterion: pick % criteria, amount: -amount }
     else => Gain { criterion: pick % criteria, amount }
   }
+}
+
+fn expect_same_skip(edit chooser: Chooser, edit model: Model, pair: Question) {
+  before = chooser.advice
+  chooser.skip(pair)
+  if not model.has_skipped(pair.first, pair.second) { model.skipped.push(pair) }
+  expect chooser.answers == model.answers and chooser.skipped == model.skipped
+  expect chooser.advice.recommendation == before.recommendation
+  expect_same_advice(chooser, model)
+  expect_same_rates(chooser, model)
 }
 
 fn expect_same_interview(rows: [List<Int>], is_cost: [Bool], ranges: [Range?], steps: [Step]) {
@@ -271,6 +324,15 @@ fn expect_same_interview(rows: [List<Int>], is_cost: [Bool], ranges: [Range?], s
         second = gain_of(b, b_amount, is_cost.size)
         (Topic.gains(TradeOff { first, second }), choice)
       }
+      :skip_suggested => {
+        expect_same_skip(edit chooser, edit model, chooser.advice.question else continue)
+        continue
+      }
+      :skip_own(a, b) => {
+        pair = Question { first: a % rows.size, second: b % rows.size }
+        expect_same_skip(edit chooser, edit model, pair)
+        continue
+      }
     }
 
     before = chooser.advice
@@ -286,7 +348,7 @@ fn expect_same_interview(rows: [List<Int>], is_cost: [Bool], ranges: [Range?], s
       expect chooser.advice == before
     }
 
-    expect chooser.answers == model.answers
+    expect chooser.answers == model.answers and chooser.skipped == model.skipped
     expect_same_advice(chooser, model)
   }
 }
@@ -294,7 +356,7 @@ fn expect_same_interview(rows: [List<Int>], is_cost: [Bool], ranges: [Range?], s
 // Few scores and few options make for many ties, copies and contradictions.
 type Score = Int where -2 <= it <= 4
 type Rows = List<[Score; 3]> where 1 <= it.size <= 6
-type Steps = List<Step> where it.size <= 10
+type Steps = List<Step> where it.size <= 16
 
 test "advice and rejections match the model's" (rows: Rows, is_cost: [Bool; 3], steps: Steps) {
   expect_same_interview(rows.map(row => row.map(score => Int(score))), is_cost, no_ranges(3), steps)
@@ -361,4 +423,17 @@ test "the model agrees on options that are evenly matched" (seed: u32) {
 
   mix_in_trade_offs(edit rng, edit steps)
   expect_same_interview(rows, scores.map(_ => false), no_ranges(scores.size), steps)
+}
+
+// Seven options have 21 pairs, so this goes on until every question that's left is skipped.
+test "the model agrees when nearly everything is skipped" (seed: u32) {
+  var rng = random.new(seed)
+  is_cost = List.filled_by(rng.between(2, 3), _ => rng.chance(0.5))
+  rows = List.filled_by(rng.between(3, 7), _ => is_cost.map(_ => rng.below(7)))
+  var steps = List.filled(22, Step.skip_suggested)
+  for _ in 0..rng.below(3) {
+    steps.insert(rng.below(steps.size), random_step(edit rng, rows.size))
+  }
+
+  expect_same_interview(rows, is_cost, no_ranges(is_cost.size), steps)
 }
