@@ -206,8 +206,13 @@ pub fn Chooser.skip(edit self, pair: Question) fails Rejection {
   if not is_about(@card, :options(pair)) { fail :unknown_option }
   if @has_skipped(pair) { return }
   skipped = @skipped + [pair]
-  @advice = advise(@card, answers.without_repeats(@answers), skipped)
-    else panic("the accepted answers are consistent")
+
+  // Skipping any other pair leaves the question as it is, so a long list of skips is quick.
+  if @advice.question is some(question) and skips.is_same_pair(question, pair) {
+    @advice = advise(@card, answers.without_repeats(@answers), skipped)
+      else panic("the accepted answers are consistent")
+  }
+
   @skipped = skipped
 }
 

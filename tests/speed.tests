@@ -91,3 +91,28 @@ test "after a long list of trade-offs, every rate is quick" {
     for unit in 0..6 { expect chooser.rate_of(criterion, unit) is not none }
   }
 }
+
+// As many more answers would run out of steps.
+test "a long list of skips is quick to resume, before the answers or after them" {
+  (fresh, list) = saved_choice(780)
+  var chooser = copy fresh
+  is_answered_first = each(true, false)
+  if is_answered_first { chooser.answer_all(list[..300]) }
+  for answer in list[300..] {
+    if answer.topic is :options(pair) { chooser.skip(pair) }
+  }
+
+  if not is_answered_first { chooser.answer_all(list[..300]) }
+  expect chooser.answers.size == 300 and chooser.skipped.size == 480
+}
+
+// Trying all 18 million pairs would run out of steps.
+test "it's quick to find that the one open pair in a long list is the skipped one" {
+  var options = List.filled_by(6_000, at => Option { name: "", scores: [-at, -at] })
+  options[0].scores = [1, -1]
+  options[1].scores = [-1, 1]
+  var chooser = chooser_for(options)
+  before = chooser.advice
+  chooser.skip(Question { first: 0, second: 1 })
+  expect chooser.advice == before and before.question == Question { first: 0, second: 1 }
+}
