@@ -44,9 +44,17 @@ fn main() {
     percent = (chooser.advice.regret.to_float() * 100.0).to_fixed(1)
     Console.print("So far: {name}, which trails your best choice by at most {percent}%.")
     print_rates(chooser)
+    if chooser.has_skipped(question) {
+      Console.print("You've skipped every question that's left, so here's one of them again.")
+    }
+
     Console.print("  1. {describe(chooser, question.first)}")
     Console.print("  2. {describe(chooser, question.second)}")
-    chooser.answer(question, read_choice() else return)
+    reply = read_reply() else return
+    match reply {
+      :answer(choice) => chooser.answer(question, choice)
+      :skip => chooser.skip(question)
+    }
   }
 
   Console.print("Nothing beats {describe(chooser, chooser.advice.recommendation)} for you.")
@@ -111,15 +119,18 @@ fn describe(chooser: Chooser, at: Int) -> Text {
   "{option.name} ({scores.join(", ")})"
 }
 
+type Reply = answer(Choice) | skip
+
 // Returns none if the input ends.
-fn read_choice() -> Choice? {
+fn read_reply() -> Reply? {
   loop {
-    Console.print("Which do you prefer? Type 1, 2, or = if you like them equally.")
+    Console.print("Which do you prefer? Type 1, 2, = if you like them equally, or ? to skip.")
     line = try io.read_stdin_line(system.no_limit)
     match line.utf8_lossy().trim() {
-      "1" => return :first
-      "2" => return :second
-      "=" => return :equal
+      "1" => return :answer(:first)
+      "2" => return :answer(:second)
+      "=" => return :answer(:equal)
+      "?" => return :skip
       else => {}
     }
   }

@@ -23,6 +23,25 @@ test "three answers choose a laptop, and a typo is asked again" {
     == "Nothing beats Albatross (1600 dollars, 21 hours of battery, 1350 grams) for you."
 }
 
+test "a question mark skips a question" {
+  lines = run("\n\n\n\n?\n")
+  expect lines[4] == "So far: Heron, which trails your best choice by at most 55.6%."
+  expect lines[7].starts_with("  1. Heron") and lines[8].starts_with("  2. Swift")
+  expect lines[10..]
+    == lines[4..8] + [
+      "  2. Albatross (1600 dollars, 21 hours of battery, 1350 grams)",
+      "Which do you prefer? Type 1, 2, = if you like them equally, or ? to skip.",
+    ]
+}
+
+test "it says why a skipped question comes back" {
+  // All 15 pairs of laptops are open at first.
+  notice = "You've skipped every question that's left, so here's one of them again."
+  expect not run("\n\n\n\n" + "?\n".repeat(14)).has(notice)
+  lines = run("\n\n\n\n" + "?\n".repeat(15))
+  expect lines.last_items(4) == [notice] + lines[7..10]
+}
+
 test "it stops when the input ends" {
   expect run("").size == 1 and run("20\n").size == 2
   expect run("\n\n\n\n").size == 10
@@ -43,7 +62,7 @@ test "a bad or rejected bound is explained and asked again" {
     "To you, saving 100 grams is worth 10 to 40 dollars.",
     "  1. Sparrow (450 dollars, 7 hours of battery, 1900 grams)",
     "  2. Heron (850 dollars, 16 hours of battery, 1700 grams)",
-    "Which do you prefer? Type 1, 2, or = if you like them equally.",
+    "Which do you prefer? Type 1, 2, = if you like them equally, or ? to skip.",
   ]
 }
 
