@@ -381,3 +381,9 @@ pub spec fn could_go_either_way(card: Scorecard, answers: [Answer], question: Qu
   may_prefer(card, answers, question.first, question.second)
     and may_prefer(card, answers, question.second, question.first)
 }
+
+pub spec fn are_limits_of(card: Scorecard, given: [Answer], limits: [Vector]) -> Bool {
+  every weights: Weights {
+    is_inside(card.spans, limits, weights) == nearly_fits(card, given, weights)
+  }
+}

@@ -90,12 +90,14 @@ pub fn search_rivals(
   proved require every rival in rivals { card.has(rival) }
   claim region.spans == old region.spans and region.limits == old region.limits
   claim result.option == option and result.is_real(card, region.limits)
+  claim result.is_first_among(card, region.limits, rivals)
   claim (every rival in rivals {
     leads_by_at_most(card, region.limits, rival, option, result.peak.height)
   }) or (cutoff is some(limit) and not no_more(result.peak.height, limit))
 
   var worst = Shortfall { option, rival: option, peak: region.peak(card.lead(option, option)) }
   for at, rival in rivals {
+    invariant worst.is_first_among(card, region.limits, rivals)
     invariant every earlier in rivals[..at] {
       leads_by_at_most(card, region.limits, earlier, option, worst.peak.height)
     }

@@ -1,6 +1,7 @@
 // Laws about several calls. This file is only here for their proofs, and users can't import it.
 
 import ./answers
+import ./lp/fraction { no_more }
 import ./rates
 import ./regret { Answer, Chooser, ListRejection, Rejection }
 
@@ -21,26 +22,43 @@ pub fn each_call_is_like_record(before: Chooser, answer: Answer) -> ProofOnly<Bo
   proof_only(rejection == record_rejection and identical(answered, recorded))
 }
 
-// A new Chooser accepts all of an old one's answers, and is then the same in every way.
-pub fn resume(saved: Chooser) -> Chooser {
+// A new Chooser accepts all of an old one's answers and skips, and is then the same in every way.
+// They may be interleaved in any way: where there's a choice, `wants_skip` says which comes next.
+pub fn resume(saved: Chooser, wants_skip: [Bool]) -> Chooser {
   claim succeeds and identical(result, saved)
 
   var chooser = Chooser(saved.criteria, saved.options)
-  for at, answer in saved.answers {
+  var answered: Size = 0, skipped: Size = 0
+  while answered < saved.answers.size or skipped < saved.skipped.size {
     invariant chooser.criteria == saved.criteria and chooser.options == saved.options
-    invariant chooser.answers == saved.answers[..at]
+    invariant answered <= saved.answers.size and chooser.answers == saved.answers[..answered]
+    invariant skipped <= saved.skipped.size and chooser.skipped == saved.skipped[..skipped]
 
-    chooser.record(answer)
+    is_skip_next = answered == saved.answers.size or wants_skip.get(answered + skipped) == true
+    if is_skip_next and skipped < saved.skipped.size {
+      chooser.skip(saved.skipped[skipped])
+      skipped += 1
+    } else {
+      chooser.record(saved.answers[answered])
+      answered += 1
+    }
   }
 
   chooser
 }
 
-// It's the same if they're given as one list.
+// It's the same if the answers are given as one list.
 pub fn resume_at_once(saved: Chooser) -> Chooser {
   claim succeeds and identical(result, saved)
 
   var chooser = Chooser(saved.criteria, saved.options)
+  for at, pair in saved.skipped {
+    invariant chooser.criteria == saved.criteria and chooser.options == saved.options
+    invariant chooser.answers.is_empty() and chooser.skipped == saved.skipped[..at]
+
+    chooser.skip(pair)
+  }
+
   chooser.answer_all(saved.answers)
   chooser
 }
@@ -56,6 +74,7 @@ pub fn list_is_like_one_by_one(before: Chooser, list: [Answer]) -> ProofOnly<Boo
   var stepped = copy before
   for position, answer in list {
     invariant stepped.answers == before.answers + list[..position]
+    invariant stepped.skipped == before.skipped
 
     stepped.record(answer) catch reason {
       proof regret.contradiction_lasts(before, list)
@@ -104,5 +123,45 @@ pub fn ranges_change_no_rate(a: Chooser, b: Chooser, criterion: Int, unit: Int) 
   a_rate = a.rate_of(criterion, unit)
   b_rate = b.rate_of(criterion, unit)
   proof regret.ranges_keep_rate(a, b, criterion, unit, a_rate)
+  proof_only(rates.are_same(a_rate, b_rate))
+}
+
+// Two Choosers that differ only in their skips recommend the same option, at the same regret, and
+// accept the same answers.
+pub fn skips_change_no_verdict(take a: Chooser, take b: Chooser, answer: Answer) -> Bool {
+  require a.criteria == b.criteria, a.options == b.options, a.answers == b.answers
+  claim result
+
+  is_same_advice =
+    a.advice.recommendation == b.advice.recommendation and a.advice.regret == b.advice.regret
+  var a_rejection: Rejection? = none, b_rejection: Rejection? = none
+  a.record(answer) catch reason { a_rejection = reason }
+  b.record(answer) catch reason { b_rejection = reason }
+  is_same_advice and a_rejection == b_rejection
+}
+
+// They give every option the same regret.
+pub fn skips_change_no_regret(a: Chooser, b: Chooser, option: Int) -> ProofOnly<Bool> {
+  require a.criteria == b.criteria, a.options == b.options, a.answers == b.answers
+  claim result
+
+  a_regret = a.regret_of(option)
+  b_regret = b.regret_of(option)
+  proof_only(
+    if a_regret is some(one) and b_regret is some(other) {
+      no_more(one, other) and no_more(other, one)
+    } else {
+      a_regret is none and b_regret is none
+    }
+  )
+}
+
+// They give the same rates too.
+pub fn skips_change_no_rate(a: Chooser, b: Chooser, criterion: Int, unit: Int) -> ProofOnly<Bool> {
+  require a.criteria == b.criteria, a.options == b.options, a.answers == b.answers
+  claim result
+
+  a_rate = a.rate_of(criterion, unit)
+  b_rate = b.rate_of(criterion, unit)
   proof_only(rates.are_same(a_rate, b_rate))
 }

@@ -7,14 +7,16 @@ must only panic explicitly
 
 part proofs/regret
 
-import ./answers { are_consistent, could_go_either_way, fits, is_about, may_prefer, nearly_fits }
+import ./answers {
+  are_consistent, are_limits_of, could_go_either_way, fits, is_about, may_prefer, nearly_fits,
+}
 import ./lp/fraction { covers, no_more }
 import ./lp/region { is_inside }
 import ./lp/vector { Vector, Weights, as_weights, product }
 import ./minimax
 import ./rates
 import ./scorecard { Scorecard }
-import ./skips
+import ./skips { has_pair }
 
 pub type Direction = scorecard.Direction
 pub type Range = scorecard.Range
@@ -80,12 +82,17 @@ pub type Chooser {
   claim @card.describes(@criteria, @options)
   claim every answer in @answers { is_about(@card, answer.topic) }
   claim are_consistent(@card, @answers)
+  claim every at, pair in @skipped {
+    is_about(@card, :options(pair)) and not has_pair(@skipped[..at], pair.first, pair.second)
+  }
+
   claim is_sound(@card, @answers, @advice)
+  claim asks_best_question(@card, @answers, @skipped, @advice)
   claim answers.central_weights(@card, answers.without_repeats(@answers)) is some(center)
     and wins_ties(@card, @answers, center, @advice.recommendation, @advice.regret)
   // The advice depends on nothing but the public fields, so a choice can be resumed from those.
   claim @card == Scorecard(@criteria, @options)
-  claim @advice == advise(@card, answers.without_repeats(@answers), @skipped)
+  claim is_advice_for(@card, answers.without_repeats(@answers), @skipped, @advice)
 
 pub fn Chooser.new(take criteria: List<Criterion>, take options: List<Option>) -> Chooser
     fails SetupError {
@@ -97,6 +104,8 @@ pub fn Chooser.new(take criteria: List<Criterion>, take options: List<Option>) -
   claim if succeeds {
     result.criteria == old criteria and result.options == old options and result.answers.is_empty()
   }
+
+  claim if succeeds { result.skipped.is_empty() }
 
   card = Scorecard(criteria, options)
   prove fits(card, [], Weights { items: card.spans.map(_ => 1) })  // So the next line can't panic.
@@ -140,6 +149,8 @@ pub fn Chooser.record(edit self, answer: Answer) fails Rejection {
     @answers == with_it and @criteria == old @criteria and @options == old @options
   }
 
+  claim @skipped == old @skipped
+
   // The recommendation's regret never rises.
   claim no_more(@advice.regret, old @advice.regret)
 
@@ -148,7 +159,7 @@ pub fn Chooser.record(edit self, answer: Answer) fails Rejection {
   distinct = answers.without_repeats(given)
   proof answers.repeats_add_no_limit(@card, distinct, given)
   @advice = advise(@card, distinct, @skipped) else fail :contradiction
-  proof advice_covers_repeats(@card, distinct, given, @advice)
+  proof advice_covers_repeats(@card, distinct, given, @skipped, @advice)
   proof promise_still_holds(@card, @answers, given, old @advice.recommendation, old @advice.regret)
   @answers = given
 }
@@ -177,6 +188,7 @@ pub fn Chooser.answer_all(edit self, list: [Answer]) fails ListRejection {
     @answers == old @answers + list and @criteria == old @criteria and @options == old @options
   }
 
+  claim @skipped == old @skipped
   claim no_more(@advice.regret, old @advice.regret)
 
   if list.is_empty() { return }
@@ -194,7 +206,7 @@ pub fn Chooser.answer_all(edit self, list: [Answer]) fails ListRejection {
     fail ListRejection { position: valid, reason }
   }
 
-  proof advice_covers_repeats(@card, distinct, given, advice)
+  proof advice_covers_repeats(@card, distinct, given, @skipped, advice)
   proof promise_still_holds(@card, @answers, given, @advice.recommendation, @advice.regret)
   @advice = advice
   @answers = given
@@ -203,21 +215,41 @@ pub fn Chooser.answer_all(edit self, list: [Answer]) fails ListRejection {
 // Passes over a pair of options from now on, whichever is put first. It needn't be the pair that
 // the advice suggests. A skip isn't an answer, so it changes no advice but the question.
 pub fn Chooser.skip(edit self, pair: Question) fails Rejection {
+  spec is_new = not has_pair(old @skipped, pair.first, pair.second)
+
+  claim if is_about(@card, :options(pair)) { succeeds } else { fails :unknown_option }
+  claim if succeeds and is_new {
+    @skipped == old @skipped + [pair]
+  } else {
+    identical(self, old self)
+  }
+
+  claim @answers == old @answers and @criteria == old @criteria and @options == old @options
+  claim @advice.recommendation == old @advice.recommendation
+    and @advice.regret == old @advice.regret
+
   if not is_about(@card, :options(pair)) { fail :unknown_option }
   if @has_skipped(pair) { return }
   skipped = @skipped + [pair]
 
   // Skipping any other pair leaves the question as it is, so a long list of skips is quick.
   if @advice.question is some(question) and skips.is_same_pair(question, pair) {
-    @advice = advise(@card, answers.without_repeats(@answers), skipped)
-      else panic("the accepted answers are consistent")
+    distinct = answers.without_repeats(@answers)
+    @advice = advise(@card, distinct, skipped) else panic("the accepted answers are consistent")
+    proof advice_covers_repeats(@card, distinct, @answers, skipped, @advice)
+  } else {
+    proof other_skip_keeps_advice(self, pair, skipped)
   }
 
   @skipped = skipped
 }
 
 // Whether the pair has been skipped, in either order.
-pub fn Chooser.has_skipped(self, pair: Question) -> Bool { skips.is_skipped(@skipped, pair) }
+pub fn Chooser.has_skipped(self, pair: Question) -> Bool {
+  claim result == has_pair(@skipped, pair.first, pair.second)
+
+  skips.is_skipped(@skipped, pair)
+}
 
 // Returns the most by which any one option could trail the best, or none if there's no such option.
 pub fn Chooser.regret_of(self, option: Int) -> Fraction? {
@@ -277,13 +309,33 @@ fn flaw_in(card: Scorecard, topic: Topic) -> Rejection? {
 fn advise(card: Scorecard, given: [Answer], skipped: [Question]) -> Advice? {
   require given.all(answer => is_about(card, answer.topic))
   claim (result is not none) == are_consistent(card, given)
-  claim if result is some(advice) { is_sound(card, given, advice) }
+  claim if result is some(advice) {
+    is_sound(card, given, advice) and asks_best_question(card, given, skipped, advice)
+  }
+
   claim if result is some(advice) {
     answers.central_weights(card, given) is some(center)
       and wins_ties(card, given, center, advice.recommendation, advice.regret)
   }
 
+  claim if result is some(advice) { is_advice_for(card, given, skipped, advice) }
+
   central_weights = try answers.central_weights(card, given)
+  advice = usual_advice(card, given, central_weights)
+  usual = advice.question else return advice
+  question = skips.next_question(card, given, central_weights, skipped, usual)
+  proof question_from_skips(card, given, as_weights(central_weights), skipped, advice, question)
+  Advice { ..advice, question }
+}
+
+// Returns the advice as it would be with no skips.
+// allow(slow-guard): It costs little, and every importer would have to prove a `proved require`.
+fn usual_advice(card: Scorecard, given: [Answer], central_weights: Vector) -> Advice {
+  require given.all(answer => is_about(card, answer.topic))
+  proved require answers.is_interior(card, given, as_weights(central_weights))
+  claim is_sound(card, given, result) and asks_top_rival(card, given, result)
+  claim wins_ties(card, given, central_weights, result.recommendation, result.regret)
+
   var region = answers.region_of(card, given)
   spec limits = region.limits
   worst = minimax.least_regret(card, edit region, central_weights)
@@ -304,13 +356,13 @@ fn advise(card: Scorecard, given: [Answer], skipped: [Question]) -> Advice? {
     return Advice { recommendation: worst.option, regret, question: none }
   }
 
-  usual = Question { first: worst.option, second: worst.rival }
+  question = Question { first: worst.option, second: worst.rival }
   proof question_from_search(card, given, limits, as_weights(central_weights), worst, regret)
-  question = skips.next_question(card, given, central_weights, skipped, usual)
   Advice { recommendation: worst.option, regret, question }
 }
 
-// The claims above are written in these terms, and in those at the end of answers.stet.
+// The claims above are written in these terms, and in those at the end of answers.stet and
+// skips.stet.
 
 spec fn is_sound(card: Scorecard, given: [Answer], advice: Advice) -> Bool {
   card.has(advice.recommendation)
@@ -318,12 +370,58 @@ spec fn is_sound(card: Scorecard, given: [Answer], advice: Advice) -> Bool {
     and (every option in 0..card.merits.size { is_floor(card, given, option, advice.regret) })
     and is_undominated(card, given, advice.recommendation)
     and match advice.question {
-      some(question) => advice.regret.numerator.value() > 0
-        and question.first == advice.recommendation
-        and may_lead_by(card, given, question.second, question.first, advice.regret)
-        and could_go_either_way(card, given, question)
+      some(question) =>
+        advice.regret.numerator.value() > 0 and could_go_either_way(card, given, question)
       none => advice.regret.numerator.value() == 0
     }
+}
+
+// Whether this is the one advice that these lead to. The skips only choose its question.
+spec fn is_advice_for(
+  card: Scorecard,
+  given: [Answer],
+  skipped: [Question],
+  advice: Advice,
+) -> Bool {
+  if not given.all(answer => is_about(card, answer.topic)) { return false }
+  center = answers.central_weights(card, given) else return false
+  usual = usual_advice(card, given, center)
+  advice.recommendation == usual.recommendation
+    and advice.regret == usual.regret
+    and match usual.question {
+      some(first_choice) => advice.question is some(question)
+        and skips.is_next(card, given, as_weights(center), skipped, first_choice, question)
+      none => advice.question is none
+    }
+}
+
+// Whether the question passes over the skipped pairs while any other is unsettled, and sets the
+// recommendation against the strongest rival that's left, if any could beat it.
+spec fn asks_best_question(
+  card: Scorecard,
+  given: [Answer],
+  skipped: [Question],
+  advice: Advice,
+) -> Bool {
+  question = advice.question else return true
+  option = advice.recommendation
+  is_skipped = has_pair(skipped, question.first, question.second)
+  is_skipped == not skips.is_any_pair_left(card, given, skipped)
+    and (if skipped.is_empty() or is_skipped { asks_top_rival(card, given, advice) })
+    and if skips.is_any_rival_left(card, given, skipped, option) {
+      not is_skipped and question.first == option and every other in 0..card.merits.size {
+        has_pair(skipped, option, other)
+          or skips.leads_as_far(card, given, option, question.second, other)
+      }
+    }
+}
+
+// Whether the question sets the recommendation against a rival that could lead by the whole regret.
+spec fn asks_top_rival(card: Scorecard, given: [Answer], advice: Advice) -> Bool {
+  if advice.question is some(question) {
+    question.first == advice.recommendation
+      and may_lead_by(card, given, question.second, question.first, advice.regret)
+  }
 }
 
 // Whether every option that may be better than this one may also be worse.

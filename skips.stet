@@ -1,13 +1,20 @@
 // What to ask in place of a question that was skipped.
 
-import ./answers { Answer, Question, is_about }
-import ./lp/region { Region }
-import ./lp/vector { Vector }
-import ./minimax
+part proofs/skips
+
+import ./answers {
+  Answer, Question, are_limits_of, fits, is_about, is_interior, may_prefer, nearly_fits,
+}
+import ./lp/fraction { Fraction, covers, no_more }
+import ./lp/region { Region, is_inside }
+import ./lp/vector { Vector, Weights, as_weights, product }
+import ./minimax { is_ranked, lists_all, wins_tie }
 import ./scorecard { Scorecard }
 
 // Whether the pair is in the list, in either order.
 pub fn is_skipped(skipped: [Question], pair: Question) -> Bool {
+  claim result == has_pair(skipped, pair.first, pair.second)
+
   skipped.any(each => is_same_pair(each, pair))
 }
 
@@ -27,17 +34,38 @@ pub fn next_question(
 ) -> Question {
   require given.all(answer => is_about(card, answer.topic))
   require central_weights.size == card.spans.size, card.has(usual.first)
+  proved require is_interior(card, given, as_weights(central_weights))
+  claim is_next(card, given, as_weights(central_weights), skipped, usual, result)
 
   if not is_skipped(skipped, usual) { return usual }
   var region = answers.region_of(card, given)
   ranking = minimax.ranked(card, central_weights)
   rivals = ranking.filter(second => not is_skipped(skipped, Question { ..usual, second }))
   worst = minimax.search_rivals(card, edit region, usual.first, rivals, none)
+  proof rival_from_search(
+    card,
+    given,
+    region.limits,
+    as_weights(central_weights),
+    skipped,
+    rivals,
+    worst,
+  )
   if not worst.peak.height.is_zero() { return Question { ..usual, second: worst.rival } }
 
   // There has to be a question while there's regret, and it can't be one that's settled. So a
   // skipped one is the last resort.
-  first_open_pair(card, edit region, ranking, skipped) else usual
+  found = first_open_pair(card, edit region, ranking, skipped)
+  proof pair_from_search(
+    card,
+    given,
+    region.limits,
+    as_weights(central_weights),
+    skipped,
+    ranking,
+    found,
+  )
+  found else usual
 }
 
 // Returns the first pair that's neither settled nor skipped, going down the ranking, and setting
@@ -50,14 +78,33 @@ fn first_open_pair(
   skipped: [Question],
 ) -> Question? {
   require region.spans == card.spans, ranking.all(option => card.has(option))
+  claim region.limits == old region.limits
+  claim is_first_found(card, region.limits, skipped, ranking, result)
 
   // The option at `anchor` can't beat any above it. Nor then can one that can't beat the anchor,
   // which saves trying every pair when nearly all are settled.
   var anchor: Size = 0
   for at, second in ranking {
+    invariant region.spans == card.spans and region.limits == old region.limits
+    invariant anchor == 0 or anchor < at
+    invariant every above in 0..anchor {
+      never_leads(card, region.limits, ranking[anchor], ranking[above])
+    }
+
+    invariant every lower in 0..at {
+      is_exhausted(card, region.limits, skipped, ranking, lower, lower)
+    }
+
     start = if could_lead(card, edit region, second, ranking[anchor]) { 0 } else { anchor }
     var is_anchor = true
-    for first in ranking[start..at] {
+    for above in start..at {
+      invariant region.spans == card.spans and region.limits == old region.limits
+      invariant is_exhausted(card, region.limits, skipped, ranking, at, above)
+      invariant if is_anchor {
+        every higher in 0..above { never_leads(card, region.limits, second, ranking[higher]) }
+      }
+
+      first = ranking[above]
       if not could_lead(card, edit region, second, first) { continue }
       pair = Question { first, second }
       if not is_skipped(skipped, pair) { return pair }
@@ -72,6 +119,130 @@ fn first_open_pair(
 
 fn could_lead(card: Scorecard, edit region: Region, option: Int, other: Int) -> Bool {
   require region.spans == card.spans, card.has(option), card.has(other)
+  claim region.spans == old region.spans and region.limits == old region.limits
+  claim result == not never_leads(card, region.limits, option, other)
 
   not region.peak(card.lead(option, other)).height.is_zero()
+}
+
+pub spec fn has_pair(skipped: [Question], a: Int, b: Int) -> Bool {
+  any pair in skipped {
+    (pair.first == a and pair.second == b) or (pair.first == b and pair.second == a)
+  }
+}
+
+// Whether the pair is neither skipped nor settled.
+pub spec fn is_left(card: Scorecard, given: [Answer], skipped: [Question], a: Int, b: Int) -> Bool {
+  not has_pair(skipped, a, b) and may_prefer(card, given, a, b) and may_prefer(card, given, b, a)
+}
+
+// Whether a rival whose pair with the option isn't skipped could beat it.
+pub spec fn is_any_rival_left(
+  card: Scorecard,
+  given: [Answer],
+  skipped: [Question],
+  option: Int,
+) -> Bool {
+  any rival in 0..card.merits.size {
+    not has_pair(skipped, option, rival) and may_prefer(card, given, rival, option)
+  }
+}
+
+pub spec fn is_any_pair_left(card: Scorecard, given: [Answer], skipped: [Question]) -> Bool {
+  any a in 0..card.merits.size {
+    any b in 0..card.merits.size { is_left(card, given, skipped, a, b) }
+  }
+}
+
+// Whether the rival could beat the option by at least as much as the other could.
+pub spec fn leads_as_far(
+  card: Scorecard,
+  given: [Answer],
+  option: Int,
+  rival: Int,
+  other: Int,
+) -> Bool {
+  every bound: Fraction {
+    if bounds_lead(card, given, rival, option, bound) {
+      bounds_lead(card, given, other, option, bound)
+    }
+  }
+}
+
+pub spec fn bounds_lead(
+  card: Scorecard,
+  given: [Answer],
+  rival: Int,
+  option: Int,
+  bound: Fraction,
+) -> Bool {
+  every weights: Weights {
+    if nearly_fits(card, given, weights) {
+      covers(bound, card.margin(rival, option, weights), product(card.spans, weights))
+    }
+  }
+}
+
+// Whether this is the one question to ask. Ties go by the ranking at the center.
+pub spec fn is_next(
+  card: Scorecard,
+  given: [Answer],
+  center: Weights,
+  skipped: [Question],
+  usual: Question,
+  question: Question,
+) -> Bool {
+  if not has_pair(skipped, usual.first, usual.second) { return question == usual }
+  if is_any_rival_left(card, given, skipped, usual.first) {
+    question.first == usual.first
+      and is_top_rival(card, given, center, skipped, usual.first, question.second)
+  } else if is_any_pair_left(card, given, skipped) {
+    is_top_pair(card, given, center, skipped, question)
+  } else {
+    question == usual
+  }
+}
+
+spec fn is_top_rival(
+  card: Scorecard,
+  given: [Answer],
+  center: Weights,
+  skipped: [Question],
+  option: Int,
+  rival: Int,
+) -> Bool {
+  card.has(rival)
+    and not has_pair(skipped, option, rival)
+    and may_prefer(card, given, rival, option)
+    and every other in 0..card.merits.size {
+      if not has_pair(skipped, option, other) {
+        leads_as_far(card, given, option, rival, other)
+          and if leads_as_far(card, given, option, other, rival) {
+            wins_tie(card, center, rival, other)
+          }
+      }
+    }
+}
+
+// Whether the pair is left, and no other that's left has a higher second option, or the same one
+// and a higher first.
+spec fn is_top_pair(
+  card: Scorecard,
+  given: [Answer],
+  center: Weights,
+  skipped: [Question],
+  pair: Question,
+) -> Bool {
+  card.has(pair.first)
+    and card.has(pair.second)
+    and is_left(card, given, skipped, pair.first, pair.second)
+    and wins_tie(card, center, pair.first, pair.second)
+    and every first in 0..card.merits.size {
+      every second in 0..card.merits.size {
+        if is_left(card, given, skipped, first, second) and wins_tie(card, center, first, second) {
+          wins_tie(card, center, pair.second, second)
+            and if second == pair.second { wins_tie(card, center, pair.first, first) }
+        }
+      }
+    }
 }

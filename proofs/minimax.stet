@@ -2,14 +2,40 @@
 
 part of minimax
 
-spec fn lists_all(card: Scorecard, options: [Int]) -> Bool {
+pub spec fn lists_all(card: Scorecard, options: [Int]) -> Bool {
   (every option in options { card.has(option) })
     and every option in 0..card.merits.size { options.has(option) }
 }
 
-spec fn is_ranked(card: Scorecard, weights: Weights, options: [Int]) -> Bool {
+pub spec fn is_ranked(card: Scorecard, weights: Weights, options: [Int]) -> Bool {
   every later in 0..options.size {
     every earlier in 0..later { wins_tie(card, weights, options[earlier], options[later]) }
+  }
+}
+
+// Whether the shortfall is 0, or else its rival is the first of these that could lead by that much.
+pub spec fn Shortfall.is_first_among(
+  self,
+  card: Scorecard,
+  limits: [Vector],
+  rivals: [Int],
+) -> Bool {
+  @peak.height.numerator.value() == 0 or any at, rival in rivals {
+    rival == @rival and every earlier in rivals[..at] {
+      leads_by_less(card, limits, earlier, @option, @peak.height)
+    }
+  }
+}
+
+pub spec fn leads_by_less(
+  card: Scorecard,
+  limits: [Vector],
+  rival: Int,
+  option: Int,
+  lead: Fraction,
+) -> Bool {
+  any bound: Fraction {
+    leads_by_at_most(card, limits, rival, option, bound) and not no_more(lead, bound)
   }
 }
 

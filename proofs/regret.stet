@@ -139,10 +139,12 @@ proof fn advice_covers_repeats(
   card: Scorecard,
   distinct: [Answer],
   given: [Answer],
+  skipped: [Question],
   advice: Advice,
 ) {
   require answers.say_as_much(distinct, given), is_sound(card, distinct, advice)
-  claim is_sound(card, given, advice)
+  require asks_best_question(card, distinct, skipped, advice)
+  claim is_sound(card, given, advice) and asks_best_question(card, given, skipped, advice)
   claim every option: Int {
     is_promise(card, distinct, option, advice.regret)
       == is_promise(card, given, option, advice.regret)
@@ -160,11 +162,12 @@ proof fn advice_covers_repeats(
       may_prefer(card, distinct, option, other) == may_prefer(card, given, option, other)
     }
   }
-}
 
-spec fn are_limits_of(card: Scorecard, given: [Answer], limits: [Vector]) -> Bool {
-  every weights: Weights {
-    is_inside(card.spans, limits, weights) == nearly_fits(card, given, weights)
+  prove every rival: Int {
+    every other: Int {
+      skips.leads_as_far(card, distinct, advice.recommendation, rival, other)
+        == skips.leads_as_far(card, given, advice.recommendation, rival, other)
+    }
   }
 }
 
@@ -254,4 +257,55 @@ proof fn question_from_search(
 
   border = as_weights(worst.peak.weights)
   answers.lead_on_border(card, given, center, border, worst.rival, worst.option)
+}
+
+// Any rival that may be better than the recommendation may be worse too, so its pair is unsettled.
+proof fn question_from_skips(
+  card: Scorecard,
+  given: [Answer],
+  center: Weights,
+  skipped: [Question],
+  advice: Advice,
+  question: Question,
+) {
+  spec asked = Advice { ..advice, question }
+
+  require is_sound(card, given, advice), asks_top_rival(card, given, advice)
+  require advice.question is some(usual)
+    and skips.is_next(card, given, center, skipped, usual, question)
+
+  claim is_sound(card, given, asked) and asks_best_question(card, given, skipped, asked)
+
+  if advice.question is some(usual) {
+    prove every weights: Weights {
+      if nearly_fits(card, given, weights) and not weights.is_zero() {
+        product(card.spans, weights) > 0
+      }
+    } by {
+      vector.product_of_larger(card.spans, vector.zeros(card.spans.size), weights)
+    }
+
+    prove every bound: Fraction {
+      if skips.bounds_lead(card, given, usual.second, usual.first, bound) {
+        no_more(advice.regret, bound)
+      }
+    }
+
+    prove every other in 0..card.merits.size {
+      skips.leads_as_far(card, given, usual.first, usual.second, other)
+    }
+  }
+}
+
+// So `skip` needn't work the advice out again.
+proof fn other_skip_keeps_advice(chooser: Chooser, pair: Question, skipped: [Question]) {
+  require skipped == chooser.skipped + [pair]
+  require if chooser.advice.question is some(question) { not skips.is_same_pair(question, pair) }
+  claim asks_best_question(chooser.card, chooser.answers, skipped, chooser.advice)
+  claim is_advice_for(
+    chooser.card,
+    answers.without_repeats(chooser.answers),
+    skipped,
+    chooser.advice,
+  )
 }
