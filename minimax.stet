@@ -79,6 +79,7 @@ pub fn least_regret(card: Scorecard, edit region: Region, central_weights: Vecto
 
 // Solves a linear program for each rival, and returns the worst shortfall, which is 0 if none of
 // them could lead. It stops early at one that's above the `cutoff`.
+// allow(slow-guard): It goes through the rivals anyway.
 pub fn search_rivals(
   card: Scorecard,
   edit region: Region,
@@ -86,8 +87,7 @@ pub fn search_rivals(
   rivals: [Int],
   cutoff: read Fraction?,
 ) -> Shortfall {
-  require card.has(option), region.spans == card.spans
-  proved require every rival in rivals { card.has(rival) }
+  require card.has(option), region.spans == card.spans, rivals.all(rival => card.has(rival))
   claim region.spans == old region.spans and region.limits == old region.limits
   claim result.option == option and result.is_real(card, region.limits)
   claim result.is_first_among(card, region.limits, rivals)

@@ -331,9 +331,13 @@ fn advise(card: Scorecard, given: [Answer], skipped: [Question]) -> Advice? {
 // Returns the advice as it would be with no skips.
 // allow(slow-guard): It costs little, and every importer would have to prove a `proved require`.
 fn usual_advice(card: Scorecard, given: [Answer], central_weights: Vector) -> Advice {
-  require given.all(answer => is_about(card, answer.topic))
-  proved require answers.is_interior(card, given, as_weights(central_weights))
-  claim is_sound(card, given, result) and asks_top_rival(card, given, result)
+  spec is_central = answers.is_interior(card, given, as_weights(central_weights))
+
+  require given.all(answer => is_about(card, answer.topic)), central_weights.size == card.spans.size
+  claim if is_central {
+    is_sound(card, given, result) and asks_top_rival(card, given, result)
+  }
+
   claim wins_ties(card, given, central_weights, result.recommendation, result.regret)
 
   var region = answers.region_of(card, given)
@@ -351,13 +355,22 @@ fn usual_advice(card: Scorecard, given: [Answer], central_weights: Vector) -> Ad
     }
   }
 
-  proof winner_is_undominated(card, given, central_weights, worst.option, regret)
+  prove if is_central { is_undominated(card, given, worst.option) } by {
+    winner_is_undominated(card, given, central_weights, worst.option, regret)
+  }
+
   if regret.is_zero() {
     return Advice { recommendation: worst.option, regret, question: none }
   }
 
   question = Question { first: worst.option, second: worst.rival }
-  proof question_from_search(card, given, limits, as_weights(central_weights), worst, regret)
+  prove if is_central {
+    may_lead_by(card, given, worst.rival, worst.option, regret)
+      and could_go_either_way(card, given, question)
+  } by {
+    question_from_search(card, given, limits, as_weights(central_weights), worst, regret)
+  }
+
   Advice { recommendation: worst.option, regret, question }
 }
 

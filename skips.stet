@@ -32,39 +32,24 @@ pub fn next_question(
   skipped: [Question],
   usual: Question,
 ) -> Question {
+  spec center = as_weights(central_weights)
+
   require given.all(answer => is_about(card, answer.topic))
   require central_weights.size == card.spans.size, card.has(usual.first)
-  proved require is_interior(card, given, as_weights(central_weights))
-  claim is_next(card, given, as_weights(central_weights), skipped, usual, result)
+  claim if is_interior(card, given, center) { is_next(card, given, center, skipped, usual, result) }
 
   if not is_skipped(skipped, usual) { return usual }
   var region = answers.region_of(card, given)
   ranking = minimax.ranked(card, central_weights)
   rivals = ranking.filter(second => not is_skipped(skipped, Question { ..usual, second }))
   worst = minimax.search_rivals(card, edit region, usual.first, rivals, none)
-  proof rival_from_search(
-    card,
-    given,
-    region.limits,
-    as_weights(central_weights),
-    skipped,
-    rivals,
-    worst,
-  )
+  proof rival_from_search(card, given, region.limits, center, skipped, rivals, worst)
   if not worst.peak.height.is_zero() { return Question { ..usual, second: worst.rival } }
 
   // There has to be a question while there's regret, and it can't be one that's settled. So a
   // skipped one is the last resort.
   found = first_open_pair(card, edit region, ranking, skipped)
-  proof pair_from_search(
-    card,
-    given,
-    region.limits,
-    as_weights(central_weights),
-    skipped,
-    ranking,
-    found,
-  )
+  proof pair_from_search(card, given, region.limits, center, skipped, ranking, found)
   found else usual
 }
 

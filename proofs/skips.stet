@@ -89,7 +89,7 @@ proof fn rival_from_search(
   rivals: [Int],
   worst: minimax.Shortfall,
 ) {
-  require are_limits_of(card, given, limits), is_interior(card, given, center)
+  require are_limits_of(card, given, limits)
   require is_ranked(card, center, rivals),
     worst.is_real(card, limits),
     worst.is_first_among(card, limits, rivals)
@@ -102,12 +102,15 @@ proof fn rival_from_search(
     minimax.leads_by_at_most(card, limits, rival, worst.option, worst.peak.height)
   }
 
-  claim if worst.peak.height.numerator.value() == 0 {
-    not is_any_rival_left(card, given, skipped, worst.option)
-  } else {
-    is_top_rival(card, given, center, skipped, worst.option, worst.rival)
+  claim if is_interior(card, given, center) {
+    if worst.peak.height.numerator.value() == 0 {
+      not is_any_rival_left(card, given, skipped, worst.option)
+    } else {
+      is_top_rival(card, given, center, skipped, worst.option, worst.rival)
+    }
   }
 
+  if not is_interior(card, given, center) { return }
   lead_means_open(card, given, limits, center, worst.rival, worst.option)
   prove every rival: Int {
     every bound: Fraction {
@@ -134,14 +137,17 @@ proof fn pair_from_search(
   ranking: [Int],
   found: Question?,
 ) {
-  require are_limits_of(card, given, limits), is_interior(card, given, center)
+  require are_limits_of(card, given, limits)
   require lists_all(card, ranking), is_ranked(card, center, ranking)
   require is_first_found(card, limits, skipped, ranking, found)
-  claim match found {
-    some(pair) => is_top_pair(card, given, center, skipped, pair)
-    none => not is_any_pair_left(card, given, skipped)
+  claim if is_interior(card, given, center) {
+    match found {
+      some(pair) => is_top_pair(card, given, center, skipped, pair)
+      none => not is_any_pair_left(card, given, skipped)
+    }
   }
 
+  if not is_interior(card, given, center) { return }
   prove every option in ranking {
     every other in ranking {
       may_prefer(card, given, option, other) == not never_leads(card, limits, option, other)
