@@ -77,7 +77,48 @@ It's worth at most 10/1.
 Middling has a regret of 3/70.
 ```
 
-demo/main.stet asks what battery life and lightness are worth to you, and then about laptops. Build it with `stet build demo/main.stet -o tmp/demo`, and run `tmp/demo`.
+When a pair is too close to call, skip it. A guess or `:equal` would be taken as fact, but a skip says nothing about the person's priorities:
+
+```stet
+import choice/regret { Chooser, Criterion, Option }
+
+fn main() {
+  criteria: List<Criterion> = [
+    Criterion { name: "price", better: :lower },
+    Criterion { name: "quality", better: :higher },
+  ]
+
+  var chooser = Chooser(criteria, [
+    Option { name: "Basic", scores: [20, 0] },
+    Option { name: "Deluxe", scores: [120, 10] },
+    Option { name: "Middling", scores: [50, 6] },
+  ])
+
+  // A skipped question only comes back when there's nothing else to ask, so stop there.
+  while chooser.advice.question is some(question) and not chooser.has_skipped(question) {
+    first = chooser.options[question.first].name
+    second = chooser.options[question.second].name
+    Console.print("The regret is {chooser.advice.regret}. {first} or {second}?")
+    chooser.skip(question)  // This person can't answer any of them.
+  }
+
+  // To resume later, save both the skips and the answers.
+  var resumed = Chooser(chooser.criteria, chooser.options)
+  for pair in chooser.skipped { resumed.skip(pair) }
+  resumed.answer_all(chooser.answers)
+  Console.print("{resumed.skipped.size} pairs are still skipped.")
+}
+```
+```text
+The regret is 2/5. Middling or Deluxe?
+The regret is 2/5. Middling or Basic?
+The regret is 2/5. Basic or Deluxe?
+3 pairs are still skipped.
+```
+
+There's always a question while there's regret, and never one that's settled. So once no rival but a skipped one could beat the recommendation, the question is about two other options, as the third is here. With many options there can be hundreds of those, so you may want to stop once `question.first` isn't the recommendation. Once every unsettled pair is skipped, it's the one that would be asked with no skips, and skipping it again changes nothing.
+
+demo/main.stet asks what battery life and lightness are worth to you, and then about laptops, where `?` skips a question. Build it with `stet build demo/main.stet -o tmp/demo`, and run `tmp/demo`.
 
 ## The calls
 Options and criteria are referred to by their positions in their lists. Scores are any Ints, in any unit, so give 4.5 stars as 45 and $9.99 as 999.
@@ -91,9 +132,11 @@ Options and criteria are referred to by their positions in their lists. Scores a
 | `chooser.answer_trade_off(trade_off, choice)` | Records which of the two gains in a `TradeOff { first, second }` is better, at any time. It fails with the first of `:unknown_criterion`, `:negative_amount` and `:all_options_tie` that applies to either gain, or else with `:contradiction`. It's a repeat if it says the same as an earlier one, in either order, even with both amounts scaled by one positive factor. |
 | `chooser.record(answer)` | Records an `Answer { topic, choice }` of either kind, as those two calls do. Its topic is `:options(question)` or `:gains(trade_off)`. |
 | `chooser.answer_all(list)` | Records a list of Answers, which may mix the kinds, as `record` would one by one, in about the time that the last would take alone. If any would be rejected, it records none, and fails with a `ListRejection`, which has the first such answer's `position` in the list, and the `reason`. |
+| `chooser.skip(pair)` | Passes over a pair of options from now on. The pair is any `Question { first, second }`, in either order. It only fails with `:unknown_option`. The pair may still be answered, and either option may still be set against a third. |
+| `chooser.skipped`, `chooser.has_skipped(pair)` | List the skipped pairs, in the order and form in which each was first skipped, and say whether a pair is among them, in either order. |
 | `chooser.regret_of(option)` | Returns any option's regret, or none if there's no such option. |
 | `chooser.rate_of(criterion, unit)` | Returns a `Rate { least, most }`: what a gain of 1 on the first criterion could be worth in units of the second, to anyone who could have given all the answers and cares at all about the second. `most` is none if there's no upper limit. The rate is none if either criterion is unknown, if all the options tie on either, or if the answers leave no weight for the second. |
-| `chooser.answers` | Lists the accepted answers of both kinds, in one order. To resume later, give them to `answer_all` of a new Chooser with the same criteria and options. To undo one, keep a copy of the Chooser from before it. |
+| `chooser.answers` | Lists the accepted answers of both kinds, in one order. To resume later, give them to `answer_all` of a new Chooser with the same criteria and options, and give it each skipped pair too, in order. The skips may come before, after or among the answers, and before is usually quickest. To undo one, keep a copy of the Chooser from before it. |
 
 A `Gain { criterion, amount }` is an improvement of 0 or more, in that criterion's unit. It's always in the better direction, so a gain of 20 on price is 20 off. Both gains in a trade-off may be on one criterion. A gain of 0 is worth nothing, so "100 grams equals 0 dollars" says that grams don't matter. Preferences are strict, and an end of a rate may be a borderline that one excludes, as 4 and 10 are above.
 
@@ -113,7 +156,7 @@ Give a range wherever a stray option could stretch the scale. Adding one with a 
 
 A `Range` is in the criterion's own unit, and its `low` has to be below its `high`, whichever direction is better. Scores outside it are allowed, and count in proportion, below 0 or above 1. So a regret can then exceed 1.
 
-Each answer is a linear limit on the weights, and a linear program finds how far one option could trail another within those limits. The next question sets the recommendation against the rival that could beat it by most. A rate takes two more linear programs, one for each end. All of the arithmetic is exact, so there are no tolerances.
+Each answer is a linear limit on the weights, and a linear program finds how far one option could trail another within those limits. The next question sets the recommendation against the rival that could beat it by most, among those whose pair with it isn't skipped. A rate takes two more linear programs, one for each end. All of the arithmetic is exact, so there are no tolerances.
 
 When several options tie for the least regret, the order of the criteria, or of different answers, may decide which of them is recommended. The regret is the same either way.
 
@@ -129,21 +172,26 @@ These are from one run of bench/main.stet, on random scores:
 
 Many options and many criteria together are slow: with 1,000 options and 12 criteria, the slowest of the first 50 answers took 2.6 s. Each answer also makes the next one slower: with 40 options and 6 criteria, 100 answers to questions of your own took 1.6 s in all, and 200 took 10 s. So resume with `answer_all`, which took 0.2 s to accept 300 such answers, and 0.1 s to reject them with a contradiction at the end. A rate is quicker than an answer: after 300 trade-offs it took 4 ms, and an answer took 110 ms.
 
+Skipping the current question takes about as long as an answer, and skipping any other pair takes almost no time. So resume with the skips first: with 100 options and 6 criteria, 133 skips and then 141 answers took 0.4 s, and the other order took 27 s.
+
 ## What's proved
-These hold for every call that returns, with or without ranges, and for any mix of the two kinds of answer.
+These hold for every call that returns, with or without ranges or skips, and for any mix of the two kinds of answer.
 - At any weights that agree with the answers, the recommendation trails no option by more than its regret. Nothing smaller could be promised of any option, counting the borderline weights at which a preference becomes a tie. `regret_of` gives the smallest such promise for its option.
 - The recommendation's regret never rises after an answer.
 - An option is never recommended when another is sure to be as good, and may be better. Whatever the answers, it's never recommended when another beats it on every criterion on which the options differ.
 - A tie for the least regret goes to the option that's worth most at the central weights, and then to the one that's listed first. Those weights agree with every answer, and give something to each criterion that can have any. That they're the average that NOTES.md describes is only tested.
-- A question is only asked if two people could give all the earlier answers, and then prefer opposite options. So no pair is asked about twice.
-- The question sets the recommendation against a rival that could beat it by the whole regret, again counting borderline weights. All three answers to it are accepted.
+- A question is only asked if two people could give all the earlier answers, and then prefer opposite options. So no pair is asked about once it's been answered.
+- With no skips, the question sets the recommendation against a rival that could beat it by the whole regret, again counting borderline weights. With skips, it's a rival that could beat it by most among those whose pair with it isn't skipped, if any of them could beat it. All three answers to a question are accepted.
+- A skipped pair is only asked about if every unsettled pair is skipped.
+- A skip fails exactly when an option is unknown. If it fails, or the pair is already skipped in either order, it changes nothing. Otherwise the pair goes at the end of `skipped` as it was given, and no answer removes it.
+- Skips never change the list of answers, the recommendation, the value of any regret or of a rate's ends, whether there's a rate, or which answers are accepted.
 - An answer about known options, or about gains of 0 or more on criteria on which the options differ, is accepted exactly when some weights agree with it and all the earlier ones. Any other answer is rejected. A rejected answer changes nothing.
 - If a person's weights agree with the answers, and they care about the second criterion, their own rate lies between the ends that `rate_of` gives. No narrower ends could promise that. There's a rate exactly when the options differ on both criteria and there could be such a person.
 - Ranges never change which answers are accepted, whether there's a rate, or the values of its ends.
 - A list of answers leaves the chooser exactly as giving them one by one would. If that would reject any, the list fails with the first one's position and reason, and changes nothing.
 - A repeated answer is accepted, even if it's turned around or rescaled, and the advice is as if it had been given once, both then and after later answers.
 - There's a question exactly when the regret is above 0. When there's none, no option is better than the recommendation at any weights that agree with the answers.
-- A new Chooser with the same criteria and options accepts an old one's answers, given in the same order, one by one or as a list, and is then identical to it, advice and all. That's within one version of this package.
+- A new Chooser with the same criteria and options accepts an old one's answers and skips, each in their own order, and is then identical to it, advice and all. The two may be interleaved in any way, and the answers may come as lists. That's within one version of this package.
 
 It's also proved that no index in the package's own code is out of range.
 
@@ -152,11 +200,11 @@ The simplex method isn't proved. Each optimum that it finds is checked against i
 
 ## What's only tested
 - That calls finish, and reach none of those panics. This is tried on generated tables full of ties, on extreme scores and amounts, on careless answers, and on tables of 300 options or 14 criteria.
-- That calls are quick, which is tried on tables of 6,000 options or more, of which none is plainly worse than another, on lists of 780 answers, and on rates after 780 trade-offs.
+- That calls are quick, which is tried on tables of 6,000 options or more, of which none is plainly worse than another, on lists of 780 answers or 480 skips, and on rates after 780 trade-offs.
 - That each extreme counts the same in the central weights.
 - That few questions are needed, and that a criterion's unit makes no difference.
 - That a regret or an end of a rate is in lowest terms, and how it's printed or turned into a float.
 - Which failure a bad table or range gets, which of its three reasons a trade-off with a bad gain gets, and the failures' messages.
 - The demo, including how it rounds rates.
 
-The tests also compare the advice, the ties, the rates and every rejection with a slow model that solves no linear programs, for 1 to 6 criteria and up to 30 options, and with ranges for 3 criteria and up to 6 options. test/import.sh runs both examples above from a separate project.
+The tests also compare the advice, the ties, the skips, the rates and every rejection with a slow model that solves no linear programs, for 1 to 6 criteria and up to 30 options, and with ranges for 3 criteria and up to 6 options. test/import.sh runs all three examples above from a separate project.

@@ -21,7 +21,7 @@ cd "$scratch/user"
 stet add "$package" choice/regret
 rm -f src/main.tests
 
-for example in 1 2; do
+for example in 1 2 3; do
   block stet "$example" > src/main.stet
   block text "$example" > "$scratch/expected"
   stet run src/main.stet > "$scratch/printed"
