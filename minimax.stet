@@ -97,10 +97,12 @@ pub fn search_rivals(
 
   var worst = Shortfall { option, rival: option, peak: region.peak(card.lead(option, option)) }
   for at, rival in rivals {
-    invariant worst.is_first_among(card, region.limits, rivals)
     invariant every earlier in rivals[..at] {
       leads_by_at_most(card, region.limits, earlier, option, worst.peak.height)
     }
+
+    // Only a larger lead replaces the worst, so a tie goes to the earlier rival.
+    invariant worst.is_first_among(card, region.limits, rivals)
 
     peak = region.peak(card.lead(rival, option))
     prove leads_by_at_most(card, region.limits, rival, option, peak.height)

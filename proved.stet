@@ -53,7 +53,6 @@ pub fn resume_at_once(saved: Chooser) -> Chooser {
 
   var chooser = Chooser(saved.criteria, saved.options)
   for at, pair in saved.skipped {
-    invariant chooser.criteria == saved.criteria and chooser.options == saved.options
     invariant chooser.answers.is_empty() and chooser.skipped == saved.skipped[..at]
 
     chooser.skip(pair)
@@ -74,7 +73,6 @@ pub fn list_is_like_one_by_one(before: Chooser, list: [Answer]) -> ProofOnly<Boo
   var stepped = copy before
   for position, answer in list {
     invariant stepped.answers == before.answers + list[..position]
-    invariant stepped.skipped == before.skipped
 
     stepped.record(answer) catch reason {
       proof regret.contradiction_lasts(before, list)

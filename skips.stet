@@ -70,7 +70,6 @@ fn first_open_pair(
   // which saves trying every pair when nearly all are settled.
   var anchor: Size = 0
   for at, second in ranking {
-    invariant region.spans == card.spans and region.limits == old region.limits
     invariant anchor == 0 or anchor < at
     invariant every above in 0..anchor {
       never_leads(card, region.limits, ranking[anchor], ranking[above])
@@ -83,7 +82,6 @@ fn first_open_pair(
     start = if could_lead(card, edit region, second, ranking[anchor]) { 0 } else { anchor }
     var is_anchor = true
     for above in start..at {
-      invariant region.spans == card.spans and region.limits == old region.limits
       invariant is_exhausted(card, region.limits, skipped, ranking, at, above)
       invariant if is_anchor {
         every higher in 0..above { never_leads(card, region.limits, second, ranking[higher]) }

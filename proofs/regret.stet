@@ -281,8 +281,6 @@ proof fn question_from_skips(
       if nearly_fits(card, given, weights) and not weights.is_zero() {
         product(card.spans, weights) > 0
       }
-    } by {
-      vector.product_of_larger(card.spans, vector.zeros(card.spans.size), weights)
     }
 
     prove every bound: Fraction {

@@ -167,7 +167,6 @@ proof fn pair_from_search(
       }
     } by {
       prove above < lower
-      prove not is_exhausted(card, limits, skipped, ranking, lower, above + 1)
     }
   }
 }
