@@ -175,22 +175,35 @@ Many options and many criteria together are slow: with 1,000 options and 12 crit
 Skipping the current question takes about as long as an answer, and skipping any other pair takes almost no time. So resume with the skips first: with 100 options and 6 criteria, 133 skips and then 141 answers took 0.4 s, and the other order took 27 s.
 
 ## What's proved
-These hold for every call that returns, with or without ranges or skips, and for any mix of the two kinds of answer.
-- At any weights that agree with the answers, the recommendation trails no option by more than its regret. Nothing smaller could be promised of any option, counting the borderline weights at which a preference becomes a tie. `regret_of` gives the smallest such promise for its option.
+These hold with or without ranges or skips, and for any mix of the two kinds of answer. They're about calls that return: they rely on the checks in the next section, and don't say that a call is quick or that it never panics. They don't cover what the demo prints.
+
+A *possible person* is anyone whose weights would lead them to give all the answers so far. If the options differ at all, that person has to care about some criterion on which they do. A pair of options is *unsettled* if two possible people would prefer opposite ones.
+
+**The recommendation**
+- For every possible person, the recommendation trails no option by more than its regret. Nothing smaller could be promised of any option, counting the borderline weights at which a preference becomes a tie. `regret_of` gives the smallest such promise for its option.
 - The recommendation's regret never rises after an answer.
-- An option is never recommended when another is sure to be as good, and may be better. Whatever the answers, it's never recommended when another beats it on every criterion on which the options differ.
-- A tie for the least regret goes to the option that's worth most at the central weights, and then to the one that's listed first. Those weights agree with every answer, and give something to each criterion that can have any. That they're the average that NOTES.md describes is only tested.
-- A question is only asked if two people could give all the earlier answers, and then prefer opposite options. So no pair is asked about once it's been answered.
-- With no skips, the question sets the recommendation against a rival that could beat it by the whole regret, again counting borderline weights. With skips, it's a rival that could beat it by most among those whose pair with it isn't skipped, if any of them could beat it. All three answers to a question are accepted.
+- An option is never recommended when another is as good for every possible person, and better for some.
+- An option is never recommended when another beats it on every criterion, leaving aside any on which all the options tie. But if the answers say that price doesn't matter, a dearer copy of another option can be recommended.
+- A tie for the least regret goes to the option that's worth most at the *central weights*, and then to the one that's listed first. Those are the weights of one possible person, who cares about every criterion that any of them could. That they're the average that NOTES.md describes is only tested.
+
+**Questions**
+- There's a question exactly when the regret is above 0. When there's none, no possible person prefers another option to the recommendation.
+- A question is always about an unsettled pair. So no pair is asked about once it's been answered, and any of the three answers is accepted.
+- The question sets the recommendation against the rival that could beat it by most, among those whose pair with it isn't skipped, as long as one of those could beat it. With no skips, that rival could lead by the whole regret, again counting borderline weights.
 - A skipped pair is only asked about if every unsettled pair is skipped.
+
+**Answers**
+- An answer has to be about known options, or about gains of 0 or more on criteria on which the options differ. It's then accepted exactly when some possible person would give it. A rejected answer changes nothing.
+- A list of answers leaves the chooser exactly as giving them one by one would. If that would reject any, the list fails with the first one's position and reason, and changes nothing.
+- A repeated answer is accepted, even if it's turned around or rescaled. The advice is as if it had been given once, both then and after later answers.
+
+**Rates and ranges**
+- `rate_of(criterion, unit)` gives ends that hold the rate of every possible person who cares about `unit`. No narrower ends would. There's a rate exactly when there's such a person, and the options differ on both criteria.
+- Ranges never change which answers are accepted, whether there's a rate, or the values of its ends.
+
+**Skipping and resuming**
 - A skip fails exactly when an option is unknown. If it fails, or the pair is already skipped in either order, it changes nothing. Otherwise the pair goes at the end of `skipped` as it was given, and no answer removes it.
 - Skips never change the list of answers, the recommendation, the value of any regret or of a rate's ends, whether there's a rate, or which answers are accepted.
-- An answer about known options, or about gains of 0 or more on criteria on which the options differ, is accepted exactly when some weights agree with it and all the earlier ones. Any other answer is rejected. A rejected answer changes nothing.
-- If a person's weights agree with the answers, and they care about the second criterion, their own rate lies between the ends that `rate_of` gives. No narrower ends could promise that. There's a rate exactly when the options differ on both criteria and there could be such a person.
-- Ranges never change which answers are accepted, whether there's a rate, or the values of its ends.
-- A list of answers leaves the chooser exactly as giving them one by one would. If that would reject any, the list fails with the first one's position and reason, and changes nothing.
-- A repeated answer is accepted, even if it's turned around or rescaled, and the advice is as if it had been given once, both then and after later answers.
-- There's a question exactly when the regret is above 0. When there's none, no option is better than the recommendation at any weights that agree with the answers.
 - A new Chooser with the same criteria and options accepts an old one's answers and skips, each in their own order, and is then identical to it, advice and all. The two may be interleaved in any way, and the answers may come as lists. That's within one version of this package.
 
 It's also proved that no index in the package's own code is out of range.
