@@ -77,6 +77,17 @@ test "a lower end is rounded down, and an upper end up" {
   expect run("20\n50\n10\n40\n1\n").has("To you, an hour of battery is worth 20 to 42.23 dollars.")
 }
 
+test "a regret is rounded up to a tenth of a percent" {
+  // These regrets are 2/4067, 13/239 and exactly 2/25.
+  (bounds, name, percent) = each(
+    ("\n39\n\n25\n", "Sparrow", "0.1"),
+    ("20\n50\n10\n40\n", "Sparrow", "5.5"),
+    ("28\n82\n8\n31\n", "Heron", "8.0"),
+  )
+
+  expect run(bounds)[4] == "So far: {name}, which trails your best choice by at most {percent}%."
+}
+
 test "the last recommendation has its rates too" {
   expect run("\n1\n\n2\n")[4..] == [
     "Nothing beats Sparrow (450 dollars, 7 hours of battery, 1900 grams) for you.",
