@@ -1,3 +1,4 @@
+import random
 import system { FakeLog, FakeStdin, FakeStdout }
 
 // Runs the demo, and returns the lines that it printed.
@@ -86,6 +87,55 @@ test "a regret is rounded up to a tenth of a percent" {
   )
 
   expect run(bounds)[4] == "So far: {name}, which trails your best choice by at most {percent}%."
+}
+
+// What a made-up person types, and their true regret at each question that it answers or skips.
+type Session { typed: Text, regrets: List<Fraction> }
+
+fn random_session(seed: u32, skip_chance: F64) -> Session {
+  var rng = random.new(seed), chooser = laptops(), session = Session { typed: "", regrets: [] }
+  for feature in Feature.all {
+    low = rng.below(60)
+    for (amount, choice) in [(low, Choice.first), (low + rng.between(1, 100), Choice.second)] {
+      if rng.chance(0.7) {
+        first = Gain { criterion: feature.criterion, amount: feature.amount }
+        second = Gain { criterion: price, amount }
+        chooser.answer_trade_off(TradeOff { first, second }, choice)
+        session.typed.add("{amount}")
+      }
+
+      session.typed.add("\n")
+    }
+  }
+
+  while chooser.advice.question is some(question) and not chooser.has_skipped(question) {
+    session.regrets.push(chooser.advice.regret)
+    if rng.chance(skip_chance) {
+      chooser.skip(question)
+      session.typed.add("?\n")
+    } else {
+      (key, choice) = [("1", Choice.first), ("2", Choice.second), ("=", Choice.equal)][rng.below(3)]
+      chooser.answer(question, choice)
+      session.typed.add("{key}\n")
+    }
+  }
+
+  session
+}
+
+// Returns the regret that a line shows, in tenths of a percent.
+fn shown_regret(line: Str) -> Int? {
+  (_, rest) = line.cut_text("by at most ")
+  (try rest).trim_suffix("%.").replace(".", "").to_int()
+}
+
+test "each regret that's shown is the lowest tenth that isn't below the true one" (seed: u32) {
+  session = random_session(seed, 0.3)
+  shown = run(session.typed).filter_map(line => shown_regret(line))
+  for at, regret in session.regrets {
+    expect regret.is_at_most(Fraction(shown[at], 1000))
+    expect not regret.is_at_most(Fraction(shown[at] - 1, 1000))
+  }
 }
 
 test "the last recommendation has its rates too" {
