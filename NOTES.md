@@ -19,6 +19,7 @@ Each holds with or without ranges or skips, and whether my answers compare optio
 12. Ranges never change a rate.
 13. A skip says nothing about my priorities. It never changes the recommendation, a regret, a rate, or which answers are accepted.
 14. A new chooser that's given my answers and my skips, each in their own order, is identical to mine, however the two are interleaved.
+15. The regret that the demo shows me is never below the true one.
 
 ## Other rules
 - An option's worth is a weighted sum of its rescaled scores. Weights are 0 or more, and add up to 1.
@@ -52,5 +53,6 @@ Each holds with or without ranges or skips, and whether my answers compare optio
 - A rate takes no longer than about one answer does.
 - The demo first asks for a lower and an upper bound, in whole dollars, on an hour of battery and then on 100 grams. An empty line skips a bound, and a bad or rejected one is explained and asked again. It stops when its input ends.
 - In the demo, `?` skips a question about two laptops, and the prompt says so. If a skipped question has to be asked again, the demo says why.
+- The demo rounds the exact regret up to a tenth of a percent.
 - With each recommendation, the demo shows what an hour and 100 grams could be worth. It rounds the lower end down and the upper end up, to the cent, so that my own rate is still between them.
 - Names are only for the caller to show. They may be empty or repeated.

@@ -218,6 +218,6 @@ The simplex method isn't proved. Each optimum that it finds is checked against i
 - That few questions are needed, and that a criterion's unit makes no difference.
 - That a regret or an end of a rate is in lowest terms, and how it's printed or turned into a float.
 - Which failure a bad table or range gets, which of its three reasons a trade-off with a bad gain gets, and the failures' messages.
-- The demo, including how it rounds rates.
+- The demo, including that it rounds regrets up and rates outward.
 
 The tests also compare the advice, the ties, the skips, the rates and every rejection with a slow model that solves no linear programs, for 1 to 6 criteria and up to 30 options, and with ranges for 3 criteria and up to 6 options. test/import.sh runs all three examples above from a separate project.

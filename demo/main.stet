@@ -41,7 +41,7 @@ fn main() {
 
   while chooser.advice.question is some(question) {
     name = chooser.options[chooser.advice.recommendation].name
-    percent = (chooser.advice.regret.to_float() * 100.0).to_fixed(1)
+    percent = format_percent(chooser.advice.regret)
     Console.print("So far: {name}, which trails your best choice by at most {percent}%.")
     print_rates(chooser)
     if chooser.has_skipped(question) {
@@ -107,10 +107,17 @@ fn describe_worth(chooser: Chooser, feature: Feature) -> Text {
 
 // Shows rate * amount to the cent, or as a whole number if there are no cents.
 fn format_dollars(rate: Fraction, amount: Int, rounding: Round) -> Text {
-  cents = rate.numerator.mul_int(100 * amount).div_rounded(rate.denominator, rounding)
-    else panic("a denominator isn't 0")
-  digits = "{cents}".pad_start(3, '0')
-  "{digits[..digits.size - 2]}.{digits.last_bytes(2)}".trim_suffix(".00")
+  format_product(rate, amount, 2, rounding).trim_suffix(".00")
+}
+
+// It's rounded up, so that the true regret is never more than what's shown.
+fn format_percent(regret: Fraction) -> Text { format_product(regret, 100, 1, :ceiling) }
+
+fn format_product(fraction: Fraction, factor: Int, places: Size, rounding: Round) -> Text {
+  scaled = fraction.numerator.mul_int(factor * 10.pow(places))
+  rounded = scaled.div_rounded(fraction.denominator, rounding) else panic("a denominator isn't 0")
+  digits = "{rounded}".pad_start(places + 1, '0')
+  "{digits[..digits.size - places]}.{digits.last_bytes(places)}"
 }
 
 fn describe(chooser: Chooser, at: Int) -> Text {

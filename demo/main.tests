@@ -58,7 +58,7 @@ test "a bad or rejected bound is explained and asked again" {
     "How many dollars is an hour of battery surely worth less than? Enter skips this.",
     "How many dollars is saving 100 grams surely worth more than? Enter skips this.",
     "How many dollars is saving 100 grams surely worth less than? Enter skips this.",
-    "So far: Sparrow, which trails your best choice by at most 5.4%.",
+    "So far: Sparrow, which trails your best choice by at most 5.5%.",
     "To you, an hour of battery is worth 20 to 50 dollars.",
     "To you, saving 100 grams is worth 10 to 40 dollars.",
     "  1. Sparrow (450 dollars, 7 hours of battery, 1900 grams)",
@@ -155,3 +155,6 @@ test "nothing has a price to someone who doesn't care about dollars" {
 
 expect format_dollars(Fraction(1, 2000), 100, :floor) == "0.05"
 expect format_dollars(Fraction(Int.max_value(), 100), 100, :ceiling) == "9223372036854775807"
+expect format_percent(Fraction(1, Int.max_value())) == "0.1"
+expect format_percent(Fraction(7, 100)) == "7.0"  // As a float, it would be just over.
+expect format_percent(Fraction(1, 1)) == "100.0"
