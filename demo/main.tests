@@ -35,12 +35,15 @@ test "a question mark skips a question" {
     ]
 }
 
-test "it says why a skipped question comes back" {
+const all_skipped = "You've skipped every question that's left."
+
+test "it ends once every question is skipped" {
   // All 15 pairs of laptops are open at first.
-  notice = "You've skipped every question that's left, so here's one of them again."
-  expect not run("\n\n\n\n" + "?\n".repeat(14)).has(notice)
-  lines = run("\n\n\n\n" + "?\n".repeat(15))
-  expect lines.last_items(4) == [notice] + lines[7..10]
+  expect not run("\n\n\n\n" + "?\n".repeat(14)).has(all_skipped)
+  lines = run("\n\n\n\n" + "?\n".repeat(40))
+  expect lines.count(line => line.starts_with("Which do you prefer?")) == 15
+  expect lines[4] == "So far: Heron, which trails your best choice by at most 55.6%."
+  expect lines.last_items(4) == lines[4..7] + [all_skipped]
 }
 
 test "it stops when the input ends" {
