@@ -141,6 +141,13 @@ test "each regret that's shown is the lowest tenth that isn't below the true one
   }
 }
 
+test "whatever is answered or skipped, it ends when there's nothing new to ask" (seed: u32) {
+  session = random_session(seed, 0.8)
+  lines = run(session.typed + "?\n".repeat(5))
+  expect lines.count(line => line.starts_with("  1. ")) == session.regrets.size
+  expect lines.has(all_skipped) != lines.any(line => line.starts_with("Nothing beats"))
+}
+
 test "the last recommendation has its rates too" {
   expect run("\n1\n\n2\n")[4..] == [
     "Nothing beats Sparrow (450 dollars, 7 hours of battery, 1900 grams) for you.",
