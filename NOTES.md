@@ -1,7 +1,7 @@
 # Notes
 
 ## Open questions about the spec
-- **Should the questions end once I've skipped all that are left?** The ticket on skips says that a skipped pair is passed over from then on, and doesn't say what to ask when no other rival could beat the recommendation. Rule 5 wants a question while there's regret, and rule 3 forbids a settled one. Both are kept, so the chooser asks about two other options, and if I've skipped those too, it asks a skipped question again. To end there instead, rule 5 would have to change.
+None.
 
 ## Rules that must always hold
 Each holds with or without ranges or skips, and whether my answers compare options, are trade-offs, or mix the two.
@@ -45,14 +45,14 @@ Each holds with or without ranges or skips, and whether my answers compare optio
 - Skipped pairs are shown in the order and form in which each was first skipped. Skipping one again changes nothing.
 - The question sets the recommendation against the rival that could beat it by most, among those whose pair with it isn't skipped. If rivals tie, it's the one that's worth most at the central weights, and then the one that's listed first.
 - If no such rival could beat it, the question is about two other options whose pair is neither settled nor skipped. With the options ranked at the central weights, its second is the highest that's in such a pair with one above it, and its first is the highest of those.
-- A skipped pair is only asked about when there's regret left and every unsettled pair is skipped. The question is then the one that would be asked with no skips.
+- A skipped pair is only asked about when there's regret left and every unsettled pair is skipped. The question is then the one that would be asked with no skips. Stopping is up to the caller.
 - Skipping the current question takes about as long as an answer. Skipping any other pair takes almost no time.
 - A person may care nothing for some criteria, but not for all. A tie that leaves them caring for no difference between the options is rejected, with or without ranges, unless the options are all the same.
 - A rate is the least and the most that a gain of 1 on one criterion could be worth in units of a second, to anyone who could have given all the answers and cares at all about the second. Its ends are exact, in lowest terms, and may be borderlines that a strict preference excludes. There may be no upper end.
 - There's no rate if either criterion is unknown, if all the options tie on either, or if the answers leave no weight for the second. Otherwise a criterion's rate in itself is 1 to 1.
 - A rate takes no longer than about one answer does.
 - The demo first asks for a lower and an upper bound, in whole dollars, on an hour of battery and then on 100 grams. An empty line skips a bound, and a bad or rejected one is explained and asked again. It stops when its input ends.
-- In the demo, `?` skips a question about two laptops, and the prompt says so. If a skipped question has to be asked again, the demo says why.
+- In the demo, `?` skips a question about two laptops, and the prompt says so. Once every open question is skipped, the demo shows its recommendation, regret and rates, says so, and ends successfully.
 - The demo rounds the exact regret up to a tenth of a percent.
 - With each recommendation, the demo shows what an hour and 100 grams could be worth. It rounds the lower end down and the upper end up, to the cent, so that my own rate is still between them.
 - Names are only for the caller to show. They may be empty or repeated.

@@ -118,7 +118,7 @@ The regret is 2/5. Basic or Deluxe?
 
 There's always a question while there's regret, and never one that's settled. So once no rival but a skipped one could beat the recommendation, the question is about two other options, as the third is here. With many options there can be hundreds of those, so you may want to stop once `question.first` isn't the recommendation. Once every unsettled pair is skipped, it's the one that would be asked with no skips, and skipping it again changes nothing.
 
-demo/main.stet asks what battery life and lightness are worth to you, and then about laptops, where `?` skips a question. Build it with `stet build demo/main.stet -o tmp/demo`, and run `tmp/demo`.
+demo/main.stet asks what battery life and lightness are worth to you, and then about laptops, where `?` skips a question. It ends when no question is left that you haven't skipped. Build it with `stet build demo/main.stet -o tmp/demo`, and run `tmp/demo`.
 
 ## The calls
 Options and criteria are referred to by their positions in their lists. Scores are any Ints, in any unit, so give 4.5 stars as 45 and $9.99 as 999.

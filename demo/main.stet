@@ -44,8 +44,11 @@ fn main() {
     percent = format_percent(chooser.advice.regret)
     Console.print("So far: {name}, which trails your best choice by at most {percent}%.")
     print_rates(chooser)
+
+    // A skipped question only comes back when there's nothing else to ask.
     if chooser.has_skipped(question) {
-      Console.print("You've skipped every question that's left, so here's one of them again.")
+      Console.print("You've skipped every question that's left.")
+      return
     }
 
     Console.print("  1. {describe(chooser, question.first)}")
