@@ -1,0 +1,46 @@
+// A product with optional extras, where nearly all the options can have the same regret, each at
+// weights of its own. Like speed.tests, these rely on the limit on a test's steps.
+
+import regret { Answer, Chooser, Criterion, Fraction, Gain, Option }
+import ./examples { advice }
+import ./trade_offs { dollars, said }
+
+// Option i has extra j if bit j - 1 of i is set, and pays 100 * j for it.
+fn combinations(extras: Size) -> List<Option> {
+  List.filled_by(1 << extras, option => {
+    var scores: List<Int> = [1_000]
+    for extra in 1..=extras {
+      scores.push((option >> (extra - 1)) & 1)
+      scores[0] += 100 * extra * scores[extra]
+    }
+
+    Option { name: "", scores }
+  })
+}
+
+fn product(options: [Option]) -> Chooser {
+  var criteria = options[0].scores.map(_ => Criterion { name: "an extra", better: :higher })
+  criteria[0] = Criterion { name: "price", better: :lower }
+  Chooser(criteria, options)
+}
+
+fn worth_between(extra: Int, low: Int, high: Int) -> List<Answer> {
+  gain = Gain { criterion: extra, amount: 1 }
+  [said(gain, :first, dollars(low)), said(gain, :second, dollars(high))]
+}
+
+test "it's quick to say that each of 10 extras is worth from half to twice its price" {
+  var chooser = product(combinations(10)), list = List<Answer>()
+  for extra in 1..=10 { list += worth_between(extra, 50 * extra, 200 * extra) }
+  chooser.answer_all(list)
+  expect chooser.advice == advice(0, Fraction(1, 3), 1023)
+}
+
+test "one trade-off for each extra settles it for a buyer who wants them all" {
+  var chooser = product(combinations(8))
+  for extra in 1..=8 {
+    chooser.record(said(Gain { criterion: extra, amount: 1 }, :first, dollars(100 * extra)))
+  }
+
+  expect chooser.advice == advice(255, Fraction(0, 1), none)
+}
