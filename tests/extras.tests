@@ -1,6 +1,7 @@
 // A product with optional extras, where nearly all the options can have the same regret, each at
 // weights of its own. Like speed.tests, these rely on the limit on a test's steps.
 
+import random
 import regret { Answer, Chooser, Criterion, Fraction, Gain, Option }
 import ./examples { advice }
 import ./trade_offs { dollars, said }
@@ -34,6 +35,31 @@ test "it's quick to say that each of 10 extras is worth from half to twice its p
   for extra in 1..=10 { list += worth_between(extra, 50 * extra, 200 * extra) }
   chooser.answer_all(list)
   expect chooser.advice == advice(0, Fraction(1, 3), 1023)
+}
+
+// The regrets are closest when the bounds are one factor, or one amount, either side of each price.
+type Spread = by_factor | by_amount
+
+test "uneven bounds are quick too, with the options and the answers in any order" {
+  spread = each(Spread.all)
+  var rng = random.new(each(1..=3)), options = combinations(9), list = List<Answer>()
+  factor = rng.between(2, 10)
+  for extra in 1..=9 {
+    cost = 100 * extra
+    (low, high) = match spread {
+      :by_factor => (cost / factor, cost * factor)
+      :by_amount => (cost - 9 * factor, cost + 9 * factor)
+    }
+
+    list += worth_between(extra, low + rng.below(5), high - rng.below(5))
+  }
+
+  rng.shuffle(edit options)
+  rng.shuffle(edit list)
+  var chooser = product(options)
+  chooser.answer_all(list[2..])
+  for answer in list[..2] { chooser.record(answer) }
+  expect chooser.regret_of(chooser.advice.recommendation) == chooser.advice.regret
 }
 
 test "one trade-off for each extra settles it for a buyer who wants them all" {
