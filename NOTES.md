@@ -32,6 +32,7 @@ Each holds with or without ranges or skips, and whether my answers compare optio
 - A trade-off is rejected for the first of these that applies to either gain: an unknown criterion, a negative amount, or a criterion on which all the options tie, even if it has a range. Otherwise its gains are valid, and it can only be rejected as a contradiction.
 - A rejected list gives the position in that list of the first answer that would be rejected, and the reason.
 - An accepted list takes about as long as its last answer would alone. A rejected one may take several times that, but nothing like a whole replay.
+- On a product whose options are every combination of some extras, a call that bounds what the extras are worth takes at most about 2 seconds with 10 extras, or 8 with 11.
 - An answer repeats an earlier one if it says the same of the same two options, in either order. It's accepted and recorded. Options are the same only if their positions are, whatever their scores.
 - A trade-off repeats an earlier one if it says the same of the same gains, in either order, even with both amounts scaled by one positive factor, which needn't be whole. Gains of 0 on different criteria are different gains, and a trade-off never repeats an answer about options.
 - A person can't change their mind in place. The caller keeps an earlier copy of the chooser, or gives a new one the answers that still stand.

@@ -156,7 +156,7 @@ Give a range wherever a stray option could stretch the scale. Adding one with a 
 
 A `Range` is in the criterion's own unit, and its `low` has to be below its `high`, whichever direction is better. Scores outside it are allowed, and count in proportion, below 0 or above 1. So a regret can then exceed 1.
 
-Each answer is a linear limit on the weights, and a linear program finds how far one option could trail another within those limits. The next question sets the recommendation against the rival that could beat it by most, among those whose pair with it isn't skipped. A rate takes two more linear programs, one for each end. All of the arithmetic is exact, so there are no tolerances.
+Each answer is a linear limit on the weights, and a linear program finds how far one option could trail another within those limits. The next question sets the recommendation against the rival that could beat it by most, among those whose pair with it isn't skipped. A rate takes two more linear programs, one for each end. Floats only guess which linear program to solve next. All of the arithmetic behind a result is exact, so there are no tolerances.
 
 When several options tie for the least regret, the order of the criteria, or of different answers, may decide which of them is recommended. The regret is the same either way.
 

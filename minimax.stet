@@ -5,6 +5,7 @@ part proofs/minimax
 import big { Integer }
 import ./lp/fraction { Fraction, covers, no_more }
 import ./lp/region { Peak, Region, is_inside }
+import ./lp/rough
 import ./lp/vector { Vector, Weights, as_weights, product }
 import ./scorecard { Scorecard }
 
@@ -17,7 +18,7 @@ pub fn worst_shortfall(card: Scorecard, edit region: Region, option: Int) -> Sho
   claim is_at_most(card, old region.limits, option, result.peak.height)
   claim is_at_least(card, old region.limits, option, result.peak.height)
 
-  search_rivals(card, edit region, option, all_options(card), none)
+  search_rivals(card, edit region, option, all_options(card))
 }
 
 // Returns the worst shortfall of the option that has the least regret.
@@ -39,61 +40,65 @@ pub fn least_regret(card: Scorecard, edit region: Region, central_weights: Vecto
   }
 
   ranking = ranked(card, central_weights)
-  var best = search_rivals(card, edit region, ranking[0], ranking, none)
 
-  // Weights that are bad for one option are bad for many, so each search puts a floor under every
-  // option's regret. The option with the lowest floor is searched next, since going down the
-  // ranking could find a slightly better one at every step, and so search them all.
-  var floors = List.filled(ranking.size, Fraction(0, 1)), latest = best
+  // These are measured from a good option, so that large scores don't drown small differences.
+  points = card.merits.map(merits => {
+    rough.rescaled(vector.difference(merits, card.merits[ranking[0]]), card.spans)
+  })
+
+  var sketch = rough.Tableau(card.spans, region.limits)
+
+  // Weights that are bad for one option are bad for many, so each shortfall puts a floor under
+  // every option's regret. The option with the lowest floor is tried next, and it wins if no rival
+  // can raise that floor.
+  var floors = List.filled(ranking.size, Fraction(0, 1))
   loop {
-    // The best so far has a real rival, which the next question will name.
-    invariant best.is_real(card, region.limits) and latest.is_real(card, region.limits)
-
-    // Its search wasn't cut off, so its height is its whole regret.
-    invariant is_at_most(card, region.limits, best.option, best.peak.height)
     invariant floors.size == ranking.size
     invariant every at, option in ranking { is_at_least(card, region.limits, option, floors[at]) }
-    invariant latest == best or every at, option in ranking {
-      if option == best.option { no_more(best.peak.height, floors[at]) }
-    }
 
-    floors = List.filled_by(ranking.size, at => latest.raised_floor(card, ranking[at], floors[at]))
     lowest = fraction.find_least(floors)
-    if ranking[lowest] == best.option {
-      proof lowest_floor_wins(
-        card,
-        region.limits,
-        as_weights(central_weights),
-        ranking,
-        floors,
-        lowest,
-        best.peak.height,
-      )
-      return best
+    option = ranking[lowest]
+
+    // Every option may need weights of its own, so a search of each would try every pair. Floats
+    // guess its worst rival, and only a guess that doesn't raise the floor leads to a search.
+    rival = sketch.find_farthest(points, from: option)
+    var worst = Shortfall { option, rival, peak: region.peak(card.lead(rival, option)) }
+    if worst.peak.height.is_at_most(floors[lowest]) {
+      worst = search_rivals(card, edit region, option, ranking)
+      if worst.peak.height.is_at_most(floors[lowest]) {
+        proof lowest_floor_wins(
+          card,
+          region.limits,
+          as_weights(central_weights),
+          ranking,
+          floors,
+          lowest,
+          worst.peak.height,
+        )
+        return worst
+      }
     }
 
-    latest = search_rivals(card, edit region, ranking[lowest], ranking, best.peak.height)
-    if latest.peak.height.is_at_most(best.peak.height) { best = latest }
+    worst.raise_floors(card, ranking, edit floors)
   }
 }
 
 // Solves a linear program for each rival, and returns the worst shortfall, which is 0 if none of
-// them could lead. It stops early at one that's above the `cutoff`.
+// them could lead.
 // allow(slow-guard): It goes through the rivals anyway.
 pub fn search_rivals(
   card: Scorecard,
   edit region: Region,
   option: Int,
   rivals: [Int],
-  cutoff: read Fraction?,
 ) -> Shortfall {
   require card.has(option), region.spans == card.spans, rivals.all(rival => card.has(rival))
   claim region.spans == old region.spans and region.limits == old region.limits
   claim result.option == option and result.is_real(card, region.limits)
   claim result.is_first_among(card, region.limits, rivals)
-  claim (every rival in rivals {
+  claim every rival in rivals {
     leads_by_at_most(card, region.limits, rival, option, result.peak.height)
-  }) or (cutoff is some(limit) and not no_more(result.peak.height, limit))
+  }
 
   var worst = Shortfall { option, rival: option, peak: region.peak(card.lead(option, option)) }
   for at, rival in rivals {
@@ -106,30 +111,30 @@ pub fn search_rivals(
 
     peak = region.peak(card.lead(rival, option))
     prove leads_by_at_most(card, region.limits, rival, option, peak.height)
-    if peak.height.is_at_most(worst.peak.height) { continue }
-    worst = Shortfall { option, rival, peak }
-    if cutoff is some(limit) and not worst.peak.height.is_at_most(limit) { return worst }
+    if not peak.height.is_at_most(worst.peak.height) { worst = Shortfall { option, rival, peak } }
   }
 
   worst
 }
 
-// Returns how far the same rival leads an option at the same weights, or the floor if that's
+// Raises each option's floor to the same rival's lead over it at the same weights, if that's
 // higher.
-fn Shortfall.raised_floor(self, card: Scorecard, option: Int, floor: Fraction) -> Fraction {
-  require card.has(@rival), card.has(option), @peak.weights.size == card.spans.size
-  claim result == floor or @shows_at_least(card, option, result)
-  claim no_more(floor, result)
-  claim covers(
-    result,
-    card.margin(@rival, option, as_weights(@peak.weights)),
-    @peak.height.denominator.value(),
-  )
+// allow(slow-guard): It goes through the options anyway.
+fn Shortfall.raise_floors(self, card: Scorecard, options: [Int], edit floors: List<Fraction>) {
+  require card.has(@rival), @peak.weights.size == card.spans.size
+  require floors.size == options.size, options.all(option => card.has(option))
+  claim floors.size == options.size
+  claim every at, option in options {
+    floors[at] == (old floors)[at] or @shows_at_least(card, option, floors[at])
+  }
 
-  numerator = vector.dot(card.lead(@rival, option), @peak.weights)
-  if numerator.sign() < 0 { return floor }
-  lead = Fraction { numerator, denominator: @peak.height.denominator }
-  if lead.is_at_most(floor) { floor } else { lead }
+  rival_worth = vector.dot(card.merits[@rival], @peak.weights)
+  for at, option in options {
+    numerator = rival_worth.sub(vector.dot(card.merits[option], @peak.weights))
+    if numerator.sign() < 0 { continue }
+    lead = Fraction { numerator, denominator: @peak.height.denominator }
+    if not lead.is_at_most(floors[at]) { floors[at] = lead }
+  }
 }
 
 // Returns every option, with those that are worth most at these weights first.

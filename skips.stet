@@ -42,7 +42,7 @@ pub fn next_question(
   var region = answers.region_of(card, given)
   ranking = minimax.ranked(card, central_weights)
   rivals = ranking.filter(second => not is_skipped(skipped, Question { ..usual, second }))
-  worst = minimax.search_rivals(card, edit region, usual.first, rivals, none)
+  worst = minimax.search_rivals(card, edit region, usual.first, rivals)
   proof rival_from_search(card, given, region.limits, center, skipped, rivals, worst)
   if not worst.peak.height.is_zero() { return Question { ..usual, second: worst.rival } }
 

@@ -23,8 +23,22 @@ pub fn dot(a: [Integer], b: [Integer]) -> Integer {
   require a.size == b.size
   claim result.value() == product(a, as_weights(b))
 
+  if small_dot(a, b) is some(small) { return Integer.from_i128(small) }
   var total = Integer.from_int(0)
   for at in 0..a.size { total = total.add(a[at].mul(b[at])) }
+  total
+}
+
+// Allocates nothing, but returns none if the numbers are too large for that.
+fn small_dot(a: [Integer], b: [Integer]) -> i128? {
+  require a.size == b.size
+  claim if result is some(small) { small == product(a, as_weights(b)) }
+
+  var total: i128 = 0
+  for at in 0..a.size {
+    total = try total.checked_add(i128(try a[at].to_int()) * (try b[at].to_int()))
+  }
+
   total
 }
 

@@ -20,6 +20,17 @@ test "a long price list, in which each dollar buys one more gigabyte, is quick t
     == Advice { recommendation: 5_000, regret: Fraction(1, 2), question }
 }
 
+test "differences that are too fine for floats are still quick, and exact" {
+  (far, count) = (1 << 62, 3_000)
+  near = List.filled_by(count, at => Option { name: "", scores: [-at, at] })
+  options = near + List.filled_by(count, at => Option { name: "", scores: [-far - at, far + at] })
+  expect chooser_for(options).advice == Advice {
+    recommendation: count - 1,
+    regret: Fraction(far, far + count - 1),
+    question: Question { first: count - 1, second: 2 * count - 1 },
+  }
+}
+
 type Returns = steady | rising | falling
 type Order = cheapest_first | dearest_first | shuffled
 
