@@ -1,6 +1,8 @@
 // Which option is recommended when several have the least regret, in cases worked out by hand.
 
-import regret { Chooser, Criterion, Fraction, Option, Question }
+import regret { Chooser, Criterion, Fraction, Gain, Option, Question }
+import ./examples { advice, versus }
+import ./trade_offs { said }
 
 fn chooser_for(rows: [[Int; 3]]) -> Chooser {
   criteria = List.filled(3, Criterion { name: "", better: :higher })
@@ -61,4 +63,43 @@ test "a repeated answer doesn't tip a tie" {
   expect chooser.advice == once
   chooser.answer(Question { first: 2, second: 3 }, :second)
   expect chooser.advice == once and chooser.answers.size == 3
+}
+
+// The first `costs` criteria are better lower.
+fn shop(costs: Size, rows: [List<Int>]) -> Chooser {
+  criteria = List.filled_by(rows[0].size, at => {
+    Criterion { name: "", better: if at < costs { :lower } else { :higher } }
+  })
+
+  Chooser(criteria, rows.map(scores => Option { name: "", scores }))
+}
+
+fn ignore(edit chooser: Chooser, criterion: Int) {
+  chooser.record(said(Gain { criterion, amount: 1 }, :equal, Gain { criterion, amount: 0 }))
+}
+
+test "a dearer copy isn't recommended, even if price doesn't matter" {
+  var chooser = shop(1, [[900, 10], [100, 10], [20, 0], [21, 0]])
+  chooser.answer(versus(2, 3), :equal)
+  expect chooser.advice == advice(1, Fraction(0, 1), none)
+  expect chooser.regret_of(0) == Fraction(0, 1)
+  expect chooser.answer(versus(1, 0), :first) fails :contradiction
+}
+
+test "the question is about the cheaper copy too" {
+  var chooser = shop(1, [[900, 6, 6], [100, 6, 6], [500, 10, 0], [500, 0, 9]])
+  ignore(edit chooser, 0)
+  expect chooser.advice == advice(1, Fraction(2, 5), 2)
+}
+
+test "a tie goes to the first that isn't plainly worse, and not to whichever beats the first" {
+  var chooser = shop(2, [[900, 1500, 10], [800, 1000, 10], [100, 1400, 10], [50, 900, 0]])
+  for criterion in 0..2 { ignore(edit chooser, criterion) }
+  expect chooser.advice == advice(1, Fraction(0, 1), none)
+  expect_tie(chooser, winner: 1, loser: each(0, 2))
+
+  // Here only option 2 is plainly better than option 0.
+  chooser = shop(2, [[200, 1500, 10], [800, 1000, 10], [100, 1400, 10], [50, 900, 0]])
+  for criterion in 0..2 { ignore(edit chooser, criterion) }
+  expect chooser.advice == advice(1, Fraction(0, 1), none)
 }
