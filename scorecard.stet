@@ -187,6 +187,18 @@ pub spec fn Scorecard.outclasses(self, option: Int, other: Int) -> Bool {
     }
 }
 
+// Whether the option is at least as good as the other on every criterion.
+pub spec fn Scorecard.is_as_good(self, option: Int, other: Int) -> Bool {
+  0 <= option < @merits.size and 0 <= other < @merits.size and every criterion in 0..@spans.size {
+    @merits[option][criterion].value() >= @merits[other][criterion].value()
+  }
+}
+
+// Whether another option is at least as good on every criterion, and better on one.
+pub spec fn Scorecard.is_plainly_worse(self, option: Int) -> Bool {
+  any other in 0..@merits.size { @is_as_good(other, option) and not @is_as_good(option, other) }
+}
+
 pub spec fn Scorecard.describes(self, criteria: [Criterion], options: [Option]) -> Bool {
   @merits.size == options.size
     and @spans.size == criteria.size

@@ -182,6 +182,13 @@ fn Model.may_win_tie(self, option: Int, other: Int) -> Bool {
   lead > 0 or (lead == 0 and option <= other)
 }
 
+fn Model.is_plainly_worse(self, option: Int) -> Bool {
+  @options.any(other => {
+    gap = minus(other, @options[option])
+    gap.all(lead => lead >= 0) and gap.any(lead => lead > 0)
+  })
+}
+
 fn sign_of_sum(fractions: [(Int, Int)]) -> Int {
   var numerator = Integer.from_int(0), denominator = Integer.from_int(1)
   for (top, bottom) in fractions {
@@ -254,12 +261,15 @@ fn expect_same_advice(chooser: Chooser, model: Model) {
   advice = chooser.advice
   least = model.regret(advice.recommendation)
   expect advice.regret == Fraction(least.0, least.1)
+  expect not model.is_plainly_worse(advice.recommendation)
 
   for option in 0..model.options.size {
     regret = model.regret(option)
     expect chooser.regret_of(option) == Fraction(regret.0, regret.1)
     expect not is_less(regret, least)
-    if regret == least { expect model.may_win_tie(advice.recommendation, option) }
+    if regret == least and not model.is_plainly_worse(option) {
+      expect model.may_win_tie(advice.recommendation, option)
+    }
 
     // If another option may be better, it may be worse too.
     if model.shortfall(advice.recommendation, option).0 > 0 {
@@ -423,6 +433,20 @@ test "the model agrees on options that are evenly matched" (seed: u32) {
 
   mix_in_trade_offs(edit rng, edit steps)
   expect_same_interview(rows, scores.map(_ => false), no_ranges(scores.size), steps)
+}
+
+// With so few scores, many options differ only in what doesn't matter.
+test "the model agrees when some criteria don't matter" (seed: u32) {
+  var rng = random.new(seed)
+  is_cost = List.filled_by(rng.between(2, 4), _ => rng.chance(0.5))
+  rows = List.filled_by(rng.between(3, 12), _ => is_cost.map(_ => rng.below(3)))
+  var steps = List.filled_by(2, _ => random_step(edit rng, rows.size))
+  for _ in 0..2 {
+    criterion = rng.below(is_cost.size)
+    steps.insert(rng.below(2), Step.traded(criterion, 1, criterion, 0, :equal))
+  }
+
+  expect_same_interview(rows, is_cost, no_ranges(is_cost.size), steps)
 }
 
 // Seven options have 21 pairs, so this goes on until every question that's left is skipped.
