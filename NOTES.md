@@ -11,7 +11,7 @@ Each holds with or without ranges or skips, and whether my answers compare optio
 4. An answer that contradicts my earlier ones is rejected and changes nothing. Every other answer about known options or valid gains is accepted.
 5. I have a question to answer for as long as there's any regret left.
 6. I'm never recommended an option when another is sure to be as good for me, and may be better.
-7. Whatever I answer, I'm never recommended an option that another beats on every criterion on which the options differ.
+7. Whatever I answer, I'm never recommended an option when another is at least as good on every criterion, and better on one. Such an option is *plainly worse*, even if my answers give that criterion no weight.
 8. Ranges never change which of my answers are accepted.
 9. A list of answers leaves the chooser exactly as giving them one by one would, or else unchanged.
 10. Saying the same thing twice changes no advice, then or after later answers.
@@ -36,7 +36,7 @@ Each holds with or without ranges or skips, and whether my answers compare optio
 - An answer repeats an earlier one if it says the same of the same two options, in either order. It's accepted and recorded. Options are the same only if their positions are, whatever their scores.
 - A trade-off repeats an earlier one if it says the same of the same gains, in either order, even with both amounts scaled by one positive factor, which needn't be whole. Gains of 0 on different criteria are different gains, and a trade-off never repeats an answer about options.
 - A person can't change their mind in place. The caller keeps an earlier copy of the chooser, or gives a new one the answers that still stand.
-- When options tie for the least regret, the one that's worth most at the central weights is recommended. If that ties too, it's the one that's listed first.
+- When options tie for the least regret, the one that's worth most at the central weights is recommended. If that ties too, it's the first listed of those that aren't plainly worse. A question may still name a plainly worse option.
 - The central weights are the plain average of the most extreme weights that the answers allow: those that make each preference strongest, and those that give most to each criterion that can have any. If several weights are equally extreme, one of them is used. A preference that's given twice counts once.
 - The order of the criteria, or of different answers, may decide a tie for the least regret. It doesn't change the regret.
 - An answer that no weights agree with is a contradiction even if it's the first, as when it prefers an option that's worse at everything, or prefers an option to itself.

@@ -183,8 +183,8 @@ A *possible person* is anyone whose weights would lead them to give all the answ
 - For every possible person, the recommendation trails no option by more than its regret. Nothing smaller could be promised of any option, counting the borderline weights at which a preference becomes a tie. `regret_of` gives the smallest such promise for its option.
 - The recommendation's regret never rises after an answer.
 - An option is never recommended when another is as good for every possible person, and better for some.
-- An option is never recommended when another beats it on every criterion, leaving aside any on which all the options tie. But if the answers say that price doesn't matter, a dearer copy of another option can be recommended.
-- A tie for the least regret goes to the option that's worth most at the *central weights*, and then to the one that's listed first. Those are the weights of one possible person, who cares about every criterion that any of them could. That they're the average that NOTES.md describes is only tested.
+- An option is never recommended when it's *plainly worse*, meaning that another is at least as good on every criterion, and better on one. So a dearer copy isn't, even if the answers say that price doesn't matter.
+- A tie for the least regret goes to the option that's worth most at the *central weights*, and then to the first listed of those that aren't plainly worse. Those are the weights of one possible person, who cares about every criterion that any of them could. That they're the average that NOTES.md describes is only tested.
 
 **Questions**
 - There's a question exactly when the regret is above 0. When there's none, no possible person prefers another option to the recommendation.
@@ -209,7 +209,7 @@ A *possible person* is anyone whose weights would lead them to give all the answ
 It's also proved that no index in the package's own code is out of range.
 
 ## What's checked on every call
-The simplex method isn't proved. Each optimum that it finds is checked against its dual before anything uses it, and it's proved that only a true optimum passes. Putting a regret in lowest terms checks that its divisions are exact. The call would panic if either check failed, or if the simplex method found no pivot or a pivot of 0.
+The simplex method isn't proved. Each optimum that it finds is checked against its dual before anything uses it, and it's proved that only a true optimum passes. Putting a regret in lowest terms checks that its divisions are exact. The call would panic if either check failed, if the simplex method found no pivot or a pivot of 0, or if the search for a recommendation had only plainly worse options to try next.
 
 ## What's only tested
 - That calls finish, and reach none of those panics. This is tried on generated tables full of ties, on extreme scores and amounts, on careless answers, and on tables of 300 options or 14 criteria.

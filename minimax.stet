@@ -24,7 +24,8 @@ pub fn worst_shortfall(card: Scorecard, edit region: Region, option: Int) -> Sho
 // Returns the worst shortfall of the option that has the least regret.
 //
 // A tie goes to the option that's worth most at the central weights. If one option is sure to be as
-// good as another and may be better, it's worth more there, so the other is never chosen.
+// good as another and may be better, it's worth more there, so the other is never chosen. If that
+// ties too, it goes to the first listed that isn't plainly worse.
 pub fn least_regret(card: Scorecard, edit region: Region, central_weights: Vector) -> Shortfall {
   require region.spans == card.spans, central_weights.size == card.spans.size
   claim result.is_real(card, old region.limits)
@@ -33,9 +34,11 @@ pub fn least_regret(card: Scorecard, edit region: Region, central_weights: Vecto
     is_at_least(card, old region.limits, option, result.peak.height)
   }
 
+  claim not card.is_plainly_worse(result.option)
   claim every option in 0..card.merits.size {
     if is_at_most(card, old region.limits, option, result.peak.height) {
-      wins_tie(card, as_weights(central_weights), result.option, option)
+      card.is_plainly_worse(option)
+        or wins_tie(card, as_weights(central_weights), result.option, option)
     }
   }
 
@@ -56,7 +59,7 @@ pub fn least_regret(card: Scorecard, edit region: Region, central_weights: Vecto
     invariant floors.size == ranking.size
     invariant every at, option in ranking { is_at_least(card, region.limits, option, floors[at]) }
 
-    lowest = fraction.find_least(floors)
+    lowest = find_candidate(card, ranking, floors)
     option = ranking[lowest]
 
     // Every option may need weights of its own, so a search of each would try every pair. Floats
@@ -81,6 +84,30 @@ pub fn least_regret(card: Scorecard, edit region: Region, central_weights: Vecto
 
     worst.raise_floors(card, ranking, edit floors)
   }
+}
+
+// Returns the position of the first option that has the lowest floor, and isn't plainly worse. It
+// tests no others for that, since testing them all could take as long as trying every pair.
+// allow(slow-guard): It goes through the options anyway.
+fn find_candidate(card: Scorecard, options: [Int], floors: [Fraction]) -> Size {
+  require floors.size == options.size, floors.size > 0, options.all(option => card.has(option))
+  claim result < options.size and is_candidate(card, options, floors, result)
+
+  first = fraction.find_least(floors)
+
+  // What beats an option is often listed near what beat the last, or is the same.
+  var better = 0
+  for at in first..floors.size {
+    invariant every earlier in 0..at {
+      card.is_plainly_worse(options[earlier]) or not no_more(floors[earlier], floors[first])
+    }
+
+    if not floors[at].is_at_most(floors[first]) { continue }
+    proof fraction.equals_compare_alike(floors[at], floors[first], floors)
+    better = card.find_plainly_better(options[at], start: better) else return at
+  }
+
+  panic("an option's floor is never above that of one that's plainly worse")
 }
 
 // Solves a linear program for each rival, and returns the worst shortfall, which is 0 if none of

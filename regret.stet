@@ -32,7 +32,8 @@ pub type Answer = answers.Answer
 pub type Fraction = fraction.Fraction
 pub type Rate = rates.Rate
 
-// The recommendation is a position in the list of options.
+// The recommendation is a position in the list of options. No other option is at least as good on
+// every criterion and better on one, even if the answers give that criterion no weight.
 //
 // The regret is the most by which it could trail the best option, in lowest terms. A regret of 1 is
 // the gap between the better and the worse end of every criterion's scale. It can only be more than
@@ -339,7 +340,9 @@ fn usual_advice(card: Scorecard, given: [Answer], central_weights: Vector) -> Ad
     is_sound(card, given, result) and asks_top_rival(card, given, result)
   }
 
-  claim wins_ties(card, given, central_weights, result.recommendation, result.regret)
+  claim if is_central {
+    wins_ties(card, given, central_weights, result.recommendation, result.regret)
+  }
 
   var region = answers.region_of(card, given)
   spec limits = region.limits
@@ -356,7 +359,11 @@ fn usual_advice(card: Scorecard, given: [Answer], central_weights: Vector) -> Ad
     }
   }
 
-  prove if is_central { is_undominated(card, given, worst.option) } by {
+  prove if is_central {
+    wins_ties(card, given, central_weights, worst.option, regret)
+      and is_undominated(card, given, worst.option)
+  } by {
+    plainly_worse_is_worth_no_more(card, given, central_weights, worst.option, regret)
     winner_is_undominated(card, given, central_weights, worst.option, regret)
   }
 
@@ -383,6 +390,7 @@ spec fn is_sound(card: Scorecard, given: [Answer], advice: Advice) -> Bool {
     and is_promise(card, given, advice.recommendation, advice.regret)
     and (every option in 0..card.merits.size { is_floor(card, given, option, advice.regret) })
     and is_undominated(card, given, advice.recommendation)
+    and not card.is_plainly_worse(advice.recommendation)
     and match advice.question {
       some(question) =>
         advice.regret.numerator.value() > 0 and could_go_either_way(card, given, question)
@@ -445,7 +453,8 @@ spec fn is_undominated(card: Scorecard, given: [Answer], option: Int) -> Bool {
   }
 }
 
-// Whether the option wins its tie with every other that has as little regret.
+// Whether the option wins its tie with every other that has as little regret. One that's plainly
+// worse may be listed earlier, but can't be worth more.
 spec fn wins_ties(
   card: Scorecard,
   given: [Answer],
@@ -456,6 +465,7 @@ spec fn wins_ties(
   every other in 0..card.merits.size {
     if is_promise(card, given, other, regret) {
       minimax.wins_tie(card, as_weights(center), option, other)
+        or (card.is_plainly_worse(other) and card.margin(option, other, as_weights(center)) == 0)
     }
   }
 }

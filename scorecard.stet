@@ -117,6 +117,38 @@ pub fn Scorecard.lead(self, option: Int, other: Int) -> Vector {
   vector.difference(@merits[option], @merits[other])
 }
 
+// Returns an option that's at least as good as this one on every criterion, and better on one. It
+// looks from `start` to the end, and then at those before.
+pub fn Scorecard.find_plainly_better(self, option: Int, start: Int) -> Int? {
+  require @has(option), @has(start)
+  claim (result is not none) == @is_plainly_worse(option)
+  claim if result is some(other) { @has(other) }
+
+  for other in start..@merits.size {
+    if @is_plainly_better(other, option) { return other }
+  }
+
+  for other in reverse 0..start {
+    if @is_plainly_better(other, option) { return other }
+  }
+
+  none
+}
+
+fn Scorecard.is_plainly_better(self, option: Int, other: Int) -> Bool {
+  require @has(option), @has(other)
+  claim result == (@is_as_good(option, other) and not @is_as_good(other, option))
+
+  var is_ahead = false
+  for criterion, merit in @merits[option] {
+    order = merit.compare(@merits[other][criterion])
+    if order < 0 { return false }
+    if order > 0 { is_ahead = true }
+  }
+
+  is_ahead
+}
+
 // Returns what a gain would add to any option's merits.
 pub fn Scorecard.added_by(self, gain: Gain) -> Vector {
   require 0 <= gain.criterion < @spans.size
@@ -196,7 +228,9 @@ pub spec fn Scorecard.is_as_good(self, option: Int, other: Int) -> Bool {
 
 // Whether another option is at least as good on every criterion, and better on one.
 pub spec fn Scorecard.is_plainly_worse(self, option: Int) -> Bool {
-  any other in 0..@merits.size { @is_as_good(other, option) and not @is_as_good(option, other) }
+  any other in 0..@merits.size {
+    @is_as_good(other, option) and not @is_as_good(option, other)
+  }
 }
 
 pub spec fn Scorecard.describes(self, criteria: [Criterion], options: [Option]) -> Bool {

@@ -73,3 +73,9 @@ pub spec fn covers(fraction: Fraction, part: Int, whole: Int) -> Bool {
 pub spec fn no_more(a: Fraction, b: Fraction) -> Bool {
   covers(b, a.numerator.value(), a.denominator.value())
 }
+
+pub proof fn equals_compare_alike(a: Fraction, b: Fraction, others: [Fraction]) {
+  require no_more(a, b), no_more(b, a)
+  claim every other in others { no_more(a, other) == no_more(b, other) }
+  claim every other in others { no_more(other, a) == no_more(other, b) }
+}

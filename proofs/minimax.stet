@@ -44,6 +44,16 @@ spec fn Shortfall.shows_at_least(self, card: Scorecard, option: Int, regret: Fra
     <= card.margin(@rival, option, as_weights(@peak.weights)) * regret.denominator.value()
 }
 
+spec fn is_candidate(card: Scorecard, options: [Int], floors: [Fraction], at: Int) -> Bool {
+  0 <= at < options.size
+    and floors.size == options.size
+    and not card.is_plainly_worse(options[at])
+    and (every floor in floors { no_more(floors[at], floor) })
+    and every earlier in 0..at {
+      card.is_plainly_worse(options[earlier]) or not no_more(floors[earlier], floors[at])
+    }
+}
+
 // One real shortfall is a floor under an option's regret.
 proof fn shortfall_is_floor(
   card: Scorecard,
@@ -58,7 +68,8 @@ proof fn shortfall_is_floor(
   claim is_at_least(card, limits, option, regret)
 }
 
-// If the lowest floor reaches a regret, no option has less, and that floor's option wins any tie.
+// If the lowest floor reaches a regret, no option has less, and that floor's option wins any tie
+// with one that isn't plainly worse.
 proof fn lowest_floor_wins(
   card: Scorecard,
   limits: [Vector],
@@ -69,20 +80,18 @@ proof fn lowest_floor_wins(
   regret: Fraction,
 ) {
   require lists_all(card, ranking), is_ranked(card, central_weights, ranking)
-  require floors.size == ranking.size, 0 <= lowest < floors.size
+  require is_candidate(card, ranking, floors, lowest), no_more(regret, floors[lowest])
   require every at, option in ranking { is_at_least(card, limits, option, floors[at]) }
-  require no_more(regret, floors[lowest]), every floor in floors { no_more(floors[lowest], floor) }
-  require every earlier in floors[..lowest] { not no_more(earlier, floors[lowest]) }
   claim every option in 0..card.merits.size { is_at_least(card, limits, option, regret) }
   claim every option in 0..card.merits.size {
     if is_at_most(card, limits, option, regret) {
-      wins_tie(card, central_weights, ranking[lowest], option)
+      card.is_plainly_worse(option) or wins_tie(card, central_weights, ranking[lowest], option)
     }
   }
 
   prove every floor in floors { no_more(regret, floor) }
   prove every at, option in ranking {
-    if is_at_most(card, limits, option, regret) { lowest <= at }
+    if is_at_most(card, limits, option, regret) { card.is_plainly_worse(option) or lowest <= at }
   }
 }
 

@@ -203,6 +203,53 @@ proof fn floor_from_search(
   }
 }
 
+// Starts at the option, and moves to each of the first `count` that's as good as where it is.
+spec fn climb(card: Scorecard, option: Int, count: Int) -> Int {
+  claim if 0 <= option < card.merits.size {
+    card.is_as_good(result, option) and every other in 0..count {
+      if card.is_as_good(other, result) { card.is_as_good(result, other) }
+    }
+  }
+
+  if count <= 0 { return option }
+  top = climb(card, option, count - 1)
+  if card.is_as_good(count - 1, top) { count - 1 } else { top }
+}
+
+// A plainly worse option is behind one that isn't. That one has as little regret and is worth as
+// much, and it lost the tie.
+proof fn plainly_worse_is_worth_no_more(
+  card: Scorecard,
+  given: [Answer],
+  center: Vector,
+  option: Int,
+  regret: Fraction,
+) {
+  require 0 <= option < card.merits.size, fits(card, given, as_weights(center))
+  require every other in 0..card.merits.size {
+    if is_promise(card, given, other, regret) and not card.is_plainly_worse(other) {
+      minimax.wins_tie(card, as_weights(center), option, other)
+    }
+  }
+
+  claim wins_ties(card, given, center, option, regret)
+
+  prove every other in 0..card.merits.size {
+    if is_promise(card, given, other, regret) {
+      card.margin(option, other, as_weights(center)) >= 0
+    }
+  } by {
+    top = climb(card, other, card.merits.size)
+    prove every weights: Weights {
+      if nearly_fits(card, given, weights) { card.margin(top, other, weights) >= 0 }
+    } by {
+      vector.product_of_larger(card.merits[top], card.merits[other], weights)
+    }
+
+    prove is_promise(card, given, top, regret)
+  }
+}
+
 // Another option either has more regret, and so trails somewhere, or has lost the tie at the
 // center.
 proof fn winner_is_undominated(

@@ -59,6 +59,23 @@ test "any long range of trade-offs, in any order, is quick to see through" {
   _ = interview(options, Person { weights: [4, 3] })
 }
 
+// Comparing every pair would run out of steps.
+test "it's quick to pass over a long list of dearer copies" {
+  count = 50_000
+  var options = List<Option>()
+  for price in [900, 100] {
+    options += List.filled_by(count, at => Option { name: "", scores: [at, -at, -price] })
+  }
+
+  // After these, all the options are worth the same.
+  var chooser = chooser_for(options)
+  chooser.answer_all([1, count].map(second => {
+    Answer { topic: :options(Question { first: 0, second }), choice: :equal }
+  }))
+
+  expect chooser.advice == Advice { recommendation: count, regret: Fraction(0, 1), question: none }
+}
+
 // Returns a new chooser of 40 options and 6 criteria, and true answers about different pairs.
 fn saved_choice(count: Size) -> (Chooser, List<Answer>) {
   var rng = random.new(1), pairs = List<Question>()
