@@ -4,6 +4,7 @@
 
 import random
 import regret { Advice, Answer, Chooser, Criterion, Fraction, ListRejection, Option, Question }
+import ./examples { versus }
 import ./interviews {
   Person, chooser_for, interview, random_options, random_person, random_trade_off,
 }
@@ -143,4 +144,32 @@ test "it's quick to find that the one open pair in a long list is the skipped on
   before = chooser.advice
   chooser.skip(Question { first: 0, second: 1 })
   expect chooser.advice == before and before.question == Question { first: 0, second: 1 }
+}
+
+// Listing i costs 100 + i, and only the last has a second year of warranty.
+fn listings(count: Size) -> Chooser {
+  criteria: List<Criterion> = [
+    Criterion { name: "price", better: :lower },
+    Criterion { name: "warranty", better: :higher },
+  ]
+
+  Chooser(criteria, List.filled_by(count, at => {
+    Option { name: "", scores: [100 + at, if at == count - 1 { 2 } else { 1 }] }
+  }))
+}
+
+test "it's quick to skip each pair with one listing, as it's asked" {
+  var chooser = listings(1_000)
+  for first in 0..999 {
+    chooser.skip(Question { first, second: 999 })
+    question = if first < 998 { versus(999, first + 1) } else { versus(0, 999) }
+    expect chooser.advice == Advice { recommendation: 0, regret: Fraction(1, 1), question }
+  }
+}
+
+test "it's quick to skip each pair with one listing, ending with the question" {
+  var chooser = listings(10_000)
+  before = chooser.advice
+  for first in reverse 0..9_999 { chooser.skip(Question { first, second: 9_999 }) }
+  expect chooser.advice == before
 }
