@@ -173,3 +173,22 @@ test "it's quick to skip each pair with one listing, ending with the question" {
   for first in reverse 0..9_999 { chooser.skip(Question { first, second: 9_999 }) }
   expect chooser.advice == before
 }
+
+// The long list is settled by an answer, and not because its options are plainly worse.
+test "it's quick to skip every pair with a few odd options, wherever they rank in a long list" {
+  var rng = random.new(each(1..=4))
+  (count, odd) = (10_000, rng.between(1, 3))
+  var options = List.filled_by(count, at => Option { name: "", scores: [-at, at, 0] })
+  for _ in 0..odd {
+    price = rng.between(count, count + 100)
+    options.push(Option { name: "", scores: [-price, price, rng.between(1, 100)] })
+  }
+
+  var chooser = chooser_for(options)
+  for first in count..count + odd {
+    for second in reverse 0..first { chooser.skip(Question { first, second }) }
+  }
+
+  chooser.answer(versus(0, 1), :first)
+  expect chooser.advice.question is some(question) and chooser.has_skipped(question)
+}
