@@ -47,7 +47,8 @@ Each holds with or without ranges or skips, and whether my answers compare optio
 - The question sets the recommendation against the rival that could beat it by most, among those whose pair with it isn't skipped. If rivals tie, it's the one that's worth most at the central weights, and then the one that's listed first.
 - If no such rival could beat it, the question is about two other options whose pair is neither settled nor skipped. With the options ranked at the central weights, its second is the highest that's in such a pair with one above it, and its first is the highest of those.
 - A skipped pair is only asked about when there's regret left and every unsettled pair is skipped. The question is then the one that would be asked with no skips. Stopping is up to the caller.
-- Skipping the current question takes about as long as an answer. Skipping any other pair takes almost no time.
+- Skipping the current question takes about as long as the last answer did, unless the skipped pairs far outnumber the options. Skipping any other pair takes almost no time.
+- Skipping every pair with one of 1,000 listings takes under 5 seconds in all. So does that with 10,000, if only the last skip is of the current question.
 - A person may care nothing for some criteria, but not for all. A tie that leaves them caring for no difference between the options is rejected, with or without ranges, unless the options are all the same.
 - A rate is the least and the most that a gain of 1 on one criterion could be worth in units of a second, to anyone who could have given all the answers and cares at all about the second. Its ends are exact, in lowest terms, and may be borderlines that a strict preference excludes. There may be no upper end.
 - There's no rate if either criterion is unknown, if all the options tie on either, or if the answers leave no weight for the second. Otherwise a criterion's rate in itself is 1 to 1.

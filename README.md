@@ -172,7 +172,11 @@ These are from one run of bench/main.stet, on random scores:
 
 Many options and many criteria together are slow: with 1,000 options and 12 criteria, the slowest of the first 50 answers took 2.6 s. Each answer also makes the next one slower: with 40 options and 6 criteria, 100 answers to questions of your own took 1.6 s in all, and 200 took 10 s. So resume with `answer_all`, which took 0.2 s to accept 300 such answers, and 0.1 s to reject them with a contradiction at the end. A rate is quicker than an answer: after 300 trade-offs it took 4 ms, and an answer took 110 ms.
 
-Skipping the current question takes about as long as an answer, and skipping any other pair takes almost no time. So resume with the skips first: with 100 options and 6 criteria, 133 skips and then 141 answers took 0.4 s, and the other order took 27 s.
+Skipping the current question takes about as long as the last answer did, or a few times that, and skipping any other pair takes almost no time. With 1,000 options and 2 criteria, skipping 999 questions in a row took 1.5 s in all. Resume with the skips first: with 100 options and 6 criteria, 133 skips and then 141 answers took 0.4 s, and the other order took 27 s.
+
+Skipping the question can cost far more than answering it in two cases:
+- The skipped pairs far outnumber the options, since it goes through them all. With 300 options, the last of all 44,850 skips took 12 ms, and an answer then took 0.3 ms.
+- The last answer was slow because many options nearly tie, as with the extras above. An answer may break that tie, but a skip has to work through it again.
 
 ## What's proved
 These hold with or without ranges or skips, and for any mix of the two kinds of answer. They're about calls that return: they rely on the checks in the next section, and don't say that a call is quick or that it never panics. They don't cover what the demo prints.

@@ -18,6 +18,21 @@ pub fn is_skipped(skipped: [Question], pair: Question) -> Bool {
   skipped.any(each => is_same_pair(each, pair))
 }
 
+// Returns each pair in both orders, for a caller that has many to look up.
+fn both_ways(skipped: [Question]) -> Set<(Int, Int)> {
+  claim every a: Int {
+    every b: Int { result.has((a, b)) == has_pair(skipped, a, b) }
+  }
+
+  var pairs = Set<(Int, Int)>()
+  for pair in skipped {
+    pairs.add((pair.first, pair.second))
+    pairs.add((pair.second, pair.first))
+  }
+
+  pairs
+}
+
 pub fn is_same_pair(a: Question, b: Question) -> Bool {
   (a.first == b.first and a.second == b.second) or (a.first == b.second and a.second == b.first)
 }
@@ -41,7 +56,8 @@ pub fn next_question(
   if not is_skipped(skipped, usual) { return usual }
   var region = answers.region_of(card, given)
   ranking = minimax.ranked(card, central_weights)
-  rivals = ranking.filter(second => not is_skipped(skipped, Question { ..usual, second }))
+  pairs = both_ways(skipped)
+  rivals = ranking.filter(rival => not pairs.has((usual.first, rival)))
   worst = minimax.search_rivals(card, edit region, usual.first, rivals)
   proof rival_from_search(card, given, region.limits, center, skipped, rivals, worst)
   if not worst.peak.height.is_zero() { return Question { ..usual, second: worst.rival } }
@@ -66,38 +82,56 @@ fn first_open_pair(
   claim region.limits == old region.limits
   claim is_first_found(card, region.limits, skipped, ranking, result)
 
-  // The option at `anchor` can't beat any above it. Nor then can one that can't beat the anchor,
-  // which saves trying every pair when nearly all are settled.
-  var anchor: Size = 0
+  pairs = both_ways(skipped)
+
+  // For each position that's done, these are the only ones above it that its option might beat.
+  // Their pairs with it are all skipped.
+  var doubts = List<List<Int>>()
   for at, second in ranking {
-    invariant anchor == 0 or anchor < at
-    invariant every above in 0..anchor {
-      never_leads(card, region.limits, ranking[anchor], ranking[above])
+    invariant doubts.size == at
+    invariant every lower, listed in doubts {
+      leads_only(card, region.limits, ranking, lower, listed)
     }
 
     invariant every lower in 0..at {
       is_exhausted(card, region.limits, skipped, ranking, lower, lower)
     }
 
-    start = if could_lead(card, edit region, second, ranking[anchor]) { 0 } else { anchor }
-    var is_anchor = true
-    for above in start..at {
-      invariant is_exhausted(card, region.limits, skipped, ranking, at, above)
-      invariant if is_anchor {
-        every higher in 0..above { never_leads(card, region.limits, second, ranking[higher]) }
+    // An option that can't beat another can't beat any that the other can't, which saves trying
+    // every pair when nearly all are settled.
+    nearest = ranking[..at].find_last_where(first => not pairs.has((first, second)))
+    suspects = if nearest is some(anchor)
+        and not could_lead(card, edit region, second, ranking[anchor]) {
+      doubts[anchor] + positions(anchor + 1, at)
+    } else {
+      positions(0, at)
+    }
+
+    prove leads_only(card, region.limits, ranking, at, suspects)
+    for tried, above in suspects {
+      invariant every higher in suspects[..tried] {
+        has_pair(skipped, ranking[higher], second)
+          or never_leads(card, region.limits, second, ranking[higher])
       }
 
       first = ranking[above]
-      if not could_lead(card, edit region, second, first) { continue }
-      pair = Question { first, second }
-      if not is_skipped(skipped, pair) { return pair }
-      is_anchor = false
+      if not pairs.has((first, second)) and could_lead(card, edit region, second, first) {
+        return Question { first, second }
+      }
     }
 
-    if is_anchor { anchor = at }
+    doubts.push(suspects.filter(above => pairs.has((ranking[above], second))))
   }
 
   none
+}
+
+fn positions(start: Size, end: Size) -> List<Int> {
+  require start <= end
+  claim result.size == end - start and every at, position in result { position == start + at }
+  claim every position in start..end { result.has(position) }
+
+  List.filled_by(end - start, at => start + at)
 }
 
 fn could_lead(card: Scorecard, edit region: Region, option: Int, other: Int) -> Bool {

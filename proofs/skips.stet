@@ -23,6 +23,24 @@ spec fn is_exhausted(
   }
 }
 
+// Whether these positions are above `lower` and in order, and its option can beat no others there.
+spec fn leads_only(
+  card: Scorecard,
+  limits: [Vector],
+  ranking: [Int],
+  lower: Int,
+  listed: [Int],
+) -> Bool {
+  0 <= lower < ranking.size
+    and (every above in listed { 0 <= above < lower })
+    and (every later in 0..listed.size {
+      every earlier in 0..later { listed[earlier] < listed[later] }
+    })
+    and every above in 0..lower {
+      listed.has(above) or never_leads(card, limits, ranking[lower], ranking[above])
+    }
+}
+
 spec fn is_first_found(
   card: Scorecard,
   limits: [Vector],
