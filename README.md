@@ -217,7 +217,7 @@ The simplex method isn't proved. Each optimum that it finds is checked against i
 
 ## What's only tested
 - That calls finish, and reach none of those panics. This is tried on generated tables full of ties, on extreme scores and amounts, on careless answers, and on tables of 300 options or 14 criteria.
-- That calls are quick, which is tried on tables of 6,000 options or more, of which none is plainly worse than another, on lists of 780 answers or 480 skips, and on rates after 780 trade-offs.
+- That calls are quick, which is tried on tables of 6,000 options or more, of which none is plainly worse than another, on 50,000 dearer copies, on products with 9 to 11 extras, on lists of 780 answers or 10,000 skips, and on rates after 780 trade-offs. test/waits.sh holds a built program to the limits in NOTES.md.
 - That each extreme counts the same in the central weights.
 - That few questions are needed, and that a criterion's unit makes no difference.
 - That a regret or an end of a rate is in lowest terms, and how it's printed or turned into a float.
