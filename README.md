@@ -158,7 +158,7 @@ A `Range` is in the criterion's own unit, and its `low` has to be below its `hig
 
 Each answer is a linear limit on the weights, and a linear program finds how far one option could trail another within those limits. The next question sets the recommendation against the rival that could beat it by most, among those whose pair with it isn't skipped. A rate takes two more linear programs, one for each end. Floats only guess which linear program to solve next. All of the arithmetic behind a result is exact, so there are no tolerances.
 
-When several options tie for the least regret, the order of the criteria, or of different answers, may decide which of them is recommended. The regret is the same either way.
+When several options tie for the least regret, the order of the criteria, or of different answers, may decide which of them is recommended. The regret is the same either way. An option is passed over if another is at least as good on every criterion, and better on one, even if the answers give that criterion no weight. That seldom takes any time, but passing over 5,000 tied copies that were listed in another order than their betters took 70 ms.
 
 These are from one run of bench/main.stet, on random scores:
 
@@ -169,6 +169,8 @@ These are from one run of bench/main.stet, on random scores:
 | 1,000 | 6 | 17 | 48 | 75 ms |
 | 10,000 | 6 | 14 | 116 | 1.2 s |
 | 100 | 12 | 34 | 48 | 270 ms |
+
+Other tables can need far more questions. If the options are every combination of 8 optional extras, a buyer who wants them all answers 200 questions to reach 5%, where one trade-off for each extra brings the regret to 0. So ask for trade-offs first on such a table. Bounds on either side of each extra's price can leave nearly all the options tied, and a call then took 0.6 s with 10 extras, and 2.2 s with 11.
 
 Many options and many criteria together are slow: with 1,000 options and 12 criteria, the slowest of the first 50 answers took 2.6 s. Each answer also makes the next one slower: with 40 options and 6 criteria, 100 answers to questions of your own took 1.6 s in all, and 200 took 10 s. So resume with `answer_all`, which took 0.2 s to accept 300 such answers, and 0.1 s to reject them with a contradiction at the end. A rate is quicker than an answer: after 300 trade-offs it took 4 ms, and an answer took 110 ms.
 
