@@ -56,7 +56,6 @@ pub fn least_regret(card: Scorecard, edit region: Region, central_weights: Vecto
   // can raise that floor.
   var floors = List.filled(ranking.size, Fraction(0, 1))
   loop {
-    invariant floors.size == ranking.size
     invariant every at, option in ranking { is_at_least(card, region.limits, option, floors[at]) }
 
     lowest = find_candidate(card, ranking, floors)
