@@ -1,10 +1,8 @@
-import ./scorecard { Criterion, Option }
+import ./tests/support/tables { card_for }
 
 // Options 0, 1 and 2 are each good at one thing. 3 is good at all of them, and 4 at none.
 fn card() -> Scorecard {
-  criteria = List.filled(3, Criterion { name: "", better: :higher })
-  rows = [[1, 0, 0], [0, 1, 0], [0, 0, 1], [1, 1, 1], [0, 0, 0]]
-  Scorecard(criteria, rows.map(row => Option { name: "", scores: row[..] }))
+  card_for([[1, 0, 0], [0, 1, 0], [0, 0, 1], [1, 1, 1], [0, 0, 0]])
 }
 
 fn said(first: Int, choice: Choice, second: Int) -> Answer {

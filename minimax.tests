@@ -1,10 +1,5 @@
 import ./answers { Answer, Question }
-import ./scorecard { Criterion, Option }
-
-fn card_of(rows: [[Int; 2]]) -> Scorecard {
-  criteria = List.filled(2, Criterion { name: "", better: :higher })
-  Scorecard(criteria, rows.map(row => Option { name: "", scores: row[..] }))
-}
+import ./tests/support/tables { card_for }
 
 fn choose(card: Scorecard, given: [Answer]) -> Shortfall {
   var region = answers.region_of(card, given)
@@ -15,7 +10,7 @@ fn choose(card: Scorecard, given: [Answer]) -> Shortfall {
 fn Shortfall.regret(self) -> Fraction { @peak.height.in_lowest_terms() }
 
 test "an option's regret is its widest gap to any rival" {
-  card = card_of([[10, 0], [0, 10], [7, 6]])
+  card = card_for([[10, 0], [0, 10], [7, 6]])
   var region = answers.region_of(card, [])
   expect worst_shortfall(card, edit region, 0).regret() == Fraction(1, 1)
   compromise = worst_shortfall(card, edit region, 2)
@@ -23,18 +18,18 @@ test "an option's regret is its widest gap to any rival" {
 }
 
 test "a compromise has the least regret, even if it's never the best" {
-  best = choose(card_of([[10, 0], [0, 10], [4, 4]]), [])
+  best = choose(card_for([[10, 0], [0, 10], [4, 4]]), [])
   expect best.option == 2 and best.regret() == Fraction(3, 5)
 }
 
 test "an answer narrows the weights" {
   // The first weight is now over a half. At a half, option 2 leads option 0 by 6.5 - 5.
   answer = Answer { topic: :options(Question { first: 0, second: 1 }), choice: :first }
-  best = choose(card_of([[10, 0], [0, 10], [7, 6]]), [answer])
+  best = choose(card_for([[10, 0], [0, 10], [7, 6]]), [answer])
   expect best.option == 0 and best.rival == 2 and best.regret() == Fraction(3, 20)
 }
 
 test "a tie in regret doesn't go to an option that's plainly worse" {
   // Options 0 and 1 both trail by a half when only the first criterion counts.
-  expect choose(card_of([[5, 7], [5, 8], [10, 0], [0, 10]]), []).option == 1
+  expect choose(card_for([[5, 7], [5, 8], [10, 0], [0, 10]]), []).option == 1
 }

@@ -2,12 +2,13 @@
 // weights of its own. Like speed.tests, these rely on the limit on a test's steps.
 
 import random
-import regret { Answer, Chooser, Criterion, Fraction, Gain, Option }
+import regret { Answer, Fraction, Gain }
 import ./examples { advice }
+import ./support/tables { Row, chooser_for }
 import ./trade_offs { dollars, said }
 
-// Option i has extra j if bit j - 1 of i is set, and pays 100 * j for it.
-fn combinations(extras: Size) -> List<Option> {
+// Option i has extra j if bit j - 1 of i is set, and pays 100 * j for it. Its price comes first.
+fn combinations(extras: Size) -> List<Row> {
   List.filled_by(1 << extras, option => {
     var scores: List<Int> = [1_000]
     for extra in 1..=extras {
@@ -15,14 +16,8 @@ fn combinations(extras: Size) -> List<Option> {
       scores[0] += 100 * extra * scores[extra]
     }
 
-    Option { name: "", scores }
+    scores
   })
-}
-
-fn product(options: [Option]) -> Chooser {
-  var criteria = options[0].scores.map(_ => Criterion { name: "an extra", better: :higher })
-  criteria[0] = Criterion { name: "price", better: :lower }
-  Chooser(criteria, options)
 }
 
 fn worth_between(extra: Int, low: Int, high: Int) -> List<Answer> {
@@ -31,7 +26,7 @@ fn worth_between(extra: Int, low: Int, high: Int) -> List<Answer> {
 }
 
 test "it's quick to say that each of 10 extras is worth from half to twice its price" {
-  var chooser = product(combinations(10)), list = List<Answer>()
+  var chooser = chooser_for(combinations(10), costs: 1), list = List<Answer>()
   for extra in 1..=10 { list += worth_between(extra, 50 * extra, 200 * extra) }
   chooser.answer_all(list)
   expect chooser.advice == advice(0, Fraction(1, 3), 1023)
@@ -42,7 +37,7 @@ type Spread = by_factor | by_amount
 
 test "uneven bounds are quick too, with the options and the answers in any order" {
   spread = each(Spread.all)
-  var rng = random.new(each(1..=3)), options = combinations(9), list = List<Answer>()
+  var rng = random.new(each(1..=3)), rows = combinations(9), list = List<Answer>()
   factor = rng.between(2, 10)
   for extra in 1..=9 {
     cost = 100 * extra
@@ -54,16 +49,16 @@ test "uneven bounds are quick too, with the options and the answers in any order
     list += worth_between(extra, low + rng.below(5), high - rng.below(5))
   }
 
-  rng.shuffle(edit options)
+  rng.shuffle(edit rows)
   rng.shuffle(edit list)
-  var chooser = product(options)
+  var chooser = chooser_for(rows, costs: 1)
   chooser.answer_all(list[2..])
   for answer in list[..2] { chooser.record(answer) }
   expect chooser.regret_of(chooser.advice.recommendation) == chooser.advice.regret
 }
 
 test "one trade-off for each extra settles it for a buyer who wants them all" {
-  var chooser = product(combinations(8))
+  var chooser = chooser_for(combinations(8), costs: 1)
   for extra in 1..=8 {
     chooser.record(said(Gain { criterion: extra, amount: 1 }, :first, dollars(100 * extra)))
   }

@@ -2,22 +2,23 @@
 
 import random
 import regret {
-  Answer, Choice, Chooser, Criterion, Fraction, Gain, ListRejection, Option, Question, Range, Topic,
+  Answer, Choice, Chooser, Criterion, Fraction, Gain, ListRejection, Question, Range, Topic,
   TradeOff,
 }
+import ./support/tables { Row, chooser_for, criteria_for, options_for }
 
 // A weight is per point of score, and may be 0.
 pub data Person { weights: List<Int> }
 
-fn Person.worth(self, option: Option) -> Int {
+fn Person.worth(self, row: Row) -> Int {
   var total = 0
-  for at, weight in @weights { total += weight * option.scores[at] }
+  for at, weight in @weights { total += weight * row[at] }
   total
 }
 
-pub fn Person.answer(self, options: [Option], topic: Topic) -> Answer {
+pub fn Person.answer(self, rows: [Row], topic: Topic) -> Answer {
   lead = match topic {
-    :options(pair) => @worth(options[pair.first]) - @worth(options[pair.second])
+    :options(pair) => @worth(rows[pair.first]) - @worth(rows[pair.second])
     :gains(TradeOff { first, second }) =>
       first.amount * @weights[first.criterion] - second.amount * @weights[second.criterion]
   }
@@ -25,20 +26,12 @@ pub fn Person.answer(self, options: [Option], topic: Topic) -> Answer {
   Answer { topic, choice: if lead > 0 { :first } else if lead < 0 { :second } else { :equal } }
 }
 
-fn Person.choice(self, options: [Option], question: Question) -> Choice {
-  @answer(options, :options(question)).choice
+fn Person.choice(self, rows: [Row], question: Question) -> Choice {
+  @answer(rows, :options(question)).choice
 }
 
-pub fn random_options(
-  edit rng: random.Rng,
-  count: Size,
-  criteria: Size,
-  levels: Size,
-) -> List<Option> {
-  List.filled_by(count, _ => Option {
-    name: "",
-    scores: List.filled_by(criteria, _ => rng.below(levels)),
-  })
+pub fn random_rows(edit rng: random.Rng, count: Size, criteria: Size, levels: Size) -> List<Row> {
+  List.filled_by(count, _ => List.filled_by(criteria, _ => rng.below(levels)))
 }
 
 pub fn random_person(edit rng: random.Rng, criteria: Size, levels: Size) -> Person {
@@ -54,39 +47,35 @@ pub fn random_trade_off(edit rng: random.Rng, criteria: Size, levels: Size) -> T
   })
 }
 
-fn random_topic(edit rng: random.Rng, options: [Option]) -> Topic {
-  if rng.chance(0.3) { return random_trade_off(edit rng, options[0].scores.size, 4) }
-  :options(Question { first: rng.below(options.size), second: rng.below(options.size) })
-}
-
-pub fn chooser_for(options: [Option]) -> Chooser {
-  Chooser(options[0].scores.map(_ => Criterion { name: "", better: :higher }), options)
+fn random_topic(edit rng: random.Rng, rows: [Row]) -> Topic {
+  if rng.chance(0.3) { return random_trade_off(edit rng, rows[0].size, 4) }
+  :options(Question { first: rng.below(rows.size), second: rng.below(rows.size) })
 }
 
 // About half of the criteria get a range, which has nothing to do with their scores.
-fn ranged_chooser_for(edit rng: random.Rng, options: [Option]) -> Chooser {
-  criteria = options[0].scores.map(_ => {
+fn ranged_chooser_for(edit rng: random.Rng, rows: [Row]) -> Chooser {
+  criteria = criteria_for(rows).map(criterion => {
     low = rng.between(-1000, 1000)
     range = Range { low, high: low + rng.between(1, 2000) }
-    Criterion { name: "", better: :higher, range: if rng.chance(0.5) { range } else { none } }
+    Criterion { ..criterion, range: if rng.chance(0.5) { range } else { none } }
   })
 
-  Chooser(criteria, options)
+  Chooser(criteria, options_for(rows))
 }
 
 // Asks until there's no question left, and returns how many it took.
-pub fn interview(options: [Option], person: Person) -> Int {
-  var chooser = chooser_for(options)
+pub fn interview(rows: [Row], person: Person) -> Int {
+  var chooser = chooser_for(rows)
   while chooser.advice.question is some(question) {
     expect not chooser.answers.any(answer => is_same_pair(answer.topic, question))
     before = chooser.advice.regret
-    chooser.answer(question, person.choice(options, question))
+    chooser.answer(question, person.choice(rows, question))
     expect chooser.advice.regret.is_at_most(before)
   }
 
   expect chooser.advice.regret.is_zero()
-  chosen = person.worth(options[chooser.advice.recommendation])
-  expect options.all(option => person.worth(option) <= chosen)
+  chosen = person.worth(rows[chooser.advice.recommendation])
+  expect rows.all(row => person.worth(row) <= chosen)
   chooser.answers.size
 }
 
@@ -110,8 +99,8 @@ test "a truthful person ends up with their best option" (
   levels: Levels,
 ) {
   var rng = random.new(seed)
-  options = random_options(edit rng, count, criteria, levels.count)
-  _ = interview(options, random_person(edit rng, criteria, levels.count))
+  rows = random_rows(edit rng, count, criteria, levels.count)
+  _ = interview(rows, random_person(edit rng, criteria, levels.count))
 }
 
 // Many criteria make the simplex method's numbers far longer than an Int, and few levels make it
@@ -121,16 +110,16 @@ test "long and wide tables are seen through to the best option" {
   (count, criteria) = each((300, 4), (15, 14))
   levels = each(Levels.all)
   var rng = random.new(1)
-  options = random_options(edit rng, count, criteria, levels.count)
-  _ = interview(options, random_person(edit rng, criteria, levels.count))
+  rows = random_rows(edit rng, count, criteria, levels.count)
+  _ = interview(rows, random_person(edit rng, criteria, levels.count))
 }
 
 // A knockout would take 39. These questions take from 4 to 12, depending on the person.
 test "finding the best of 40 options takes under 10 questions on average" {
   var rng = random.new(1), questions = 0
   for _ in 0..20 {
-    options = random_options(edit rng, 40, 4, 1000)
-    questions += interview(options, random_person(edit rng, 4, 1000))
+    rows = random_rows(edit rng, 40, 4, 1000)
+    questions += interview(rows, random_person(edit rng, 4, 1000))
   }
 
   expect questions < 20 * 10
@@ -138,16 +127,16 @@ test "finding the best of 40 options takes under 10 questions on average" {
 
 test "a criterion's unit and zero point make no difference" (seed: u32, levels: Levels) {
   var rng = random.new(seed)
-  options = random_options(edit rng, 6, 3, levels.count)
+  rows = random_rows(edit rng, 6, 3, levels.count)
   person = random_person(edit rng, 3, levels.count)
-  var converted = copy options
-  for edit option in converted { option.scores[1] = option.scores[1] * 1_000_000_007 - 273 }
+  var converted = copy rows
+  for edit row in converted { row[1] = row[1] * 1_000_000_007 - 273 }
 
-  var plain = chooser_for(options), other = chooser_for(converted)
+  var plain = chooser_for(rows), other = chooser_for(converted)
   while plain.advice.question is some(question) {
     expect other.advice == plain.advice
-    plain.answer(question, person.choice(options, question))
-    other.answer(question, person.choice(options, question))
+    plain.answer(question, person.choice(rows, question))
+    other.answer(question, person.choice(rows, question))
   }
 
   expect other.advice == plain.advice
@@ -185,7 +174,7 @@ test "careless trade-offs of extreme amounts keep to the rules" (
 }
 
 fn expect_rules_kept(rows: [[Int; 5]], list: [Answer]) {
-  var chooser = chooser_for(rows.map(row => Option { name: "", scores: row[..] }))
+  var chooser = chooser_for(rows.map(row => copy row[..]))
   for answer in list {
     before = copy chooser
     chooser.record(answer) catch :contradiction {
@@ -211,12 +200,12 @@ test "a criterion on which all options tie changes no regret and no rejection" (
   guesses: Guesses,
 ) {
   var rng = random.new(seed)
-  options = random_options(edit rng, 8, criteria, levels.count)
+  rows = random_rows(edit rng, 8, criteria, levels.count)
   column = rng.below(criteria + 1)
-  var padded = copy options
-  for edit option in padded { option.scores.insert(column, 12) }
+  var padded = copy rows
+  for edit row in padded { row.insert(column, 12) }
 
-  var plain = chooser_for(options), other = chooser_for(padded)
+  var plain = chooser_for(rows), other = chooser_for(padded)
   for (first, second, choice) in guesses {
     plain.answer(Question { first, second }, choice) catch :contradiction {}
     other.answer(Question { first, second }, choice) catch :contradiction {}
@@ -231,8 +220,8 @@ test "ranges change no rejection" (
   guesses: Guesses,
 ) {
   var rng = random.new(seed)
-  options = random_options(edit rng, 8, criteria, levels.count)
-  var plain = chooser_for(options), ranged = ranged_chooser_for(edit rng, options)
+  rows = random_rows(edit rng, 8, criteria, levels.count)
+  var plain = chooser_for(rows), ranged = ranged_chooser_for(edit rng, rows)
   for (first, second, choice) in guesses {
     plain.answer(Question { first, second }, choice) catch :contradiction {}
     ranged.answer(Question { first, second }, choice) catch :contradiction {}
@@ -261,17 +250,17 @@ fn reworded(edit rng: random.Rng, topic: Topic) -> Topic {
 // Few levels make for the ties that a repeat could tip.
 test "repeats change no advice, then or later" (seed: u32, criteria: CriterionCount) {
   var rng = random.new(seed)
-  options = random_options(edit rng, 8, criteria, Levels.few.count)
+  rows = random_rows(edit rng, 8, criteria, Levels.few.count)
   person = random_person(edit rng, criteria, Levels.few.count)
-  var once = chooser_for(options), repeated = chooser_for(options)
+  var once = chooser_for(rows), repeated = chooser_for(rows)
   for _ in 0..9 {
-    answer = person.answer(options, random_topic(edit rng, options))
+    answer = person.answer(rows, random_topic(edit rng, rows))
     once.record(answer) catch :contradiction | :all_options_tie { continue }
     repeated.record(answer)
     expect repeated.advice == once.advice
 
     earlier = once.answers[rng.below(once.answers.size)]
-    repeated.record(person.answer(options, reworded(edit rng, earlier.topic)))
+    repeated.record(person.answer(rows, reworded(edit rng, earlier.topic)))
     expect repeated.advice == once.advice and repeated.answers.size == 2 * once.answers.size
   }
 }
@@ -283,7 +272,7 @@ test "a choice that's resumed at any point gives the same advice" (
   guesses: Guesses,
 ) {
   var rng = random.new(seed)
-  var chooser = chooser_for(random_options(edit rng, 8, criteria, levels.count))
+  var chooser = chooser_for(random_rows(edit rng, 8, criteria, levels.count))
   for (first, second, choice) in guesses {
     // A rejected answer isn't saved, so it must leave no trace.
     chooser.answer(Question { first, second }, choice) catch :contradiction {}
@@ -296,16 +285,16 @@ test "a choice that's resumed at any point gives the same advice" (
 }
 
 // Most of these are the person's true answers. The rest are guesses, a few about unknown options.
-fn sloppy_answers(edit rng: random.Rng, options: [Option], person: Person) -> List<Answer> {
+fn sloppy_answers(edit rng: random.Rng, rows: [Row], person: Person) -> List<Answer> {
   List.filled_by(rng.below(12), _ => {
-    topic = random_topic(edit rng, options)
+    topic = random_topic(edit rng, rows)
     match rng.below(20) {
       0 => Answer {
-        topic: :options(Question { first: rng.below(options.size), second: options.size }),
+        topic: :options(Question { first: rng.below(rows.size), second: rows.size }),
         choice: :first,
       }
       1..=3 => Answer { topic, choice: Choice.all[rng.below(3)] }
-      else => person.answer(options, topic)
+      else => person.answer(rows, topic)
     }
   })
 }
@@ -333,11 +322,11 @@ test "lists do as their answers would one by one, and one list resumes the choic
   levels: Levels,
 ) {
   var rng = random.new(seed)
-  options = random_options(edit rng, 8, criteria, levels.count)
+  rows = random_rows(edit rng, 8, criteria, levels.count)
   person = random_person(edit rng, criteria, levels.count)
-  var chooser = ranged_chooser_for(edit rng, options)
+  var chooser = ranged_chooser_for(edit rng, rows)
   for _ in 0..3 {
-    expect_same_as_one_by_one(edit chooser, sloppy_answers(edit rng, options, person))
+    expect_same_as_one_by_one(edit chooser, sloppy_answers(edit rng, rows, person))
   }
 
   var resumed = Chooser(chooser.criteria, chooser.options)
@@ -351,12 +340,12 @@ test "a truthful person's own rate is between the ends, which no range changes" 
   levels: Levels,
 ) {
   var rng = random.new(seed)
-  worst = Option { name: "", scores: List.filled(criteria, -1) }  // So no criterion is tied.
-  options = random_options(edit rng, 7, criteria, levels.count) + [worst]
+  worst = List.filled(criteria, -1)  // So no criterion is tied.
+  rows = random_rows(edit rng, 7, criteria, levels.count) + [worst]
   person = random_person(edit rng, criteria, levels.count)
-  var plain = chooser_for(options), ranged = ranged_chooser_for(edit rng, options)
+  var plain = chooser_for(rows), ranged = ranged_chooser_for(edit rng, rows)
   for _ in 0..8 {
-    answer = person.answer(options, random_topic(edit rng, options))
+    answer = person.answer(rows, random_topic(edit rng, rows))
     plain.record(answer)
     ranged.record(answer)
     (criterion, unit) = (rng.below(criteria), rng.below(criteria))
@@ -375,13 +364,13 @@ test "skips change nothing but the question, and resume however they're interlea
   levels: Levels,
 ) {
   var rng = random.new(seed)
-  options = random_options(edit rng, 6, criteria, levels.count)
+  rows = random_rows(edit rng, 6, criteria, levels.count)
   person = random_person(edit rng, criteria, levels.count)
-  fresh = ranged_chooser_for(edit rng, options)
+  fresh = ranged_chooser_for(edit rng, rows)
   var plain = copy fresh, skipping = copy fresh
-  for answer in sloppy_answers(edit rng, options, person) {
+  for answer in sloppy_answers(edit rng, rows, person) {
     for _ in 0..rng.below(4) {
-      own = Question { first: rng.below(options.size), second: rng.below(options.size) }
+      own = Question { first: rng.below(rows.size), second: rng.below(rows.size) }
       skipping.skip(if rng.chance(0.7) { skipping.advice.question else own } else { own })
     }
 
@@ -409,20 +398,18 @@ test "a person who skips close calls is only told of no regret on their best opt
   criteria: CriterionCount,
 ) {
   var rng = random.new(seed)
-  options = random_options(edit rng, 8, criteria, Levels.many.count)
+  rows = random_rows(edit rng, 8, criteria, Levels.many.count)
   person = random_person(edit rng, criteria, Levels.many.count)
-  var chooser = chooser_for(options)
+  var chooser = chooser_for(rows)
   while chooser.advice.question is some(question) and not chooser.has_skipped(question) {
-    lead = person.worth(options[question.first]) - person.worth(options[question.second])
+    lead = person.worth(rows[question.first]) - person.worth(rows[question.second])
     if lead.abs() < 100 * person.weights.sum() {
       chooser.skip(question)
     } else {
-      chooser.answer(question, person.choice(options, question))
+      chooser.answer(question, person.choice(rows, question))
     }
   }
 
-  chosen = person.worth(options[chooser.advice.recommendation])
-  if chooser.advice.regret.is_zero() {
-    expect options.all(option => person.worth(option) <= chosen)
-  }
+  chosen = person.worth(rows[chooser.advice.recommendation])
+  if chooser.advice.regret.is_zero() { expect rows.all(row => person.worth(row) <= chosen) }
 }

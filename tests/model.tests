@@ -4,10 +4,11 @@
 import big { Integer }
 import random
 import regret {
-  Answer, Choice, Chooser, Criterion, Fraction, Gain, Option, Question, Range, Rate, Rejection,
-  Topic, TradeOff,
+  Answer, Choice, Chooser, Criterion, Fraction, Gain, Question, Range, Rate, Rejection, Topic,
+  TradeOff,
 }
 import ./geometry { Point, minus, times }
+import ./support/tables { options_for }
 
 // A score counts as 0 at the worse end of its range, and as `full` at the better end. With no
 // range, the ends are the worst and best options. Every gap between the ends divides it.
@@ -319,7 +320,7 @@ fn expect_same_interview(rows: [List<Int>], is_cost: [Bool], ranges: [Range?], s
     List.filled_by(is_cost.size, at => {
       Criterion { name: "", better: if is_cost[at] { :lower } else { :higher }, range: ranges[at] }
     }),
-    rows.map(scores => Option { name: "", scores }),
+    options_for(rows),
   )
 
   expect_same_advice(chooser, model)

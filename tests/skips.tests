@@ -1,8 +1,8 @@
 // Skipped pairs, in cases that were worked out by hand.
 
-import regret { Advice, Fraction, Option }
+import regret { Advice, Fraction }
 import ./examples { advice, basic, deluxe, kettles, middling, over, versus }
-import ./interviews { chooser_for }
+import ./support/tables { chooser_for }
 import ./trade_offs {
   albatross, battery, dollars, grams, heron, hours, laptops, points, price, rate, said, sparrow,
   swift, whole, wren,
@@ -114,8 +114,7 @@ test "two other options are asked about before any skipped pair is" {
 
 test "an open pair is found even if its options aren't next to each other in the ranking" {
   // These are ranked as listed, and the third is plainly worse than both above it.
-  rows = [[9, 9], [10, 6], [8, 6], [0, 10]]
-  var chooser = chooser_for(rows.map(row => Option { name: "", scores: row[..] }))
+  var chooser = chooser_for([[9, 9], [10, 6], [8, 6], [0, 10]])
   for pair in [versus(0, 1), versus(0, 3), versus(2, 3)] { chooser.skip(pair) }
   expect chooser.advice.recommendation == 0 and chooser.advice.question == versus(1, 3)
 }

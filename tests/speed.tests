@@ -3,29 +3,23 @@
 // them a time limit.
 
 import random
-import regret { Advice, Answer, Chooser, Criterion, Fraction, ListRejection, Option, Question }
+import regret { Advice, Answer, Chooser, Fraction, ListRejection, Question }
 import ./examples { versus }
-import ./interviews {
-  Person, chooser_for, interview, random_options, random_person, random_trade_off,
-}
+import ./interviews { Person, interview, random_rows, random_person, random_trade_off }
+import ./support/tables { Row, chooser_for }
 
 test "a long price list, in which each dollar buys one more gigabyte, is quick to advise on" {
-  criteria: List<Criterion> = [
-    Criterion { name: "dollars", better: :lower },
-    Criterion { name: "gigabytes", better: :higher },
-  ]
-
-  plans = List.filled_by(10_001, size => Option { name: "", scores: [5 + size, size] })
+  plans: List<Row> = List.filled_by(10_001, size => [5 + size, size])
   question = Question { first: 5_000, second: 0 }
-  expect Chooser(criteria, plans).advice
+  expect chooser_for(plans, costs: 1).advice
     == Advice { recommendation: 5_000, regret: Fraction(1, 2), question }
 }
 
 test "differences that are too fine for floats are still quick, and exact" {
   (far, count) = (1 << 62, 3_000)
-  near = List.filled_by(count, at => Option { name: "", scores: [-at, at] })
-  options = near + List.filled_by(count, at => Option { name: "", scores: [-far - at, far + at] })
-  expect chooser_for(options).advice == Advice {
+  near: List<Row> = List.filled_by(count, at => [-at, at])
+  rows = near + List.filled_by(count, at => [-far - at, far + at])
+  expect chooser_for(rows).advice == Advice {
     recommendation: count - 1,
     regret: Fraction(far, far + count - 1),
     question: Question { first: count - 1, second: 2 * count - 1 },
@@ -40,36 +34,34 @@ type Order = cheapest_first | dearest_first | shuffled
 test "any long range of trade-offs, in any order, is quick to see through" {
   count = 6_000
   returns = each(Returns.all)
-  var options = List.filled_by(count, price => {
+  var rows: List<Row> = List.filled_by(count, price => {
     quality = match returns {
       :steady => price * count
       :rising => price * price
       :falling => price * (2 * count - price)
     }
 
-    Option { name: "", scores: [-price * count, quality] }
+    [-price * count, quality]
   })
 
   var rng = random.new(1)
   match each(Order.all) {
     :cheapest_first => {}
-    :dearest_first => options.reverse()
-    :shuffled => rng.shuffle(edit options)
+    :dearest_first => rows.reverse()
+    :shuffled => rng.shuffle(edit rows)
   }
 
-  _ = interview(options, Person { weights: [4, 3] })
+  _ = interview(rows, Person { weights: [4, 3] })
 }
 
 // Comparing every pair would run out of steps.
 test "it's quick to pass over a long list of dearer copies" {
   count = 50_000
-  var options = List<Option>()
-  for price in [900, 100] {
-    options += List.filled_by(count, at => Option { name: "", scores: [at, -at, -price] })
-  }
+  var rows = List<Row>()
+  for price in [900, 100] { rows += List.filled_by(count, at => [at, -at, -price]) }
 
   // After these, all the options are worth the same.
-  var chooser = chooser_for(options)
+  var chooser = chooser_for(rows)
   chooser.answer_all([1, count].map(second => {
     Answer { topic: :options(Question { first: 0, second }), choice: :equal }
   }))
@@ -80,15 +72,15 @@ test "it's quick to pass over a long list of dearer copies" {
 // Returns a new chooser of 40 options and 6 criteria, and true answers about different pairs.
 fn saved_choice(count: Size) -> (Chooser, List<Answer>) {
   var rng = random.new(1), pairs = List<Question>()
-  options = random_options(edit rng, 40, 6, 1000)
+  rows = random_rows(edit rng, 40, 6, 1000)
   person = random_person(edit rng, 6, 1000)
-  for first in 0..options.size {
+  for first in 0..rows.size {
     for second in 0..first { pairs.push(Question { first, second }) }
   }
 
   rng.shuffle(edit pairs)
-  list = pairs[..count].map(question => person.answer(options, :options(question)))
-  (chooser_for(options), list)
+  list = pairs[..count].map(question => person.answer(rows, :options(question)))
+  (chooser_for(rows), list)
 }
 
 // There are 780 pairs in all, and answering those one by one would run out of steps.
@@ -110,11 +102,11 @@ test "a long list that ends with the opposite of its first answer is quick to re
 // As many more answers would run out of steps.
 test "after a long list of trade-offs, every rate is quick" {
   var rng = random.new(1)
-  options = random_options(edit rng, 40, 6, 1000)
+  rows = random_rows(edit rng, 40, 6, 1000)
   person = random_person(edit rng, 6, 1000)
-  var chooser = chooser_for(options)
+  var chooser = chooser_for(rows)
   chooser.answer_all(
-    List.filled_by(780, _ => person.answer(options, random_trade_off(edit rng, 6, 1000)))
+    List.filled_by(780, _ => person.answer(rows, random_trade_off(edit rng, 6, 1000)))
   )
   for criterion in 0..6 {
     for unit in 0..6 { expect chooser.rate_of(criterion, unit) is not none }
@@ -137,10 +129,10 @@ test "a long list of skips is quick to resume, before the answers or after them"
 
 // Trying all 18 million pairs would run out of steps.
 test "it's quick to find that the one open pair in a long list is the skipped one" {
-  var options = List.filled_by(6_000, at => Option { name: "", scores: [-at, -at] })
-  options[0].scores = [1, -1]
-  options[1].scores = [-1, 1]
-  var chooser = chooser_for(options)
+  var rows: List<Row> = List.filled_by(6_000, at => [-at, -at])
+  rows[0] = [1, -1]
+  rows[1] = [-1, 1]
+  var chooser = chooser_for(rows)
   before = chooser.advice
   chooser.skip(Question { first: 0, second: 1 })
   expect chooser.advice == before and before.question == Question { first: 0, second: 1 }
@@ -148,14 +140,10 @@ test "it's quick to find that the one open pair in a long list is the skipped on
 
 // Listing i costs 100 + i, and only the last has a second year of warranty.
 fn listings(count: Size) -> Chooser {
-  criteria: List<Criterion> = [
-    Criterion { name: "price", better: :lower },
-    Criterion { name: "warranty", better: :higher },
-  ]
-
-  Chooser(criteria, List.filled_by(count, at => {
-    Option { name: "", scores: [100 + at, if at == count - 1 { 2 } else { 1 }] }
-  }))
+  chooser_for(
+    List.filled_by(count, at => [100 + at, if at == count - 1 { 2 } else { 1 }]),
+    costs: 1,
+  )
 }
 
 test "it's quick to skip each pair with one listing, as it's asked" {
@@ -178,13 +166,13 @@ test "it's quick to skip each pair with one listing, ending with the question" {
 test "it's quick to skip every pair with a few odd options, wherever they rank in a long list" {
   var rng = random.new(each(1..=4))
   (count, odd) = (10_000, rng.between(1, 3))
-  var options = List.filled_by(count, at => Option { name: "", scores: [-at, at, 0] })
+  var rows: List<Row> = List.filled_by(count, at => [-at, at, 0])
   for _ in 0..odd {
     price = rng.between(count, count + 100)
-    options.push(Option { name: "", scores: [-price, price, rng.between(1, 100)] })
+    rows.push([-price, price, rng.between(1, 100)])
   }
 
-  var chooser = chooser_for(options)
+  var chooser = chooser_for(rows)
   for first in count..count + odd {
     for second in reverse 0..first { chooser.skip(Question { first, second }) }
   }

@@ -1,13 +1,9 @@
 // Which option is recommended when several have the least regret, in cases worked out by hand.
 
-import regret { Chooser, Criterion, Fraction, Gain, Option, Question }
+import regret { Chooser, Fraction, Gain, Question }
 import ./examples { advice, versus }
+import ./support/tables { Row, chooser_for }
 import ./trade_offs { said }
-
-fn chooser_for(rows: [[Int; 3]]) -> Chooser {
-  criteria = List.filled(3, Criterion { name: "", better: :higher })
-  Chooser(criteria, rows.map(row => Option { name: "", scores: row[..] }))
-}
 
 fn expect_tie(chooser: Chooser, winner: Int, loser: Int) {
   expect chooser.regret_of(loser) == chooser.advice.regret
@@ -23,13 +19,14 @@ test "a tie in worth too goes to the option that's listed first" {
   // A long list is sorted by another method than a short one.
   count = each(3, 60)
   start = each(0..3)
-  rows = List.filled_by(count, at => [[1, 0, 0], [0, 1, 0], [0, 0, 1]][(start + at) % 3])
+  kinds: List<Row> = [[1, 0, 0], [0, 1, 0], [0, 0, 1]]
+  rows = List.filled_by(count, at => kinds[(start + at) % 3])
   expect_tie(chooser_for(rows), winner: 0, loser: 1)
 }
 
 test "an answer doesn't tip a tie between criteria that it treats alike" {
   // The extremes are (0, 0, 1) twice, (1/2, 0, 1/2) and (0, 1/2, 1/2).
-  var rows = [[1, 0, 1], [0, 1, 1], [0, 0, 1], [1, 1, 0]]
+  var rows: List<Row> = [[1, 0, 1], [0, 1, 1], [0, 0, 1], [1, 1, 0]]
   rows.swap(0, each(0, 1))
   var chooser = chooser_for(rows)
   chooser.answer(Question { first: 2, second: 3 }, :first)
@@ -37,7 +34,7 @@ test "an answer doesn't tip a tie between criteria that it treats alike" {
 }
 
 test "a criterion that counts for nothing doesn't tip a tie between the others" {
-  var rows = [[1, 0, 0], [0, 1, 0], [0, 0, 1], [0, 0, 0]]
+  var rows: List<Row> = [[1, 0, 0], [0, 1, 0], [0, 0, 1], [0, 0, 0]]
   rows.swap(2, each(0..3))
   rows.swap(0, each(0, 1))
   var chooser = chooser_for(rows)
@@ -65,21 +62,12 @@ test "a repeated answer doesn't tip a tie" {
   expect chooser.advice == once and chooser.answers.size == 3
 }
 
-// The first `costs` criteria are better lower.
-fn shop(costs: Size, rows: [List<Int>]) -> Chooser {
-  criteria = List.filled_by(rows[0].size, at => {
-    Criterion { name: "", better: if at < costs { :lower } else { :higher } }
-  })
-
-  Chooser(criteria, rows.map(scores => Option { name: "", scores }))
-}
-
 fn ignore(edit chooser: Chooser, criterion: Int) {
   chooser.record(said(Gain { criterion, amount: 1 }, :equal, Gain { criterion, amount: 0 }))
 }
 
 test "a dearer copy isn't recommended, even if price doesn't matter" {
-  var chooser = shop(1, [[900, 10], [100, 10], [20, 0], [21, 0]])
+  var chooser = chooser_for([[900, 10], [100, 10], [20, 0], [21, 0]], costs: 1)
   chooser.answer(versus(2, 3), :equal)
   expect chooser.advice == advice(1, Fraction(0, 1), none)
   expect chooser.regret_of(0) == Fraction(0, 1)
@@ -87,19 +75,20 @@ test "a dearer copy isn't recommended, even if price doesn't matter" {
 }
 
 test "the question is about the cheaper copy too" {
-  var chooser = shop(1, [[900, 6, 6], [100, 6, 6], [500, 10, 0], [500, 0, 9]])
+  var chooser = chooser_for([[900, 6, 6], [100, 6, 6], [500, 10, 0], [500, 0, 9]], costs: 1)
   ignore(edit chooser, 0)
   expect chooser.advice == advice(1, Fraction(2, 5), 2)
 }
 
 test "a tie goes to the first that isn't plainly worse, and not to whichever beats the first" {
-  var chooser = shop(2, [[900, 1500, 10], [800, 1000, 10], [100, 1400, 10], [50, 900, 0]])
+  var chooser =
+    chooser_for([[900, 1500, 10], [800, 1000, 10], [100, 1400, 10], [50, 900, 0]], costs: 2)
   for criterion in 0..2 { ignore(edit chooser, criterion) }
   expect chooser.advice == advice(1, Fraction(0, 1), none)
   expect_tie(chooser, winner: 1, loser: each(0, 2))
 
   // Here only option 2 is plainly better than option 0.
-  chooser = shop(2, [[200, 1500, 10], [800, 1000, 10], [100, 1400, 10], [50, 900, 0]])
+  chooser = chooser_for([[200, 1500, 10], [800, 1000, 10], [100, 1400, 10], [50, 900, 0]], costs: 2)
   for criterion in 0..2 { ignore(edit chooser, criterion) }
   expect chooser.advice == advice(1, Fraction(0, 1), none)
 }
