@@ -1,4 +1,5 @@
-import ./answers { Answer, Question }
+import ./answers { Answer }
+import ./tests/support/phrases { over }
 import ./tests/support/tables { card_for }
 
 fn choose(card: Scorecard, given: [Answer]) -> Shortfall {
@@ -24,8 +25,7 @@ test "a compromise has the least regret, even if it's never the best" {
 
 test "an answer narrows the weights" {
   // The first weight is now over a half. At a half, option 2 leads option 0 by 6.5 - 5.
-  answer = Answer { topic: :options(Question { first: 0, second: 1 }), choice: :first }
-  best = choose(card_for([[10, 0], [0, 10], [7, 6]]), [answer])
+  best = choose(card_for([[10, 0], [0, 10], [7, 6]]), [over(0, 1)])
   expect best.option == 0 and best.rival == 2 and best.regret() == Fraction(3, 20)
 }
 

@@ -1,33 +1,8 @@
 // Small cases that were worked out by hand, through the package's public names.
 
-import regret {
-  Advice, Answer, Chooser, Criterion, Fraction, ListRejection, Option, Question, Range, Rejection,
-  SetupError,
-}
-
-pub const criteria: List<Criterion> = [
-  Criterion { name: "price", better: :lower },
-  Criterion { name: "quality", better: :higher },
-]
-
-pub const basic = 0
-pub const deluxe = 1
-pub const middling = 2
-
-// Rescaled with no ranges, these score (1, 0), (0, 1) and (0.7, 0.6).
-pub const kettle_options: List<Option> = [
-  Option { name: "Basic", scores: [20, 0] },
-  Option { name: "Deluxe", scores: [120, 10] },
-  Option { name: "Middling", scores: [50, 6] },
-]
-
-pub fn kettles() -> Chooser { Chooser(criteria, kettle_options) }
-
-pub fn versus(first: Int, second: Int) -> Question { Question { first, second } }
-
-pub fn advice(recommendation: Int, regret: Fraction, rival: Int?) -> Advice {
-  Advice { recommendation, regret, question: rival.map(other => versus(recommendation, other)) }
-}
+import regret { Chooser, Criterion, Fraction, ListRejection, Option, Rejection, SetupError }
+import ./support/kettle { basic, deluxe, kettles, middling, ranged }
+import ./support/phrases { advice, over, range, versus }
 
 test "two answers settle on the cheap kettle" {
   var chooser = kettles()
@@ -79,12 +54,13 @@ test "an answer about an unknown option is rejected" {
 }
 
 test "there's nothing to ask about one option, or about copies of it" {
-  chooser = Chooser(criteria, List.filled(each(1, 3), Option { name: "Only", scores: [5, 5] }))
+  chooser =
+    Chooser(kettle.criteria, List.filled(each(1, 3), Option { name: "Only", scores: [5, 5] }))
   expect chooser.advice == advice(0, Fraction(0, 1), none)
 }
 
 test "an option that's best at everything needs no question, and can't lose" {
-  var chooser = Chooser(criteria, [
+  var chooser = Chooser(kettle.criteria, [
     Option { name: "Rip-off", scores: [90, 1] },
     Option { name: "Bargain", scores: [10, 9] },
   ])
@@ -94,7 +70,7 @@ test "an option that's best at everything needs no question, and can't lose" {
 }
 
 test "nobody cares only for a criterion on which all options tie" {
-  var chooser = Chooser(criteria, [
+  var chooser = Chooser(kettle.criteria, [
     Option { name: "Poor", scores: [10, 1] },
     Option { name: "Good", scores: [10, 9] },
   ])
@@ -105,13 +81,13 @@ test "nobody cares only for a criterion on which all options tie" {
 }
 
 test "options that are all the same can be liked equally, and no other way" {
-  var chooser = Chooser(criteria, List.filled(2, Option { name: "Only", scores: [5, 5] }))
+  var chooser = Chooser(kettle.criteria, List.filled(2, Option { name: "Only", scores: [5, 5] }))
   chooser.answer(versus(0, 1), :equal)
   expect chooser.answer(versus(0, 1), each(:first, :second)) fails :contradiction
 }
 
 test "a criterion on which all options tie doesn't excuse a contradiction" {
-  var chooser = Chooser(criteria + [Criterion { name: "warranty", better: :higher }], [
+  var chooser = Chooser(kettle.criteria + [Criterion { name: "warranty", better: :higher }], [
     Option { name: "Rip-off", scores: [120, 0, 12] },
     Option { name: "Basic", scores: [20, 0, 12] },
     Option { name: "Deluxe", scores: [120, 10, 12] },
@@ -126,7 +102,7 @@ test "a criterion on which all options tie doesn't excuse a contradiction" {
 
 test "a lead that a float would lose still gets its question" {
   top = Int.max_value()
-  chooser = Chooser(criteria, [
+  chooser = Chooser(kettle.criteria, [
     Option { name: "Nearly perfect", scores: [0, top - 1] },
     Option { name: "A hair better", scores: [top, top] },
     Option { name: "Junk", scores: [top, 0] },
@@ -135,50 +111,44 @@ test "a lead that a float would lose still gets its question" {
   expect chooser.advice == advice(0, Fraction(1, top), 1)
 }
 
-test "a table with no options is refused" { expect Chooser(criteria, []) fails :no_options }
-
-pub fn range(low: Int, high: Int) -> Range { Range { low, high } }
-
-pub fn ranged(price: Range?, quality: Range?) -> List<Criterion> {
-  [Criterion { ..criteria[0], range: price }, Criterion { ..criteria[1], range: quality }]
-}
+test "a table with no options is refused" { expect Chooser(kettle.criteria, []) fails :no_options }
 
 test "a range keeps a stray listing from shrinking the regret" {
-  options = kettle_options + [Option { name: "Gold", scores: [2100, 0] }]
+  options = kettle.options + [Option { name: "Gold", scores: [2100, 0] }]
   chooser = Chooser(ranged(range(20, 120), none), options)
   expect chooser.advice == advice(middling, Fraction(2, 5), deluxe)
   expect chooser.regret_of(3) == Fraction(104, 5)
-  expect Chooser(criteria, options).advice == advice(deluxe, Fraction(5, 104), basic)
+  expect Chooser(kettle.criteria, options).advice == advice(deluxe, Fraction(5, 104), basic)
 }
 
 test "a wide range makes a criterion's differences count for less" {
-  var chooser = Chooser(ranged(range(0, 400), range(0, 10)), kettle_options)
+  var chooser = Chooser(ranged(range(0, 400), range(0, 10)), kettle.options)
   expect chooser.advice == advice(deluxe, Fraction(1, 4), basic)
   chooser.answer(versus(deluxe, basic), :second)
   expect chooser.advice == advice(basic, Fraction(3, 50), middling)
 }
 
 test "scores outside a range count in proportion, so a regret can exceed 1" {
-  chooser = Chooser(ranged(range(20, 30), range(0, 1)), kettle_options)
+  chooser = Chooser(ranged(range(20, 30), range(0, 1)), kettle.options)
   expect chooser.advice == advice(middling, Fraction(4, 1), deluxe)
   expect chooser.regret_of(each(basic, deluxe)) == Fraction(10, 1)
 }
 
 test "a range's ends can be any Ints" {
   widest = range(Int.min_value(), Int.max_value())
-  chooser = Chooser(ranged(widest, widest), kettle_options)
+  chooser = Chooser(ranged(widest, widest), kettle.options)
   expect chooser.advice.recommendation == basic
   expect "{chooser.advice.regret}" == "2/3689348814741910323"  // That's 10 / (2^64 - 1).
 }
 
 test "a chooser shows its ranges" {
-  chooser = Chooser(ranged(range(0, 400), none), kettle_options)
+  chooser = Chooser(ranged(range(0, 400), none), kettle.options)
   expect chooser.criteria[0].range == range(0, 400) and chooser.criteria[1].range is none
 }
 
 test "the first range whose low isn't below its high is refused" {
-  expect Chooser(ranged(range(20, 120), range(5, 5)), kettle_options) fails :invalid_range(1)
-  expect Chooser(ranged(range(120, 20), range(5, 5)), kettle_options) fails :invalid_range(0)
+  expect Chooser(ranged(range(20, 120), range(5, 5)), kettle.options) fails :invalid_range(1)
+  expect Chooser(ranged(range(120, 20), range(5, 5)), kettle.options) fails :invalid_range(0)
 }
 
 test "a bad table is refused before a bad range" {
@@ -195,10 +165,6 @@ test "a range doesn't let anyone care only for a criterion on which all options 
 
   expect chooser.answer(versus(0, 1), :equal) fails :contradiction
   expect chooser.advice == advice(1, Fraction(0, 1), none)
-}
-
-pub fn over(first: Int, second: Int) -> Answer {
-  Answer { topic: :options(versus(first, second)), choice: :first }
 }
 
 test "a list of two answers settles on the cheap kettle" {

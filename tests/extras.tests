@@ -2,10 +2,9 @@
 // weights of its own. Like speed.tests, these rely on the limit on a test's steps.
 
 import random
-import regret { Answer, Fraction, Gain }
-import ./examples { advice }
+import regret { Answer, Fraction }
+import ./support/phrases { advice, dollars, gain, traded }
 import ./support/tables { Row, chooser_for }
-import ./trade_offs { dollars, said }
 
 // Option i has extra j if bit j - 1 of i is set, and pays 100 * j for it. Its price comes first.
 fn combinations(extras: Size) -> List<Row> {
@@ -21,8 +20,7 @@ fn combinations(extras: Size) -> List<Row> {
 }
 
 fn worth_between(extra: Int, low: Int, high: Int) -> List<Answer> {
-  gain = Gain { criterion: extra, amount: 1 }
-  [said(gain, :first, dollars(low)), said(gain, :second, dollars(high))]
+  [traded(gain(1, extra), :first, dollars(low)), traded(gain(1, extra), :second, dollars(high))]
 }
 
 test "it's quick to say that each of 10 extras is worth from half to twice its price" {
@@ -60,7 +58,7 @@ test "uneven bounds are quick too, with the options and the answers in any order
 test "one trade-off for each extra settles it for a buyer who wants them all" {
   var chooser = chooser_for(combinations(8), costs: 1)
   for extra in 1..=8 {
-    chooser.record(said(Gain { criterion: extra, amount: 1 }, :first, dollars(100 * extra)))
+    chooser.record(traded(gain(1, extra), :first, dollars(100 * extra)))
   }
 
   expect chooser.advice == advice(255, Fraction(0, 1), none)

@@ -1,12 +1,10 @@
 // Skipped pairs, in cases that were worked out by hand.
 
 import regret { Advice, Fraction }
-import ./examples { advice, basic, deluxe, kettles, middling, over, versus }
+import ./support/kettle { basic, deluxe, kettles, middling, points }
+import ./support/laptop { albatross, grams, heron, hours, laptops, sparrow, swift, wren }
+import ./support/phrases { advice, dollars, over, price, rate, traded, versus, whole }
 import ./support/tables { chooser_for }
-import ./trade_offs {
-  albatross, battery, dollars, grams, heron, hours, laptops, points, price, rate, said, sparrow,
-  swift, whole, wren,
-}
 
 test "each skip moves on to the next rival, and isn't an answer" {
   var chooser = laptops()
@@ -77,10 +75,10 @@ test "a skipped pair may be answered after all" {
 test "a skip changes no regret and no rate" {
   var chooser = laptops()
   chooser.answer_all([
-    said(hours(1), :first, dollars(20)),
-    said(hours(1), :second, dollars(50)),
-    said(grams(100), :first, dollars(10)),
-    said(grams(100), :second, dollars(40)),
+    traded(hours(1), :first, dollars(20)),
+    traded(hours(1), :second, dollars(50)),
+    traded(grams(100), :first, dollars(10)),
+    traded(grams(100), :second, dollars(40)),
   ])
 
   expect chooser.advice == advice(sparrow, Fraction(13, 239), heron)
@@ -88,13 +86,13 @@ test "a skip changes no regret and no rate" {
   expect chooser.advice == advice(sparrow, Fraction(13, 239), wren)
   expect chooser.regret_of(sparrow) == Fraction(13, 239)
   expect chooser.regret_of(heron) == Fraction(40, 313)
-  expect chooser.rate_of(battery, price) == rate(whole(20), whole(50))
+  expect chooser.rate_of(laptop.battery, price) == rate(whole(20), whole(50))
 }
 
 test "the only question that's left is asked again, and not one that's settled" {
   // At under 10 dollars a point, Deluxe is worse than both the others.
   var chooser = kettles()
-  chooser.record(said(points(1), :second, dollars(10)))
+  chooser.record(traded(points(1), :second, dollars(10)))
   chooser.skip(versus(basic, middling))
   expect chooser.advice == advice(basic, Fraction(3, 20), middling)
 

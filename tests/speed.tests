@@ -4,7 +4,7 @@
 
 import random
 import regret { Advice, Answer, Chooser, Fraction, ListRejection, Question }
-import ./examples { versus }
+import ./support/phrases { versus }
 import ./interviews { Person, interview, random_rows, random_person, random_trade_off }
 import ./support/tables { Row, chooser_for }
 

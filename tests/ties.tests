@@ -1,9 +1,8 @@
 // Which option is recommended when several have the least regret, in cases worked out by hand.
 
-import regret { Chooser, Fraction, Gain, Question }
-import ./examples { advice, versus }
+import regret { Chooser, Fraction, Question }
+import ./support/phrases { advice, gain, traded, versus }
 import ./support/tables { Row, chooser_for }
-import ./trade_offs { said }
 
 fn expect_tie(chooser: Chooser, winner: Int, loser: Int) {
   expect chooser.regret_of(loser) == chooser.advice.regret
@@ -63,7 +62,7 @@ test "a repeated answer doesn't tip a tie" {
 }
 
 fn ignore(edit chooser: Chooser, criterion: Int) {
-  chooser.record(said(Gain { criterion, amount: 1 }, :equal, Gain { criterion, amount: 0 }))
+  chooser.record(traded(gain(1, criterion), :equal, gain(0, criterion)))
 }
 
 test "a dearer copy isn't recommended, even if price doesn't matter" {
