@@ -1,3 +1,5 @@
+import /tests/support/programs { Small, Span, spans_of, widened }
+
 // x1 >= 2 * x0, where x0 peaks at (1/3, 2/3).
 fn wedge() -> Region { Region(vector.of([1, 1]), [vector.of([-2, 1])]) }
 
@@ -34,17 +36,11 @@ test "the check refuses each kind of wrong solution" {
   expect not is_certified([1], [1], 3) and not is_certified([1, 2], [], 3)
 }
 
-// Small numbers make for many ties, and for limits that repeat or undo each other.
-type Small = Int where -3 <= it <= 3
-type Span = Int where 1 <= it <= 4
-
 test "every program is solved and passes the check" (
-  spans: [Span; 4],
+  gaps: [Span; 4],
   limits: List<[Small; 4]>,
   objectives: List<[Small; 4]>,
 ) {
-  var region = Region(vector.of(spans.map(span => Int(span))), limits.map(small => widened(small)))
-  for objective in objectives { expect region.has(region.peak(widened(objective)).weights) }
+  var region = Region(spans_of(gaps), widened(limits))
+  for objective in widened(objectives) { expect region.has(region.peak(objective).weights) }
 }
-
-fn widened(numbers: [Small]) -> Vector { vector.of(numbers.map(number => Int(number))) }

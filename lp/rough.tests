@@ -1,14 +1,10 @@
 import ./region { Region }
+import /tests/support/programs { Small, Span, spans_of, widened }
 
-// Small numbers make for many ties, and for limits that repeat or undo each other.
-type Small = Int where -3 <= it <= 3
-type Span = Int where 1 <= it <= 4
 type Rows = List<[Small; 4]> where it.size <= 8
 
-fn widened(rows: Rows) -> List<Vector> { rows.map(row => vector.of(row.map(item => Int(item)))) }
-
 test "with small numbers, the guess is right" (gaps: [Span; 4], limits: Rows, rows: Rows) {
-  spans = vector.of(gaps.map(gap => Int(gap)))
+  spans = spans_of(gaps)
   var region = Region(spans, widened(limits)), tableau = Tableau(spans, widened(limits))
   exact = widened(rows)
   points = exact.map(point => rescaled(point, spans))

@@ -1,51 +1,12 @@
-// Whole interviews with made-up people, who answer truthfully from weights that they keep hidden.
+// Whole interviews on generated tables, with truthful people and careless ones.
 
 import random
 import regret {
   Answer, Choice, Chooser, Criterion, Fraction, Gain, ListRejection, Question, Range, Topic,
   TradeOff,
 }
-import ./support/tables { Row, chooser_for, criteria_for, options_for }
-
-// A weight is per point of score, and may be 0.
-pub data Person { weights: List<Int> }
-
-fn Person.worth(self, row: Row) -> Int {
-  var total = 0
-  for at, weight in @weights { total += weight * row[at] }
-  total
-}
-
-pub fn Person.answer(self, rows: [Row], topic: Topic) -> Answer {
-  lead = match topic {
-    :options(pair) => @worth(rows[pair.first]) - @worth(rows[pair.second])
-    :gains(TradeOff { first, second }) =>
-      first.amount * @weights[first.criterion] - second.amount * @weights[second.criterion]
-  }
-
-  Answer { topic, choice: if lead > 0 { :first } else if lead < 0 { :second } else { :equal } }
-}
-
-fn Person.choice(self, rows: [Row], question: Question) -> Choice {
-  @answer(rows, :options(question)).choice
-}
-
-pub fn random_rows(edit rng: random.Rng, count: Size, criteria: Size, levels: Size) -> List<Row> {
-  List.filled_by(count, _ => List.filled_by(criteria, _ => rng.below(levels)))
-}
-
-pub fn random_person(edit rng: random.Rng, criteria: Size, levels: Size) -> Person {
-  var weights = List.filled_by(criteria, _ => Int(rng.below(levels)))
-  weights[rng.below(criteria)] += 1
-  Person { weights }
-}
-
-pub fn random_trade_off(edit rng: random.Rng, criteria: Size, levels: Size) -> Topic {
-  :gains(TradeOff {
-    first: Gain { criterion: rng.below(criteria), amount: rng.below(levels) },
-    second: Gain { criterion: rng.below(criteria), amount: rng.below(levels) },
-  })
-}
+import ./support/people { Person, interview, random_person, random_trade_off }
+import ./support/tables { Row, chooser_for, criteria_for, options_for, random_rows }
 
 fn random_topic(edit rng: random.Rng, rows: [Row]) -> Topic {
   if rng.chance(0.3) { return random_trade_off(edit rng, rows[0].size, 4) }
@@ -61,26 +22,6 @@ fn ranged_chooser_for(edit rng: random.Rng, rows: [Row]) -> Chooser {
   })
 
   Chooser(criteria, options_for(rows))
-}
-
-// Asks until there's no question left, and returns how many it took.
-pub fn interview(rows: [Row], person: Person) -> Int {
-  var chooser = chooser_for(rows)
-  while chooser.advice.question is some(question) {
-    expect not chooser.answers.any(answer => is_same_pair(answer.topic, question))
-    before = chooser.advice.regret
-    chooser.answer(question, person.choice(rows, question))
-    expect chooser.advice.regret.is_at_most(before)
-  }
-
-  expect chooser.advice.regret.is_zero()
-  chosen = person.worth(rows[chooser.advice.recommendation])
-  expect rows.all(row => person.worth(row) <= chosen)
-  chooser.answers.size
-}
-
-fn is_same_pair(a: Topic, b: Question) -> Bool {
-  a == :options(b) or a == :options(Question { first: b.second, second: b.first })
 }
 
 type CriterionCount = Int where 1 <= it <= 6

@@ -7,7 +7,7 @@ import regret {
   Answer, Choice, Chooser, Criterion, Fraction, Gain, Question, Range, Rate, Rejection, Topic,
   TradeOff,
 }
-import ./geometry { Point, minus, times }
+import ./support/geometry { Point, minus, times }
 import ./support/tables { options_for }
 
 // A score counts as 0 at the worse end of its range, and as `full` at the better end. With no

@@ -5,8 +5,8 @@
 import random
 import regret { Advice, Answer, Chooser, Fraction, ListRejection, Question }
 import ./support/phrases { versus }
-import ./interviews { Person, interview, random_rows, random_person, random_trade_off }
-import ./support/tables { Row, chooser_for }
+import ./support/people { Person, interview, random_person, random_trade_off }
+import ./support/tables { Row, chooser_for, random_rows }
 
 test "a long price list, in which each dollar buys one more gigabyte, is quick to advise on" {
   plans: List<Row> = List.filled_by(10_001, size => [5 + size, size])

@@ -1,5 +1,6 @@
 // Builds a table from rows of scores, with one row for each option.
 
+import random
 import /regret { Chooser, Criterion, Option }
 import /scorecard { Scorecard }
 
@@ -20,3 +21,7 @@ pub fn criteria_for(rows: [Row], costs: Size = 0) -> List<Criterion> {
 }
 
 pub fn options_for(rows: [Row]) -> List<Option> { rows.map(scores => Option { name: "", scores }) }
+
+pub fn random_rows(edit rng: random.Rng, count: Size, criteria: Size, levels: Size) -> List<Row> {
+  List.filled_by(count, _ => List.filled_by(criteria, _ => rng.below(levels)))
+}
