@@ -35,6 +35,14 @@ test "a question mark skips a question" {
     ]
 }
 
+test "an equals sign is a tie, even with spaces and CR LF around it" {
+  lines = run("\n\n\n\n = \r\n")
+  expect lines[10] == "So far: Heron, which trails your best choice by at most 32.4%."
+  expect lines[12]
+    == "To you, saving 100 grams is worth 46.66 dollars or more, with no upper limit."
+  expect lines[13].starts_with("  1. Heron") and lines[14].starts_with("  2. Albatross")
+}
+
 const all_skipped = "You've skipped every question that's left."
 
 test "it ends once every question is skipped" {
@@ -68,6 +76,14 @@ test "a bad or rejected bound is explained and asked again" {
     "  2. Heron (850 dollars, 16 hours of battery, 1700 grams)",
     "Which do you prefer? Type 1, 2, = if you like them equally, or ? to skip.",
   ]
+}
+
+test "a bound that isn't a whole Int is asked again, and spaces and CR LF are ignored" {
+  lower = "How many dollars is an hour of battery surely worth more than? Enter skips this."
+  upper = "How many dollars is an hour of battery surely worth less than? Enter skips this."
+  unusable = "That isn't a number that I can use. Type whole dollars, such as 25."
+  expect run("1.5\n99999999999999999999\n 20 \r\n")
+    == [lower, unusable, lower, unusable, lower, upper]
 }
 
 test "a negative bound is explained and asked again" {

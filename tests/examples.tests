@@ -1,8 +1,9 @@
 // Small cases that were worked out by hand, through the package's public names.
 
-import regret { Chooser, Criterion, Fraction, ListRejection, Option, Rejection, SetupError }
+import regret { Answer, Chooser, Criterion, Fraction, ListRejection, Option, Rejection, SetupError }
 import ./support/kettle { basic, deluxe, kettles, middling, ranged }
-import ./support/phrases { advice, over, range, versus }
+import ./support/phrases { advice, compared, over, range, versus }
+import ./support/tables { chooser_for }
 
 test "two answers settle on the cheap kettle" {
   var chooser = kettles()
@@ -98,6 +99,15 @@ test "a criterion on which all options tie doesn't excuse a contradiction" {
   chooser.answer(versus(1, 2), :equal)
   expect chooser.answer(versus(1, 3), :equal) fails :contradiction
   expect chooser.advice == advice(3, Fraction(0, 1), none)
+}
+
+test "with one criterion, the first of the best is recommended, and only equals can tie" {
+  var chooser = chooser_for([[3], [9], [9], [5]])
+  expect chooser.regret_of(0) == Fraction(1, 1) and chooser.regret_of(3) == Fraction(2, 3)
+  expect chooser.regret_of(each(1, 2)) == Fraction(0, 1)
+  expect chooser.advice == advice(1, Fraction(0, 1), none)
+  chooser.answer(versus(1, 2), :equal)
+  expect chooser.answer(versus(0, 3), :equal) fails :contradiction
 }
 
 test "a lead that a float would lose still gets its question" {
@@ -199,6 +209,29 @@ test "a list fails at its first rejected answer, and changes nothing" {
   }
 
   expect chooser.answers == [over(basic, middling)] and chooser.advice == before
+}
+
+// Each of these prefers Middling to Deluxe.
+fn three_repeats() -> List<Answer> {
+  [over(middling, deluxe), over(middling, deluxe), compared(deluxe, :second, middling)]
+}
+
+test "a list's repeats are recorded, and change no option's regret" {
+  var chooser = kettles()
+  chooser.answer_all(three_repeats())
+  expect chooser.answers == three_repeats()
+  expect chooser.regret_of(basic) == Fraction(3, 11)
+  expect chooser.regret_of(deluxe) == Fraction(1, 1)
+  expect chooser.regret_of(middling) == Fraction(3, 10)
+}
+
+test "a rejected list counts its repeats in the position, and leaves a skip in place" {
+  var chooser = kettles()
+  chooser.skip(versus(middling, deluxe))
+  list = three_repeats() + [over(deluxe, middling)]
+  expect chooser.answer_all(list) fails ListRejection { position: 3, reason: :contradiction }
+  expect chooser.answers.is_empty() and chooser.skipped == [versus(middling, deluxe)]
+  expect chooser.advice == advice(middling, Fraction(2, 5), basic)
 }
 
 test "each failure says what's wrong" {

@@ -1,9 +1,9 @@
 // Skipped pairs, in cases that were worked out by hand.
 
-import regret { Advice, Fraction }
-import ./support/kettle { basic, deluxe, kettles, middling, points }
+import regret { Advice, Chooser, Fraction }
+import ./support/kettle { basic, deluxe, kettles, middling, points, ranged }
 import ./support/laptop { albatross, grams, heron, hours, laptops, sparrow, swift, wren }
-import ./support/phrases { advice, dollars, over, price, rate, traded, versus, whole }
+import ./support/phrases { advice, dollars, over, price, range, rate, traded, versus, whole }
 import ./support/tables { chooser_for }
 
 test "each skip moves on to the next rival, and isn't an answer" {
@@ -108,6 +108,16 @@ test "two other options are asked about before any skipped pair is" {
 
   chooser.skip(versus(deluxe, basic))
   expect chooser.advice == kettles().advice
+}
+
+test "with ranges too, each pair is asked about before the first comes back" {
+  var chooser = Chooser(ranged(range(0, 400), range(0, 10)), kettle.options)
+  pairs = [(deluxe, basic), (deluxe, middling), (middling, basic), (deluxe, basic)]
+  for (first, second) in pairs {
+    question = versus(first, second)
+    expect chooser.advice == Advice { recommendation: deluxe, regret: Fraction(1, 4), question }
+    chooser.skip(question)
+  }
 }
 
 test "an open pair is found even if its options aren't next to each other in the ranking" {

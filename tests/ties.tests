@@ -1,7 +1,7 @@
 // Which option is recommended when several have the least regret, in cases worked out by hand.
 
-import regret { Chooser, Fraction, Question }
-import ./support/phrases { advice, gain, traded, versus }
+import regret { Advice, Chooser, Fraction, Question }
+import ./support/phrases { advice, gain, price, traded, versus }
 import ./support/tables { Row, chooser_for }
 
 fn expect_tie(chooser: Chooser, winner: Int, loser: Int) {
@@ -90,4 +90,21 @@ test "a tie goes to the first that isn't plainly worse, and not to whichever bea
   chooser = chooser_for([[200, 1500, 10], [800, 1000, 10], [100, 1400, 10], [50, 900, 0]], costs: 2)
   for criterion in 0..2 { ignore(edit chooser, criterion) }
   expect chooser.advice == advice(1, Fraction(0, 1), none)
+}
+
+test "an exact copy doesn't make an option plainly worse" {
+  var chooser = chooser_for([[900, 10], [100, 10], [100, 10], [20, 0]], costs: 1)
+  ignore(edit chooser, price)
+  expect chooser.regret_of(each(0..3)) == Fraction(0, 1) and chooser.regret_of(3) == Fraction(1, 1)
+  expect chooser.advice == advice(1, Fraction(0, 1), none)
+}
+
+test "a question may name a plainly worse option, once the rivals are skipped" {
+  var chooser = chooser_for([[900, 6, 6], [100, 6, 6], [500, 10, 0], [500, 0, 9]], costs: 1)
+  ignore(edit chooser, price)
+  chooser.skip(versus(1, 2))
+  expect chooser.advice == advice(1, Fraction(2, 5), 3)
+  chooser.skip(versus(1, 3))
+  expect chooser.advice
+    == Advice { recommendation: 1, regret: Fraction(2, 5), question: versus(0, 2) }
 }
