@@ -7,13 +7,10 @@ must only panic explicitly
 
 part proofs/regret
 
-import ./answers {
-  are_consistent, are_limits_of, could_go_either_way, fits, is_about, may_prefer, nearly_fits,
-}
+import ./adviser { asks_best_question, is_advice_for, is_floor, is_promise, is_sound, wins_ties }
+import ./answers { are_consistent, fits, is_about, nearly_fits }
 import ./lp/fraction { covers, no_more }
-import ./lp/region { is_inside }
-import ./lp/vector { Vector, Weights, as_weights, product }
-import ./minimax
+import ./lp/vector { Weights, product }
 import ./rates
 import ./scorecard { Scorecard }
 import ./skips { has_pair }
@@ -31,19 +28,7 @@ pub type Choice = answers.Choice
 pub type Answer = answers.Answer
 pub type Fraction = fraction.Fraction
 pub type Rate = rates.Rate
-
-// The recommendation is a position in the list of options. No other option is at least as good on
-// every criterion and better on one, even if the answers give that criterion no weight.
-//
-// The regret is the most by which it could trail the best option, in lowest terms. A regret of 1 is
-// the gap between the better and the worse end of every criterion's scale. It can only be more than
-// that if a score is outside its criterion's range.
-//
-// The question sets the recommendation against the rival that could beat it by most, among those
-// whose pair with it isn't skipped. It's none once the regret is 0, and not before. So if no such
-// rival could beat it, the question is about two other options, and if every unsettled pair is
-// skipped, it's the one that would be asked with no skips.
-pub data Advice { recommendation: Int, regret: Fraction, question: Question? }
+pub type Advice = adviser.Advice
 
 pub type Rejection =
   | unknown_option
@@ -111,7 +96,7 @@ pub fn Chooser.new(take criteria: List<Criterion>, take options: List<Option>) -
 
   card = Scorecard(criteria, options)
   prove fits(card, [], Weights { items: card.spans.map(_ => 1) })  // So the next line can't panic.
-  advice = advise(card, [], []) else panic("any weights agree with no answers")
+  advice = adviser.advise(card, [], []) else panic("any weights agree with no answers")
   Chooser { criteria, options, answers: [], skipped: [], advice, card }
 }
 
@@ -160,9 +145,15 @@ pub fn Chooser.record(edit self, answer: Answer) fails Rejection {
   given = @answers + [answer]
   distinct = answers.without_repeats(given)
   proof answers.repeats_add_no_limit(@card, distinct, given)
-  @advice = advise(@card, distinct, @skipped) else fail :contradiction
-  proof advice_covers_repeats(@card, distinct, given, @skipped, @advice)
-  proof promise_still_holds(@card, @answers, given, old @advice.recommendation, old @advice.regret)
+  @advice = adviser.advise(@card, distinct, @skipped) else fail :contradiction
+  proof adviser.advice_covers_repeats(@card, distinct, given, @skipped, @advice)
+  proof adviser.promise_still_holds(
+    @card,
+    @answers,
+    given,
+    old @advice.recommendation,
+    old @advice.regret,
+  )
   @answers = given
 }
 
@@ -198,7 +189,7 @@ pub fn Chooser.answer_all(edit self, list: [Answer]) fails ListRejection {
   given = @answers + list[..valid]
   distinct = answers.without_repeats(given)
   proof answers.repeats_add_no_limit(@card, distinct, given)
-  advice = advise(@card, distinct, @skipped) else {
+  advice = adviser.advise(@card, distinct, @skipped) else {
     position = answers.first_contradiction(@card, given, @answers.size) - @answers.size
     fail ListRejection { position, reason: :contradiction }
   }
@@ -208,8 +199,8 @@ pub fn Chooser.answer_all(edit self, list: [Answer]) fails ListRejection {
     fail ListRejection { position: valid, reason }
   }
 
-  proof advice_covers_repeats(@card, distinct, given, @skipped, advice)
-  proof promise_still_holds(@card, @answers, given, @advice.recommendation, @advice.regret)
+  proof adviser.advice_covers_repeats(@card, distinct, given, @skipped, advice)
+  proof adviser.promise_still_holds(@card, @answers, given, @advice.recommendation, @advice.regret)
   @advice = advice
   @answers = given
 }
@@ -237,8 +228,9 @@ pub fn Chooser.skip(edit self, pair: Question) fails Rejection {
   // Skipping any other pair leaves the question as it is, so a long list of skips is quick.
   if @advice.question is some(question) and skips.is_same_pair(question, pair) {
     distinct = answers.without_repeats(@answers)
-    @advice = advise(@card, distinct, skipped) else panic("the accepted answers are consistent")
-    proof advice_covers_repeats(@card, distinct, @answers, skipped, @advice)
+    @advice =
+      adviser.advise(@card, distinct, skipped) else panic("the accepted answers are consistent")
+    proof adviser.advice_covers_repeats(@card, distinct, @answers, skipped, @advice)
   } else {
     proof other_skip_keeps_advice(self, pair, skipped)
   }
@@ -261,13 +253,7 @@ pub fn Chooser.regret_of(self, option: Int) -> Fraction? {
   }
 
   if not @card.has(option) { return none }
-  var region = answers.region_of(@card, @answers)
-  spec limits = region.limits
-  worst = minimax.worst_shortfall(@card, edit region, option)
-  regret = worst.peak.height.in_lowest_terms()
-  proof promise_from_search(@card, @answers, limits, option, worst.peak.height, regret)
-  proof floor_from_search(@card, @answers, limits, option, worst.peak.height, regret)
-  regret
+  adviser.regret_of(@card, @answers, option)
 }
 
 // Returns the least and the most that a gain of 1 on a criterion could be worth, in units of
@@ -304,202 +290,4 @@ fn flaw_in(card: Scorecard, topic: Topic) -> Rejection? {
   gains = [pair.first, pair.second]
   if not gains.all(gain => 0 <= gain.criterion < card.spans.size) { return :unknown_criterion }
   if gains.any(gain => gain.amount < 0) { :negative_amount } else { :all_options_tie }
-}
-
-// Returns none if the answers contradict each other.
-// allow(slow-guard): It costs little, and every importer would have to prove a `proved require`.
-fn advise(card: Scorecard, given: [Answer], skipped: [Question]) -> Advice? {
-  require given.all(answer => is_about(card, answer.topic))
-  claim (result is not none) == are_consistent(card, given)
-  claim if result is some(advice) {
-    is_sound(card, given, advice) and asks_best_question(card, given, skipped, advice)
-  }
-
-  claim if result is some(advice) {
-    answers.central_weights(card, given) is some(center)
-      and wins_ties(card, given, center, advice.recommendation, advice.regret)
-  }
-
-  claim if result is some(advice) { is_advice_for(card, given, skipped, advice) }
-
-  central_weights = try answers.central_weights(card, given)
-  advice = usual_advice(card, given, central_weights)
-  usual = advice.question else return advice
-  question = skips.next_question(card, given, central_weights, skipped, usual)
-  proof question_from_skips(card, given, as_weights(central_weights), skipped, advice, question)
-  Advice { ..advice, question }
-}
-
-// Returns the advice as it would be with no skips.
-// allow(slow-guard): It costs little, and every importer would have to prove a `proved require`.
-fn usual_advice(card: Scorecard, given: [Answer], central_weights: Vector) -> Advice {
-  spec is_central = answers.is_interior(card, given, as_weights(central_weights))
-
-  require given.all(answer => is_about(card, answer.topic)), central_weights.size == card.spans.size
-  claim if is_central {
-    is_sound(card, given, result) and asks_top_rival(card, given, result)
-  }
-
-  claim if is_central {
-    wins_ties(card, given, central_weights, result.recommendation, result.regret)
-  }
-
-  var region = answers.region_of(card, given)
-  spec limits = region.limits
-  worst = minimax.least_regret(card, edit region, central_weights)
-  regret = worst.peak.height.in_lowest_terms()
-  proof promise_from_search(card, given, limits, worst.option, worst.peak.height, regret)
-  prove every option in 0..card.merits.size { is_floor(card, given, option, regret) } by {
-    floor_from_search(card, given, limits, option, worst.peak.height, regret)
-  }
-
-  prove every option in 0..card.merits.size {
-    if is_promise(card, given, option, regret) {
-      minimax.is_at_most(card, limits, option, worst.peak.height)
-    }
-  }
-
-  prove if is_central {
-    wins_ties(card, given, central_weights, worst.option, regret)
-      and is_undominated(card, given, worst.option)
-  } by {
-    plainly_worse_is_worth_no_more(card, given, central_weights, worst.option, regret)
-    winner_is_undominated(card, given, central_weights, worst.option, regret)
-  }
-
-  if regret.is_zero() {
-    return Advice { recommendation: worst.option, regret, question: none }
-  }
-
-  question = Question { first: worst.option, second: worst.rival }
-  prove if is_central {
-    may_lead_by(card, given, worst.rival, worst.option, regret)
-      and could_go_either_way(card, given, question)
-  } by {
-    question_from_search(card, given, limits, as_weights(central_weights), worst, regret)
-  }
-
-  Advice { recommendation: worst.option, regret, question }
-}
-
-// The claims above are written in these terms, and in those at the end of answers.stet and
-// skips.stet.
-
-spec fn is_sound(card: Scorecard, given: [Answer], advice: Advice) -> Bool {
-  card.has(advice.recommendation)
-    and is_promise(card, given, advice.recommendation, advice.regret)
-    and (every option in 0..card.merits.size { is_floor(card, given, option, advice.regret) })
-    and is_undominated(card, given, advice.recommendation)
-    and not card.is_plainly_worse(advice.recommendation)
-    and match advice.question {
-      some(question) =>
-        advice.regret.numerator.value() > 0 and could_go_either_way(card, given, question)
-      none => advice.regret.numerator.value() == 0
-    }
-}
-
-// Whether this is the one advice that these lead to. The skips only choose its question.
-spec fn is_advice_for(
-  card: Scorecard,
-  given: [Answer],
-  skipped: [Question],
-  advice: Advice,
-) -> Bool {
-  if not given.all(answer => is_about(card, answer.topic)) { return false }
-  center = answers.central_weights(card, given) else return false
-  usual = usual_advice(card, given, center)
-  advice.recommendation == usual.recommendation
-    and advice.regret == usual.regret
-    and match usual.question {
-      some(first_choice) => advice.question is some(question)
-        and skips.is_next(card, given, as_weights(center), skipped, first_choice, question)
-      none => advice.question is none
-    }
-}
-
-// Whether the question passes over the skipped pairs while any other is unsettled, and sets the
-// recommendation against the strongest rival that's left, if any could beat it.
-spec fn asks_best_question(
-  card: Scorecard,
-  given: [Answer],
-  skipped: [Question],
-  advice: Advice,
-) -> Bool {
-  question = advice.question else return true
-  option = advice.recommendation
-  is_skipped = has_pair(skipped, question.first, question.second)
-  is_skipped == not skips.is_any_pair_left(card, given, skipped)
-    and (if skipped.is_empty() or is_skipped { asks_top_rival(card, given, advice) })
-    and if skips.is_any_rival_left(card, given, skipped, option) {
-      not is_skipped and question.first == option and every other in 0..card.merits.size {
-        has_pair(skipped, option, other)
-          or skips.leads_as_far(card, given, option, question.second, other)
-      }
-    }
-}
-
-// Whether the question sets the recommendation against a rival that could lead by the whole regret.
-spec fn asks_top_rival(card: Scorecard, given: [Answer], advice: Advice) -> Bool {
-  if advice.question is some(question) {
-    question.first == advice.recommendation
-      and may_lead_by(card, given, question.second, question.first, advice.regret)
-  }
-}
-
-// Whether every option that may be better than this one may also be worse.
-spec fn is_undominated(card: Scorecard, given: [Answer], option: Int) -> Bool {
-  every other in 0..card.merits.size {
-    if may_prefer(card, given, other, option) { may_prefer(card, given, option, other) }
-  }
-}
-
-// Whether the option wins its tie with every other that has as little regret. One that's plainly
-// worse may be listed earlier, but can't be worth more.
-spec fn wins_ties(
-  card: Scorecard,
-  given: [Answer],
-  center: Vector,
-  option: Int,
-  regret: Fraction,
-) -> Bool {
-  every other in 0..card.merits.size {
-    if is_promise(card, given, other, regret) {
-      minimax.wins_tie(card, as_weights(center), option, other)
-        or (card.is_plainly_worse(other) and card.margin(option, other, as_weights(center)) == 0)
-    }
-  }
-}
-
-// Whether no rival leads the option by more than the regret, at any weights that the answers allow.
-spec fn is_promise(card: Scorecard, given: [Answer], option: Int, regret: Fraction) -> Bool {
-  every rival in 0..card.merits.size {
-    every weights: Weights {
-      if nearly_fits(card, given, weights) {
-        covers(regret, card.margin(rival, option, weights), product(card.spans, weights))
-      }
-    }
-  }
-}
-
-// Whether the rival leads the option by the whole regret, at some weights that the answers allow.
-spec fn may_lead_by(
-  card: Scorecard,
-  given: [Answer],
-  rival: Int,
-  option: Int,
-  regret: Fraction,
-) -> Bool {
-  any weights: Weights {
-    nearly_fits(card, given, weights)
-      and not weights.is_zero()
-      and card.margin(rival, option, weights) * regret.denominator.value()
-        >= regret.numerator.value() * product(card.spans, weights)
-  }
-}
-
-// Whether nothing less than the regret could be promised of the option.
-spec fn is_floor(card: Scorecard, given: [Answer], option: Int, regret: Fraction) -> Bool {
-  every bound: Fraction {
-    if is_promise(card, given, option, bound) { no_more(regret, bound) }
-  }
 }
