@@ -25,33 +25,43 @@ import ./skips { has_pair }
 // skipped, it's the one that would be asked with no skips.
 pub data Advice { recommendation: Int, regret: Fraction, question: Question? }
 
-// Returns none if the answers contradict each other.
-// allow(slow-guard): It costs little, and every importer would have to prove a `proved require`.
+// Returns none if an answer isn't valid, or if the answers contradict each other.
 pub fn advise(card: Scorecard, given: [Answer], skipped: [Question]) -> Advice? {
-  require given.all(answer => is_about(card, answer.topic))
-  claim (result is not none) == are_consistent(card, given)
+  claim (result is not none)
+    == (given.all(answer => is_about(card, answer.topic)) and are_consistent(card, given))
   claim if result is some(advice) {
     is_sound(card, given, advice) and asks_best_question(card, given, skipped, advice)
   }
 
   claim if result is some(advice) {
-    answers.central_weights(card, given) is some(center)
+    answers.central_weights(card, answers.without_repeats(given)) is some(center)
       and wins_ties(card, given, center, advice.recommendation, advice.regret)
   }
 
-  claim if result is some(advice) { is_advice_for(card, given, skipped, advice) }
+  claim if result is some(advice) {
+    is_advice_for(card, answers.without_repeats(given), skipped, advice)
+  }
 
-  central_weights = try answers.central_weights(card, given)
-  advice = usual_advice(card, given, central_weights)
-  usual = advice.question else return advice
-  question = skips.next_question(card, given, central_weights, skipped, usual)
-  proof question_from_skips(card, given, as_weights(central_weights), skipped, advice, question)
-  Advice { ..advice, question }
+  // A repeat would count twice in the central weights, and so could tip a tie.
+  distinct = answers.without_repeats(given)
+  proof answers.repeats_add_no_limit(card, distinct, given)
+
+  // As a `require`, this would go through all the repeats too.
+  if not distinct.all(answer => is_about(card, answer.topic)) { return none }
+  center = try answers.central_weights(card, distinct)
+  var advice = advice_ignoring_skips(card, distinct, center)
+  if advice.question is some(usual) {
+    question = skips.next_question(card, distinct, center, skipped, usual)
+    proof question_from_skips(card, distinct, as_weights(center), skipped, advice, question)
+    advice.question = question
+  }
+
+  proof advice_covers_repeats(card, distinct, given, skipped, advice)
+  advice
 }
 
-// Returns the advice as it would be with no skips.
 // allow(slow-guard): It costs little, and every importer would have to prove a `proved require`.
-fn usual_advice(card: Scorecard, given: [Answer], central_weights: Vector) -> Advice {
+fn advice_ignoring_skips(card: Scorecard, given: [Answer], central_weights: Vector) -> Advice {
   spec is_central = answers.is_interior(card, given, as_weights(central_weights))
 
   require given.all(answer => is_about(card, answer.topic)), central_weights.size == card.spans.size
@@ -141,7 +151,7 @@ pub spec fn is_advice_for(
 ) -> Bool {
   if not given.all(answer => is_about(card, answer.topic)) { return false }
   center = answers.central_weights(card, given) else return false
-  usual = usual_advice(card, given, center)
+  usual = advice_ignoring_skips(card, given, center)
   advice.recommendation == usual.recommendation
     and advice.regret == usual.regret
     and match usual.question {

@@ -143,10 +143,7 @@ pub fn Chooser.record(edit self, answer: Answer) fails Rejection {
 
   if flaw_in(@card, answer.topic) is some(reason) { fail reason }
   given = @answers + [answer]
-  distinct = answers.without_repeats(given)
-  proof answers.repeats_add_no_limit(@card, distinct, given)
-  @advice = adviser.advise(@card, distinct, @skipped) else fail :contradiction
-  proof adviser.advice_covers_repeats(@card, distinct, given, @skipped, @advice)
+  @advice = adviser.advise(@card, given, @skipped) else fail :contradiction
   proof adviser.promise_still_holds(
     @card,
     @answers,
@@ -187,9 +184,7 @@ pub fn Chooser.answer_all(edit self, list: [Answer]) fails ListRejection {
   if list.is_empty() { return }
   valid = list.find_where(answer => not is_about(@card, answer.topic)) else list.size
   given = @answers + list[..valid]
-  distinct = answers.without_repeats(given)
-  proof answers.repeats_add_no_limit(@card, distinct, given)
-  advice = adviser.advise(@card, distinct, @skipped) else {
+  advice = adviser.advise(@card, given, @skipped) else {
     position = answers.first_contradiction(@card, given, @answers.size) - @answers.size
     fail ListRejection { position, reason: :contradiction }
   }
@@ -199,7 +194,6 @@ pub fn Chooser.answer_all(edit self, list: [Answer]) fails ListRejection {
     fail ListRejection { position: valid, reason }
   }
 
-  proof adviser.advice_covers_repeats(@card, distinct, given, @skipped, advice)
   proof adviser.promise_still_holds(@card, @answers, given, @advice.recommendation, @advice.regret)
   @advice = advice
   @answers = given
@@ -227,10 +221,8 @@ pub fn Chooser.skip(edit self, pair: Question) fails Rejection {
 
   // Skipping any other pair leaves the question as it is, so a long list of skips is quick.
   if @advice.question is some(question) and skips.is_same_pair(question, pair) {
-    distinct = answers.without_repeats(@answers)
     @advice =
-      adviser.advise(@card, distinct, skipped) else panic("the accepted answers are consistent")
-    proof adviser.advice_covers_repeats(@card, distinct, @answers, skipped, @advice)
+      adviser.advise(@card, @answers, skipped) else panic("the accepted answers are consistent")
   } else {
     proof other_skip_keeps_advice(self, pair, skipped)
   }
@@ -253,6 +245,9 @@ pub fn Chooser.regret_of(self, option: Int) -> Fraction? {
   }
 
   if not @card.has(option) { return none }
+
+  // Repeats change no regret, so they stay in. Finding them compares the answers pair by pair,
+  // which on a long list can take many times as long as the rest of this call.
   adviser.regret_of(@card, @answers, option)
 }
 
@@ -270,7 +265,7 @@ pub fn Chooser.rate_of(self, criterion: Int, unit: Int) -> Rate? {
 
   if not @card.is_contested(criterion) or not @card.is_contested(unit) { return none }
 
-  // Repeats would change no rate, but could make it much slower than an answer.
+  // Repeats change no rate either. But a rate mustn't take longer than an answer, which drops them.
   distinct = answers.without_repeats(@answers)
   proof answers.repeats_add_no_limit(@card, distinct, @answers)
   rate = rates.rate_of(@card, distinct, criterion, unit)

@@ -19,7 +19,7 @@ pub proof fn promise_still_holds(
 }
 
 // Advice that's right without the repeats is right with them.
-pub proof fn advice_covers_repeats(
+proof fn advice_covers_repeats(
   card: Scorecard,
   distinct: [Answer],
   given: [Answer],
