@@ -129,6 +129,8 @@ pub fn regret_of(card: Scorecard, given: [Answer], option: Int) -> Fraction {
 // The claims here and in regret.stet are written in these terms, and in those at the end of
 // answers.stet and skips.stet.
 
+// Whether the regret is the least that could be promised, no other option is plainly or surely
+// better, and there's an unsettled question exactly when there's regret.
 pub spec fn is_sound(card: Scorecard, given: [Answer], advice: Advice) -> Bool {
   card.has(advice.recommendation)
     and is_promise(card, given, advice.recommendation, advice.regret)

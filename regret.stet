@@ -73,7 +73,6 @@ pub type Chooser {
   }
 
   claim is_sound(@card, @answers, @advice)
-  claim not @card.is_plainly_worse(@advice.recommendation)
   claim asks_best_question(@card, @answers, @skipped, @advice)
   claim answers.central_weights(@card, answers.without_repeats(@answers)) is some(center)
     and wins_ties(@card, @answers, center, @advice.recommendation, @advice.regret)

@@ -207,18 +207,6 @@ pub spec fn Scorecard.matters_to(self, weights: Weights) -> Bool {
     or every criterion in 0..@spans.size { not @differs_on(criterion) }
 }
 
-// Whether the options differ on some criteria, and this one is ahead of the other on all of those.
-pub spec fn Scorecard.outclasses(self, option: Int, other: Int) -> Bool {
-  0 <= option < @merits.size
-    and 0 <= other < @merits.size
-    and (any criterion in 0..@spans.size { @differs_on(criterion) })
-    and every criterion in 0..@spans.size {
-      if @differs_on(criterion) {
-        @merits[option][criterion].value() > @merits[other][criterion].value()
-      }
-    }
-}
-
 // Whether the option is at least as good as the other on every criterion.
 pub spec fn Scorecard.is_as_good(self, option: Int, other: Int) -> Bool {
   0 <= option < @merits.size and 0 <= other < @merits.size and every criterion in 0..@spans.size {

@@ -180,19 +180,6 @@ pub proof fn product_of_larger(larger: [Integer], smaller: [Integer], weights: W
   require larger.size == smaller.size, weights.items.size == larger.size, weights.has_no_negative()
   require every at, item in larger { item.value() >= smaller[at].value() }
   claim product(larger, weights) >= product(smaller, weights)
-  claim every at, weight in weights.items {
-    if weight > 0 and larger[at].value() > smaller[at].value() {
-      product(larger, weights) > product(smaller, weights)
-    }
-  }
-
-  prove every n in 0..=larger.size {
-    every at in 0..n {
-      if weights.items[at] > 0 and larger[at].value() > smaller[at].value() {
-        product_up_to(larger, weights, n) > product_up_to(smaller, weights, n)
-      }
-    }
-  }
 }
 
 pub proof fn product_with_zero(a: [Integer], zero: Weights) {

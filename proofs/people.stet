@@ -108,19 +108,6 @@ pub proof fn open_question_takes_any_answer(
   }
 }
 
-// Everyone cares about some criterion on which the options differ, so everyone prefers the option.
-pub proof fn outclassed_always_trails(card: Scorecard, answers: [Answer], option: Int, other: Int) {
-  require card.outclasses(option, other)
-  require are_consistent(card, answers)
-  claim may_prefer(card, answers, option, other) and not may_prefer(card, answers, other, option)
-
-  prove every weights: Weights {
-    if fits(card, answers, weights) { card.margin(option, other, weights) > 0 }
-  } by {
-    vector.product_of_larger(card.merits[option], card.merits[other], weights)
-  }
-}
-
 spec fn above_all(numbers: [Int]) -> Int {
   claim result > 0 and every number in numbers { -result < number < result }
 

@@ -27,18 +27,6 @@ pub proof fn nothing_is_asked_twice(chooser: Chooser) {
   }
 }
 
-// Whatever they've answered, nobody is recommended an option that another beats on every criterion
-// where there's a choice.
-internal proof fn outclassed_is_never_recommended(chooser: Chooser, other: Int) {
-  claim not chooser.card.outclasses(other, chooser.advice.recommendation)
-
-  if chooser.card.outclasses(other, chooser.advice.recommendation) {
-    answers.outclassed_always_trails(
-      chooser.card, chooser.answers, other, chooser.advice.recommendation,
-    )
-  }
-}
-
 // No later answer in a list can mend a contradiction.
 internal proof fn contradiction_lasts(chooser: Chooser, list: [Answer]) {
   claim every more in 0..=list.size {
