@@ -3,10 +3,10 @@
 part proofs/adviser
 
 import ./answers {
-  Answer, Question, are_consistent, are_limits_of, could_go_either_way, fits, is_about, may_prefer,
-  nearly_fits,
+  Answer, Question, are_consistent, are_limits_of, bounds_lead, could_go_either_way, fits, is_about,
+  may_prefer, nearly_fits,
 }
-import ./lp/fraction { Fraction, covers, no_more }
+import ./lp/fraction { Fraction, no_more }
 import ./lp/vector { Vector, Weights, as_weights, product }
 import ./minimax
 import ./scorecard { Scorecard }
@@ -35,7 +35,7 @@ pub fn advise(card: Scorecard, given: [Answer], skipped: [Question]) -> Advice? 
 
   claim if result is some(advice) {
     answers.central_weights(card, answers.without_repeats(given)) is some(center)
-      and wins_ties(card, given, center, advice.recommendation, advice.regret)
+      and is_tie_winner(card, given, center, advice.recommendation, advice.regret)
   }
 
   claim if result is some(advice) {
@@ -70,7 +70,7 @@ fn advice_ignoring_skips(card: Scorecard, given: [Answer], central_weights: Vect
   }
 
   claim if is_central {
-    wins_ties(card, given, central_weights, result.recommendation, result.regret)
+    is_tie_winner(card, given, central_weights, result.recommendation, result.regret)
   }
 
   var region = answers.region_of(card, given)
@@ -89,7 +89,7 @@ fn advice_ignoring_skips(card: Scorecard, given: [Answer], central_weights: Vect
   }
 
   prove if is_central {
-    wins_ties(card, given, central_weights, worst.option, regret)
+    is_tie_winner(card, given, central_weights, worst.option, regret)
       and is_undominated(card, given, worst.option)
   } by {
     plainly_worse_is_worth_no_more(card, given, central_weights, worst.option, regret)
@@ -199,9 +199,9 @@ spec fn is_undominated(card: Scorecard, given: [Answer], option: Int) -> Bool {
   }
 }
 
-// Whether the option wins its tie with every other that has as little regret. One that's plainly
+// Whether the option ranks as high as every other that has as little regret. One that's plainly
 // worse may be listed earlier, but can't be worth more.
-pub spec fn wins_ties(
+pub spec fn is_tie_winner(
   card: Scorecard,
   given: [Answer],
   center: Vector,
@@ -210,7 +210,7 @@ pub spec fn wins_ties(
 ) -> Bool {
   every other in 0..card.merits.size {
     if is_promise(card, given, other, regret) {
-      minimax.wins_tie(card, as_weights(center), option, other)
+      minimax.ranks_as_high(card, as_weights(center), option, other)
         or (card.is_plainly_worse(other) and card.margin(option, other, as_weights(center)) == 0)
     }
   }
@@ -218,13 +218,7 @@ pub spec fn wins_ties(
 
 // Whether no rival leads the option by more than the regret, at any weights that the answers allow.
 pub spec fn is_promise(card: Scorecard, given: [Answer], option: Int, regret: Fraction) -> Bool {
-  every rival in 0..card.merits.size {
-    every weights: Weights {
-      if nearly_fits(card, given, weights) {
-        covers(regret, card.margin(rival, option, weights), product(card.spans, weights))
-      }
-    }
-  }
+  every rival in 0..card.merits.size { bounds_lead(card, given, rival, option, regret) }
 }
 
 // Whether the rival leads the option by the whole regret, at some weights that the answers allow.

@@ -3,6 +3,7 @@
 part proofs/answers, proofs/people, proofs/repeats
 
 import big { Integer }
+import ./lp/fraction { Fraction, covers }
 import ./lp/region { Peak, Region, is_inside }
 import ./lp/vector { Vector, Weights, as_weights }
 import ./scorecard { Gain, Scorecard, worth_of }
@@ -385,5 +386,20 @@ pub spec fn could_go_either_way(card: Scorecard, answers: [Answer], question: Qu
 pub spec fn are_limits_of(card: Scorecard, given: [Answer], limits: [Vector]) -> Bool {
   every weights: Weights {
     is_inside(card.spans, limits, weights) == nearly_fits(card, given, weights)
+  }
+}
+
+// Whether the rival leads the option by at most the bound, at any weights that the answers allow.
+pub spec fn bounds_lead(
+  card: Scorecard,
+  given: [Answer],
+  rival: Int,
+  option: Int,
+  bound: Fraction,
+) -> Bool {
+  every weights: Weights {
+    if nearly_fits(card, given, weights) {
+      covers(bound, card.margin(rival, option, weights), vector.product(card.spans, weights))
+    }
   }
 }

@@ -38,7 +38,7 @@ pub fn least_regret(card: Scorecard, edit region: Region, central_weights: Vecto
   claim every option in 0..card.merits.size {
     if is_at_most(card, old region.limits, option, result.peak.height) {
       card.is_plainly_worse(option)
-        or wins_tie(card, as_weights(central_weights), result.option, option)
+        or ranks_as_high(card, as_weights(central_weights), result.option, option)
     }
   }
 
@@ -222,7 +222,7 @@ pub spec fn is_at_least(card: Scorecard, limits: [Vector], option: Int, regret: 
 
 // Whether the option is worth more than the other at these weights, or as much and is listed no
 // later.
-pub spec fn wins_tie(card: Scorecard, weights: Weights, option: Int, other: Int) -> Bool {
+pub spec fn ranks_as_high(card: Scorecard, weights: Weights, option: Int, other: Int) -> Bool {
   lead = card.margin(option, other, weights)
   lead > 0 or (lead == 0 and option <= other)
 }

@@ -7,7 +7,9 @@ must only panic explicitly
 
 part proofs/regret
 
-import ./adviser { asks_best_question, is_advice_for, is_floor, is_promise, is_sound, wins_ties }
+import ./adviser {
+  asks_best_question, is_advice_for, is_floor, is_promise, is_sound, is_tie_winner,
+}
 import ./answers { are_consistent, fits, is_about, nearly_fits }
 import ./lp/fraction { covers, no_more }
 import ./lp/vector { Weights, product }
@@ -75,7 +77,7 @@ pub type Chooser {
   claim is_sound(@card, @answers, @advice)
   claim asks_best_question(@card, @answers, @skipped, @advice)
   claim answers.central_weights(@card, answers.without_repeats(@answers)) is some(center)
-    and wins_ties(@card, @answers, center, @advice.recommendation, @advice.regret)
+    and is_tie_winner(@card, @answers, center, @advice.recommendation, @advice.regret)
   // The advice depends on nothing but the public fields, so a choice can be resumed from those.
   claim @card == Scorecard(@criteria, @options)
   claim is_advice_for(@card, answers.without_repeats(@answers), @skipped, @advice)

@@ -3,12 +3,13 @@
 part proofs/skips
 
 import ./answers {
-  Answer, Question, are_limits_of, fits, is_about, is_interior, may_prefer, nearly_fits,
+  Answer, Question, are_limits_of, bounds_lead, fits, is_about, is_interior, may_prefer,
+  nearly_fits,
 }
-import ./lp/fraction { Fraction, covers, no_more }
+import ./lp/fraction { Fraction, no_more }
 import ./lp/region { Region, is_inside }
-import ./lp/vector { Vector, Weights, as_weights, product }
-import ./minimax { is_ranked, lists_all, wins_tie }
+import ./lp/vector { Vector, Weights, as_weights }
+import ./minimax { is_ranked, lists_all, ranks_as_high }
 import ./scorecard { Scorecard }
 
 // Whether the pair is in the list, in either order.
@@ -186,20 +187,6 @@ pub spec fn leads_as_far(
   }
 }
 
-pub spec fn bounds_lead(
-  card: Scorecard,
-  given: [Answer],
-  rival: Int,
-  option: Int,
-  bound: Fraction,
-) -> Bool {
-  every weights: Weights {
-    if nearly_fits(card, given, weights) {
-      covers(bound, card.margin(rival, option, weights), product(card.spans, weights))
-    }
-  }
-}
-
 // Whether this is the one question to ask. Ties go by the ranking at the center.
 pub spec fn is_next(
   card: Scorecard,
@@ -235,7 +222,7 @@ spec fn is_top_rival(
       if not has_pair(skipped, option, other) {
         leads_as_far(card, given, option, rival, other)
           and if leads_as_far(card, given, option, other, rival) {
-            wins_tie(card, center, rival, other)
+            ranks_as_high(card, center, rival, other)
           }
       }
     }
@@ -253,12 +240,13 @@ spec fn is_top_pair(
   card.has(pair.first)
     and card.has(pair.second)
     and is_left(card, given, skipped, pair.first, pair.second)
-    and wins_tie(card, center, pair.first, pair.second)
+    and ranks_as_high(card, center, pair.first, pair.second)
     and every first in 0..card.merits.size {
       every second in 0..card.merits.size {
-        if is_left(card, given, skipped, first, second) and wins_tie(card, center, first, second) {
-          wins_tie(card, center, pair.second, second)
-            and if second == pair.second { wins_tie(card, center, pair.first, first) }
+        if is_left(card, given, skipped, first, second)
+            and ranks_as_high(card, center, first, second) {
+          ranks_as_high(card, center, pair.second, second)
+            and if second == pair.second { ranks_as_high(card, center, pair.first, first) }
         }
       }
     }

@@ -112,11 +112,11 @@ proof fn plainly_worse_is_worth_no_more(
   require 0 <= option < card.merits.size, fits(card, given, as_weights(center))
   require every other in 0..card.merits.size {
     if is_promise(card, given, other, regret) and not card.is_plainly_worse(other) {
-      minimax.wins_tie(card, as_weights(center), option, other)
+      minimax.ranks_as_high(card, as_weights(center), option, other)
     }
   }
 
-  claim wins_ties(card, given, center, option, regret)
+  claim is_tie_winner(card, given, center, option, regret)
 
   prove every other in 0..card.merits.size {
     if is_promise(card, given, other, regret) {
@@ -144,7 +144,8 @@ proof fn winner_is_undominated(
   regret: Fraction,
 ) {
   require 0 <= option < card.merits.size, answers.is_interior(card, given, as_weights(center))
-  require is_promise(card, given, option, regret), wins_ties(card, given, center, option, regret)
+  require is_promise(card, given, option, regret),
+    is_tie_winner(card, given, center, option, regret)
   claim is_undominated(card, given, option)
 
   prove every other in 0..card.merits.size {
@@ -215,7 +216,7 @@ proof fn question_from_skips(
     }
 
     prove every bound: Fraction {
-      if skips.bounds_lead(card, given, usual.second, usual.first, bound) {
+      if bounds_lead(card, given, usual.second, usual.first, bound) {
         no_more(advice.regret, bound)
       }
     }

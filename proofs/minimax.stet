@@ -9,7 +9,9 @@ pub spec fn lists_all(card: Scorecard, options: [Int]) -> Bool {
 
 pub spec fn is_ranked(card: Scorecard, weights: Weights, options: [Int]) -> Bool {
   every later in 0..options.size {
-    every earlier in 0..later { wins_tie(card, weights, options[earlier], options[later]) }
+    every earlier in 0..later {
+      ranks_as_high(card, weights, options[earlier], options[later])
+    }
   }
 }
 
@@ -85,7 +87,7 @@ proof fn lowest_floor_wins(
   claim every option in 0..card.merits.size { is_at_least(card, limits, option, regret) }
   claim every option in 0..card.merits.size {
     if is_at_most(card, limits, option, regret) {
-      card.is_plainly_worse(option) or wins_tie(card, central_weights, ranking[lowest], option)
+      card.is_plainly_worse(option) or ranks_as_high(card, central_weights, ranking[lowest], option)
     }
   }
 

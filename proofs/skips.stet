@@ -75,7 +75,7 @@ proof fn lead_means_open(
 ) {
   require are_limits_of(card, given, limits), is_interior(card, given, center)
   claim may_prefer(card, given, option, other) == not never_leads(card, limits, option, other)
-  claim if may_prefer(card, given, option, other) and wins_tie(card, center, other, option) {
+  claim if may_prefer(card, given, option, other) and ranks_as_high(card, center, other, option) {
     may_prefer(card, given, other, option)
   }
 
@@ -90,7 +90,7 @@ proof fn lead_means_open(
   prove every weights: Weights {
     if fits(card, given, weights)
         and card.margin(option, other, weights) > 0
-        and wins_tie(card, center, other, option) {
+        and ranks_as_high(card, center, other, option) {
       may_prefer(card, given, other, option)
     }
   } by {
@@ -178,9 +178,10 @@ proof fn pair_from_search(
     lead_means_open(card, given, limits, center, pair.second, pair.first)
     prove every lower, second in ranking {
       every above, first in ranking {
-        if is_left(card, given, skipped, first, second) and wins_tie(card, center, first, second) {
-          wins_tie(card, center, pair.second, second)
-            and if second == pair.second { wins_tie(card, center, pair.first, first) }
+        if is_left(card, given, skipped, first, second)
+            and ranks_as_high(card, center, first, second) {
+          ranks_as_high(card, center, pair.second, second)
+            and if second == pair.second { ranks_as_high(card, center, pair.first, first) }
         }
       }
     } by {
