@@ -1,4 +1,5 @@
 // Laws about several calls. This file is only here for their proofs, and users can't import it.
+// The laws about any one Chooser are in laws.stet.
 
 import ./answers
 import ./lp/fraction { no_more }

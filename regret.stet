@@ -5,7 +5,7 @@ pub module
 
 must only panic explicitly
 
-part proofs/regret
+part laws, proofs/regret
 
 import ./adviser {
   asks_best_question, is_advice_for, is_floor, is_promise, is_sound, is_tie_winner,
