@@ -3,7 +3,7 @@
 part proofs/adviser
 
 import ./answers {
-  Answer, Question, are_consistent, are_limits_of, bounds_lead, could_go_either_way, fits, is_about,
+  Answer, Question, are_consistent, are_limits_of, bounds_lead, is_unsettled, fits, is_about,
   may_prefer, nearly_fits,
 }
 import ./lp/fraction { Fraction, no_more }
@@ -103,7 +103,7 @@ fn advice_ignoring_skips(card: Scorecard, given: [Answer], central_weights: Vect
   question = Question { first: worst.option, second: worst.rival }
   prove if is_central {
     may_lead_by(card, given, worst.rival, worst.option, regret)
-      and could_go_either_way(card, given, question)
+      and is_unsettled(card, given, question)
   } by {
     question_from_search(card, given, limits, as_weights(central_weights), worst, regret)
   }
@@ -138,8 +138,7 @@ pub spec fn is_sound(card: Scorecard, given: [Answer], advice: Advice) -> Bool {
     and is_undominated(card, given, advice.recommendation)
     and not card.is_plainly_worse(advice.recommendation)
     and match advice.question {
-      some(question) =>
-        advice.regret.numerator.value() > 0 and could_go_either_way(card, given, question)
+      some(question) => advice.regret.numerator.value() > 0 and is_unsettled(card, given, question)
       none => advice.regret.numerator.value() == 0
     }
 }
@@ -164,7 +163,7 @@ pub spec fn is_advice_for(
 }
 
 // Whether the question passes over the skipped pairs while any other is unsettled, and sets the
-// recommendation against the strongest rival that's left, if any could beat it.
+// recommendation against the strongest rival that isn't skipped, if any could beat it.
 pub spec fn asks_best_question(
   card: Scorecard,
   given: [Answer],
@@ -174,9 +173,9 @@ pub spec fn asks_best_question(
   question = advice.question else return true
   option = advice.recommendation
   is_skipped = has_pair(skipped, question.first, question.second)
-  is_skipped == not skips.is_any_pair_left(card, given, skipped)
+  is_skipped == not skips.has_askable_pair(card, given, skipped)
     and (if skipped.is_empty() or is_skipped { asks_top_rival(card, given, advice) })
-    and if skips.is_any_rival_left(card, given, skipped, option) {
+    and if skips.has_askable_rival(card, given, skipped, option) {
       not is_skipped and question.first == option and every other in 0..card.merits.size {
         has_pair(skipped, option, other)
           or skips.leads_as_far(card, given, option, question.second, other)

@@ -378,7 +378,7 @@ pub spec fn may_prefer(card: Scorecard, answers: [Answer], option: Int, other: I
 }
 
 // Whether two people could give all of these answers, and still disagree on the question.
-pub spec fn could_go_either_way(card: Scorecard, answers: [Answer], question: Question) -> Bool {
+pub spec fn is_unsettled(card: Scorecard, answers: [Answer], question: Question) -> Bool {
   may_prefer(card, answers, question.first, question.second)
     and may_prefer(card, answers, question.second, question.first)
 }

@@ -12,7 +12,7 @@ fn is_consistent(answers: [Answer]) -> Bool {
   has_weights
 }
 
-fn is_open(card: Scorecard, answers: [Answer], question: Question) -> Bool {
+fn takes_either_answer(card: Scorecard, answers: [Answer], question: Question) -> Bool {
   central_weights(card, answers + [Answer { topic: :options(question), choice: :first }])
       is not none
     and central_weights(card, answers + [Answer { topic: :options(question), choice: :second }])
@@ -61,15 +61,15 @@ test "an option can only tie with itself" {
   expect not is_consistent([compared(0, each(:first, :second), 0)])
 }
 
-test "a question is closed once its answer follows from the others, or from the scores" {
+test "a pair is settled once its answer follows from the others, or from the scores" {
   question = Question { first: 0, second: 2 }
-  expect is_open(card(), [compared(0, :first, 1)], question)
-  expect not is_open(
+  expect takes_either_answer(card(), [compared(0, :first, 1)], question)
+  expect not takes_either_answer(
     card(),
     [compared(0, :first, 1), compared(1, each(:first, :equal), 2)],
     question,
   )
-  expect not is_open(card(), [], Question { first: 0, second: 3 })
+  expect not takes_either_answer(card(), [], Question { first: 0, second: 3 })
 }
 
 test "only the first of the answers that say the same is kept" {

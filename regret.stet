@@ -108,7 +108,7 @@ pub fn Chooser.answer(edit self, question: Question, choice: Choice) fails Rejec
 
   answer = Answer { topic: :options(question), choice }
   prove if @advice.question == question { are_consistent(@card, @answers + [answer]) } by {
-    answers.open_question_takes_any_answer(@card, @answers, question, choice)
+    answers.unsettled_pair_takes_any_answer(@card, @answers, question, choice)
   }
 
   @record(answer)

@@ -1,4 +1,7 @@
 // What to ask in place of a question that was skipped.
+//
+// A pair of options is unsettled if the answers allow either to be the better, whether or not it's
+// skipped. It's askable if it's unsettled and isn't skipped.
 
 part proofs/skips
 
@@ -65,15 +68,15 @@ pub fn next_question(
 
   // There has to be a question while there's regret, and it can't be one that's settled. So a
   // skipped one is the last resort.
-  found = first_open_pair(card, edit region, ranking, skipped)
+  found = first_askable_pair(card, edit region, ranking, skipped)
   proof pair_from_search(card, given, region.limits, center, skipped, ranking, found)
   found else usual
 }
 
-// Returns the first pair that's neither settled nor skipped, going down the ranking, and setting
-// each option against those above it. The higher one leads somewhere unless they always tie, so a
-// pair is open if the lower one could lead too.
-fn first_open_pair(
+// Returns the first askable pair, going down the ranking, and setting each option against those
+// above it. The higher one leads somewhere unless they always tie, so a pair is unsettled if the
+// lower one could lead too.
+fn first_askable_pair(
   card: Scorecard,
   edit region: Region,
   ranking: [Int],
@@ -149,13 +152,18 @@ pub spec fn has_pair(skipped: [Question], a: Int, b: Int) -> Bool {
   }
 }
 
-// Whether the pair is neither skipped nor settled.
-pub spec fn is_left(card: Scorecard, given: [Answer], skipped: [Question], a: Int, b: Int) -> Bool {
+pub spec fn is_askable(
+  card: Scorecard,
+  given: [Answer],
+  skipped: [Question],
+  a: Int,
+  b: Int,
+) -> Bool {
   not has_pair(skipped, a, b) and may_prefer(card, given, a, b) and may_prefer(card, given, b, a)
 }
 
 // Whether a rival whose pair with the option isn't skipped could beat it.
-pub spec fn is_any_rival_left(
+pub spec fn has_askable_rival(
   card: Scorecard,
   given: [Answer],
   skipped: [Question],
@@ -166,9 +174,9 @@ pub spec fn is_any_rival_left(
   }
 }
 
-pub spec fn is_any_pair_left(card: Scorecard, given: [Answer], skipped: [Question]) -> Bool {
+pub spec fn has_askable_pair(card: Scorecard, given: [Answer], skipped: [Question]) -> Bool {
   any a in 0..card.merits.size {
-    any b in 0..card.merits.size { is_left(card, given, skipped, a, b) }
+    any b in 0..card.merits.size { is_askable(card, given, skipped, a, b) }
   }
 }
 
@@ -197,10 +205,10 @@ pub spec fn is_next(
   question: Question,
 ) -> Bool {
   if not has_pair(skipped, usual.first, usual.second) { return question == usual }
-  if is_any_rival_left(card, given, skipped, usual.first) {
+  if has_askable_rival(card, given, skipped, usual.first) {
     question.first == usual.first
       and is_top_rival(card, given, center, skipped, usual.first, question.second)
-  } else if is_any_pair_left(card, given, skipped) {
+  } else if has_askable_pair(card, given, skipped) {
     is_top_pair(card, given, center, skipped, question)
   } else {
     question == usual
@@ -228,8 +236,8 @@ spec fn is_top_rival(
     }
 }
 
-// Whether the pair is left, and no other that's left has a higher second option, or the same one
-// and a higher first.
+// Whether the pair is askable, and no other that's askable has a higher second option, or the same
+// one and a higher first.
 spec fn is_top_pair(
   card: Scorecard,
   given: [Answer],
@@ -239,11 +247,11 @@ spec fn is_top_pair(
 ) -> Bool {
   card.has(pair.first)
     and card.has(pair.second)
-    and is_left(card, given, skipped, pair.first, pair.second)
+    and is_askable(card, given, skipped, pair.first, pair.second)
     and ranks_as_high(card, center, pair.first, pair.second)
     and every first in 0..card.merits.size {
       every second in 0..card.merits.size {
-        if is_left(card, given, skipped, first, second)
+        if is_askable(card, given, skipped, first, second)
             and ranks_as_high(card, center, first, second) {
           ranks_as_high(card, center, pair.second, second)
             and if second == pair.second { ranks_as_high(card, center, pair.first, first) }

@@ -46,7 +46,7 @@ test "an equals sign is a tie, even with spaces and CR LF around it" {
 const all_skipped = "You've skipped every question that's left."
 
 test "it ends once every question is skipped" {
-  // All 15 pairs of laptops are open at first.
+  // All 15 pairs of laptops are unsettled at first.
   expect not run("\n\n\n\n" + "?\n".repeat(14)).has(all_skipped)
   lines = run("\n\n\n\n" + "?\n".repeat(40))
   expect lines.count(line => line.starts_with("Which do you prefer?")) == 15

@@ -185,7 +185,7 @@ proof fn question_from_search(
   require worst.is_real(card, limits), is_undominated(card, given, worst.option)
   require no_more(regret, worst.peak.height), regret.numerator.value() > 0
   claim may_lead_by(card, given, worst.rival, worst.option, regret)
-  claim could_go_either_way(card, given, Question { first: worst.option, second: worst.rival })
+  claim is_unsettled(card, given, Question { first: worst.option, second: worst.rival })
 
   border = as_weights(worst.peak.weights)
   answers.lead_on_border(card, given, center, border, worst.rival, worst.option)

@@ -82,13 +82,13 @@ proof fn tie_between(
   prove fits(card, answers, person)
 }
 
-pub proof fn open_question_takes_any_answer(
+pub proof fn unsettled_pair_takes_any_answer(
   card: Scorecard,
   answers: [Answer],
   question: Question,
   choice: Choice,
 ) {
-  require could_go_either_way(card, answers, question)
+  require is_unsettled(card, answers, question)
   claim are_consistent(card, answers + [Answer { topic: :options(question), choice }])
 
   prove every ahead: Weights {

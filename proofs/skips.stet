@@ -8,7 +8,7 @@ spec fn never_leads(card: Scorecard, limits: [Vector], option: Int, other: Int) 
   }
 }
 
-// Whether the option that's ranked at `lower` has no pair left with any of the first `count`.
+// Whether the option that's ranked at `lower` has no askable pair with any of the first `count`.
 spec fn is_exhausted(
   card: Scorecard,
   limits: [Vector],
@@ -65,7 +65,7 @@ spec fn is_first_found(
 
 // An option that leads anywhere is somebody's choice of the two. If it's behind at the center, so
 // is the other.
-proof fn lead_means_open(
+proof fn lead_means_unsettled(
   card: Scorecard,
   given: [Answer],
   limits: [Vector],
@@ -122,14 +122,14 @@ proof fn rival_from_search(
 
   claim if is_interior(card, given, center) {
     if worst.peak.height.numerator.value() == 0 {
-      not is_any_rival_left(card, given, skipped, worst.option)
+      not has_askable_rival(card, given, skipped, worst.option)
     } else {
       is_top_rival(card, given, center, skipped, worst.option, worst.rival)
     }
   }
 
   if not is_interior(card, given, center) { return }
-  lead_means_open(card, given, limits, center, worst.rival, worst.option)
+  lead_means_unsettled(card, given, limits, center, worst.rival, worst.option)
   prove every rival: Int {
     every bound: Fraction {
       bounds_lead(card, given, rival, worst.option, bound)
@@ -161,7 +161,7 @@ proof fn pair_from_search(
   claim if is_interior(card, given, center) {
     match found {
       some(pair) => is_top_pair(card, given, center, skipped, pair)
-      none => not is_any_pair_left(card, given, skipped)
+      none => not has_askable_pair(card, given, skipped)
     }
   }
 
@@ -171,14 +171,14 @@ proof fn pair_from_search(
       may_prefer(card, given, option, other) == not never_leads(card, limits, option, other)
     }
   } by {
-    lead_means_open(card, given, limits, center, option, other)
+    lead_means_unsettled(card, given, limits, center, option, other)
   }
 
   if found is some(pair) {
-    lead_means_open(card, given, limits, center, pair.second, pair.first)
+    lead_means_unsettled(card, given, limits, center, pair.second, pair.first)
     prove every lower, second in ranking {
       every above, first in ranking {
-        if is_left(card, given, skipped, first, second)
+        if is_askable(card, given, skipped, first, second)
             and ranks_as_high(card, center, first, second) {
           ranks_as_high(card, center, pair.second, second)
             and if second == pair.second { ranks_as_high(card, center, pair.first, first) }

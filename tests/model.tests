@@ -222,24 +222,26 @@ fn Model.has_skipped(self, a: Int, b: Int) -> Bool {
 }
 
 // Whether each of the two could be the better.
-fn Model.is_open(self, a: Int, b: Int) -> Bool { @shortfall(a, b).0 > 0 and @shortfall(b, a).0 > 0 }
+fn Model.is_unsettled(self, a: Int, b: Int) -> Bool {
+  @shortfall(a, b).0 > 0 and @shortfall(b, a).0 > 0
+}
 
 fn expect_right_question(model: Model, recommendation: Int, question: Question) {
   expect Choice.all.all(choice => model.after(:options(question), choice) is not none)
   options = List.filled_by(model.options.size, option => option)
   rivals = options.filter(rival => {
-    model.is_open(recommendation, rival) and not model.has_skipped(recommendation, rival)
+    model.is_unsettled(recommendation, rival) and not model.has_skipped(recommendation, rival)
   })
 
-  is_any_left =
-    options.any(a => options.any(b => not model.has_skipped(a, b) and model.is_open(a, b)))
-  expect model.has_skipped(question.first, question.second) == not is_any_left
-  if is_any_left and rivals.is_empty() {
+  has_askable_pair =
+    options.any(a => options.any(b => not model.has_skipped(a, b) and model.is_unsettled(a, b)))
+  expect model.has_skipped(question.first, question.second) == not has_askable_pair
+  if has_askable_pair and rivals.is_empty() {
     expect model.may_win_tie(question.first, question.second)
     return
   }
 
-  candidates = if is_any_left { rivals } else { options }
+  candidates = if has_askable_pair { rivals } else { options }
   most = largest(candidates.map(rival => model.shortfall(recommendation, rival)))
   expect question.first == recommendation
   expect model.shortfall(recommendation, question.second) == most
@@ -450,7 +452,7 @@ test "the model agrees when some criteria don't matter" (seed: u32) {
   expect_same_interview(rows, is_cost, no_ranges(is_cost.size), steps)
 }
 
-// Seven options have 21 pairs, so this goes on until every question that's left is skipped.
+// Seven options have 21 pairs, so this goes on until every unsettled pair is skipped.
 test "the model agrees when nearly everything is skipped" (seed: u32) {
   var rng = random.new(seed)
   is_cost = List.filled_by(rng.between(2, 3), _ => rng.chance(0.5))

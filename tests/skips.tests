@@ -89,7 +89,7 @@ test "a skip changes no regret and no rate" {
   expect chooser.rate_of(laptop.battery, price) == rate(whole(20), whole(50))
 }
 
-test "the only question that's left is asked again, and not one that's settled" {
+test "the only unsettled pair is asked again, and not one that's settled" {
   // At under 10 dollars a point, Deluxe is worse than both the others.
   var chooser = kettles()
   chooser.record(traded(points(1), :second, dollars(10)))
@@ -120,7 +120,7 @@ test "with ranges too, each pair is asked about before the first comes back" {
   }
 }
 
-test "an open pair is found even if its options aren't next to each other in the ranking" {
+test "an askable pair is found even if its options aren't next to each other in the ranking" {
   // These are ranked as listed, and the third is plainly worse than both above it.
   var chooser = chooser_for([[9, 9], [10, 6], [8, 6], [0, 10]])
   for pair in [versus(0, 1), versus(0, 3), versus(2, 3)] { chooser.skip(pair) }

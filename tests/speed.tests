@@ -128,7 +128,7 @@ test "a long list of skips is quick to resume, before the answers or after them"
 }
 
 // Trying all 18 million pairs would run out of steps.
-test "it's quick to find that the one open pair in a long list is the skipped one" {
+test "it's quick to find that the one unsettled pair in a long list is the skipped one" {
   var rows: List<Row> = List.filled_by(6_000, at => [-at, -at])
   rows[0] = [1, -1]
   rows[1] = [-1, 1]
