@@ -18,7 +18,7 @@ pub fn worst_shortfall(card: Scorecard, edit region: Region, option: Int) -> Sho
   claim is_at_most(card, old region.limits, option, result.peak.height)
   claim is_at_least(card, old region.limits, option, result.peak.height)
 
-  search_rivals(card, edit region, option, all_options(card))
+  search_rivals(card, edit region, option, positions(0, card.merits.size))
 }
 
 // Returns the worst shortfall of the option that has the least regret.
@@ -179,10 +179,13 @@ pub fn ranked(card: Scorecard, weights: Vector) -> List<Int> {
 
 type Rated { option: Int, worth: Integer }
 
-fn all_options(card: Scorecard) -> List<Int> {
-  claim lists_all(card, result)
+// Returns the numbers in start..end.
+pub fn positions(start: Size, end: Size) -> List<Int> {
+  require start <= end
+  claim result.size == end - start and every at, position in result { position == start + at }
+  claim every position in start..end { result.has(position) }
 
-  List.filled_by(card.merits.size, option => option)
+  List.filled_by(end - start, at => start + at)
 }
 
 // Whether the shortfall's weights are possible, and its rival really is that far ahead there.

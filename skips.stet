@@ -12,8 +12,14 @@ import ./answers {
 import ./lp/fraction { Fraction, no_more }
 import ./lp/region { Region, is_inside }
 import ./lp/vector { Vector, Weights, as_weights }
-import ./minimax { is_ranked, lists_all, ranks_as_high }
+import ./minimax { is_ranked, lists_all, positions, ranks_as_high }
 import ./scorecard { Scorecard }
+
+// A place in the ranking of the options, where 0 is the highest.
+type Rank = Int
+
+// It has each pair of options in both orders.
+type PairSet = Set<(Int, Int)>
 
 // Whether the pair is in the list, in either order.
 pub fn is_skipped(skipped: [Question], pair: Question) -> Bool {
@@ -22,13 +28,11 @@ pub fn is_skipped(skipped: [Question], pair: Question) -> Bool {
   skipped.any(each => is_same_pair(each, pair))
 }
 
-// Returns each pair in both orders, for a caller that has many to look up.
-fn both_ways(skipped: [Question]) -> Set<(Int, Int)> {
-  claim every a: Int {
-    every b: Int { result.has((a, b)) == has_pair(skipped, a, b) }
-  }
+// Returns the same pairs, for a caller that has many to look up.
+fn set_of(skipped: [Question]) -> PairSet {
+  claim is_set_of(result, skipped)
 
-  var pairs = Set<(Int, Int)>()
+  var pairs = PairSet()
   for pair in skipped {
     pairs.add((pair.first, pair.second))
     pairs.add((pair.second, pair.first))
@@ -60,16 +64,16 @@ pub fn next_question(
   if not is_skipped(skipped, usual) { return usual }
   var region = answers.region_of(card, given)
   ranking = minimax.ranked(card, central_weights)
-  pairs = both_ways(skipped)
-  rivals = ranking.filter(rival => not pairs.has((usual.first, rival)))
+  skipped_pairs = set_of(skipped)
+  rivals = ranking.filter(rival => not skipped_pairs.has((usual.first, rival)))
   worst = minimax.search_rivals(card, edit region, usual.first, rivals)
   proof rival_from_search(card, given, region.limits, center, skipped, rivals, worst)
   if not worst.peak.height.is_zero() { return Question { ..usual, second: worst.rival } }
 
   // There has to be a question while there's regret, and it can't be one that's settled. So a
   // skipped one is the last resort.
-  found = first_askable_pair(card, edit region, ranking, skipped)
-  proof pair_from_search(card, given, region.limits, center, skipped, ranking, found)
+  found = first_askable_pair(card, edit region, ranking, skipped_pairs)
+  proof pair_from_search(card, given, region.limits, center, skipped, skipped_pairs, ranking, found)
   found else usual
 }
 
@@ -80,62 +84,63 @@ fn first_askable_pair(
   card: Scorecard,
   edit region: Region,
   ranking: [Int],
-  skipped: [Question],
+  skipped_pairs: PairSet,
 ) -> Question? {
   require region.spans == card.spans, ranking.all(option => card.has(option))
   claim region.limits == old region.limits
-  claim is_first_found(card, region.limits, skipped, ranking, result)
+  claim is_first_found(card, region.limits, skipped_pairs, ranking, result)
 
-  pairs = both_ways(skipped)
-
-  // For each position that's done, these are the only ones above it that its option might beat.
-  // Their pairs with it are all skipped.
-  var doubts = List<List<Int>>()
-  for at, second in ranking {
-    invariant doubts.size == at
-    invariant every lower, listed in doubts {
-      leads_only(card, region.limits, ranking, lower, listed)
+  // For each rank that's done, these are the only higher ones that its option might beat. Their
+  // pairs with it are all skipped, or the search would have ended.
+  var beatable = List<List<Rank>>()
+  for rank, option in ranking {
+    invariant beatable.size == rank and are_beatable(card, region.limits, ranking, beatable)
+    invariant every done in 0..rank {
+      is_exhausted(card, region.limits, skipped_pairs, ranking, done, done)
     }
 
-    invariant every lower in 0..at {
-      is_exhausted(card, region.limits, skipped, ranking, lower, lower)
-    }
-
-    // An option that can't beat another can't beat any that the other can't, which saves trying
-    // every pair when nearly all are settled.
-    nearest = ranking[..at].find_last_where(first => not pairs.has((first, second)))
-    suspects = if nearest is some(anchor)
-        and not could_lead(card, edit region, second, ranking[anchor]) {
-      doubts[anchor] + positions(anchor + 1, at)
-    } else {
-      positions(0, at)
-    }
-
-    prove leads_only(card, region.limits, ranking, at, suspects)
-    for tried, above in suspects {
-      invariant every higher in suspects[..tried] {
-        has_pair(skipped, ranking[higher], second)
-          or never_leads(card, region.limits, second, ranking[higher])
+    to_try = ranks_to_try(card, edit region, ranking, skipped_pairs, beatable)
+    prove leads_only(card, region.limits, ranking, rank, to_try)
+    for tried, higher_rank in to_try {
+      invariant every earlier in to_try[..tried] {
+        skipped_pairs.has((ranking[earlier], option))
+          or never_leads(card, region.limits, option, ranking[earlier])
       }
 
-      first = ranking[above]
-      if not pairs.has((first, second)) and could_lead(card, edit region, second, first) {
-        return Question { first, second }
+      other = ranking[higher_rank]
+      if not skipped_pairs.has((other, option)) and could_lead(card, edit region, option, other) {
+        return Question { first: other, second: option }
       }
     }
 
-    doubts.push(suspects.filter(above => pairs.has((ranking[above], second))))
+    beatable.push(to_try.filter(higher_rank => skipped_pairs.has((ranking[higher_rank], option))))
   }
 
   none
 }
 
-fn positions(start: Size, end: Size) -> List<Int> {
-  require start <= end
-  claim result.size == end - start and every at, position in result { position == start + at }
-  claim every position in start..end { result.has(position) }
-
-  List.filled_by(end - start, at => start + at)
+// Returns the higher ranks that the next option might beat, after those that `beatable` covers.
+//
+// An option that can't beat another can't beat any that the other can't. So one test, against the
+// nearest that isn't skipped with it, saves trying every pair when nearly all are settled.
+//
+// It's inline so that it needs no `require`, which would go through the ranking on every call.
+inline fn ranks_to_try(
+  card: Scorecard,
+  edit region: Region,
+  ranking: [Int],
+  skipped_pairs: PairSet,
+  beatable: [List<Rank>],
+) -> List<Rank> {
+  rank = beatable.size
+  option = ranking[rank]
+  unskipped_rank = ranking[..rank].find_last_where(other => not skipped_pairs.has((other, option)))
+  if unskipped_rank is some(near_rank)
+      and not could_lead(card, edit region, option, ranking[near_rank]) {
+    beatable[near_rank] + positions(near_rank + 1, rank)
+  } else {
+    positions(0, rank)
+  }
 }
 
 fn could_lead(card: Scorecard, edit region: Region, option: Int, other: Int) -> Bool {

@@ -8,28 +8,34 @@ spec fn never_leads(card: Scorecard, limits: [Vector], option: Int, other: Int) 
   }
 }
 
+spec fn is_set_of(pairs: PairSet, skipped: [Question]) -> Bool {
+  every a: Int {
+    every b: Int { pairs.has((a, b)) == has_pair(skipped, a, b) }
+  }
+}
+
 // Whether the option that's ranked at `lower` has no askable pair with any of the first `count`.
 spec fn is_exhausted(
   card: Scorecard,
   limits: [Vector],
-  skipped: [Question],
+  skipped_pairs: PairSet,
   ranking: [Int],
-  lower: Int,
+  lower: Rank,
   count: Int,
 ) -> Bool {
   0 <= count <= lower < ranking.size and every above in 0..count {
-    has_pair(skipped, ranking[above], ranking[lower])
+    skipped_pairs.has((ranking[above], ranking[lower]))
       or never_leads(card, limits, ranking[lower], ranking[above])
   }
 }
 
-// Whether these positions are above `lower` and in order, and its option can beat no others there.
+// Whether these ranks are above `lower` and in order, and its option can beat no others there.
 spec fn leads_only(
   card: Scorecard,
   limits: [Vector],
   ranking: [Int],
-  lower: Int,
-  listed: [Int],
+  lower: Rank,
+  listed: [Rank],
 ) -> Bool {
   0 <= lower < ranking.size
     and (every above in listed { 0 <= above < lower })
@@ -41,24 +47,37 @@ spec fn leads_only(
     }
 }
 
+// Whether each list has all the higher ranks that the option at its own rank could beat.
+spec fn are_beatable(
+  card: Scorecard,
+  limits: [Vector],
+  ranking: [Int],
+  lists: [List<Rank>],
+) -> Bool {
+  every lower, listed in lists { leads_only(card, limits, ranking, lower, listed) }
+}
+
 spec fn is_first_found(
   card: Scorecard,
   limits: [Vector],
-  skipped: [Question],
+  skipped_pairs: PairSet,
   ranking: [Int],
   found: Question?,
 ) -> Bool {
   pair = found else return every lower in 0..ranking.size {
-    is_exhausted(card, limits, skipped, ranking, lower, lower)
+    is_exhausted(card, limits, skipped_pairs, ranking, lower, lower)
   }
 
-  not has_pair(skipped, pair.first, pair.second)
+  not skipped_pairs.has((pair.first, pair.second))
     and not never_leads(card, limits, pair.second, pair.first)
     and any at in 0..ranking.size {
       ranking[at] == pair.second
-        and (every lower in 0..at { is_exhausted(card, limits, skipped, ranking, lower, lower) })
+        and (every lower in 0..at {
+          is_exhausted(card, limits, skipped_pairs, ranking, lower, lower)
+        })
         and any above in 0..at {
-          ranking[above] == pair.first and is_exhausted(card, limits, skipped, ranking, at, above)
+          ranking[above] == pair.first
+            and is_exhausted(card, limits, skipped_pairs, ranking, at, above)
         }
     }
 }
@@ -152,12 +171,14 @@ proof fn pair_from_search(
   limits: [Vector],
   center: Weights,
   skipped: [Question],
+  skipped_pairs: PairSet,
   ranking: [Int],
   found: Question?,
 ) {
   require are_limits_of(card, given, limits)
   require lists_all(card, ranking), is_ranked(card, center, ranking)
-  require is_first_found(card, limits, skipped, ranking, found)
+  require is_set_of(skipped_pairs, skipped),
+    is_first_found(card, limits, skipped_pairs, ranking, found)
   claim if is_interior(card, given, center) {
     match found {
       some(pair) => is_top_pair(card, given, center, skipped, pair)
