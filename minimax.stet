@@ -3,9 +3,9 @@
 part proofs/minimax
 
 import big { Integer }
+import ./guesser { Guesser }
 import ./lp/fraction { Fraction, covers, no_more }
 import ./lp/region { Peak, Region, is_inside }
-import ./lp/rough
 import ./lp/vector { Vector, Weights, as_weights, product }
 import ./scorecard { Scorecard }
 
@@ -43,13 +43,7 @@ pub fn least_regret(card: Scorecard, edit region: Region, central_weights: Vecto
   }
 
   ranking = ranked(card, central_weights)
-
-  // These are measured from a good option, so that large scores don't drown small differences.
-  points = card.merits.map(merits => {
-    rough.rescaled(vector.difference(merits, card.merits[ranking[0]]), card.spans)
-  })
-
-  var sketch = rough.Tableau(card.spans, region.limits)
+  var guesser = Guesser(card, region, good_option: ranking[0])
 
   // Weights that are bad for one option are bad for many, so each shortfall puts a floor under
   // every option's regret. The option with the lowest floor is tried next, and it wins if no rival
@@ -59,30 +53,51 @@ pub fn least_regret(card: Scorecard, edit region: Region, central_weights: Vecto
     invariant every at, option in ranking { is_at_least(card, region.limits, option, floors[at]) }
 
     lowest = find_candidate(card, ranking, floors)
-    option = ranking[lowest]
-
-    // Every option may need weights of its own, so a search of each would try every pair. Floats
-    // guess its worst rival, and only a guess that doesn't raise the floor leads to a search.
-    rival = sketch.find_farthest(points, from: option)
-    var worst = Shortfall { option, rival, peak: region.peak(card.lead(rival, option)) }
-    if worst.peak.height.is_at_most(floors[lowest]) {
-      worst = search_rivals(card, edit region, option, ranking)
-      if worst.peak.height.is_at_most(floors[lowest]) {
-        proof lowest_floor_wins(
-          card,
-          region.limits,
-          as_weights(central_weights),
-          ranking,
-          floors,
-          lowest,
-          worst.peak.height,
-        )
-        return worst
-      }
+    shortfall = challenge(card, edit region, edit guesser, ranking, ranking[lowest], floors[lowest])
+    if shortfall.peak.height.is_at_most(floors[lowest]) {
+      proof lowest_floor_wins(
+        card,
+        region.limits,
+        as_weights(central_weights),
+        ranking,
+        floors,
+        lowest,
+        shortfall.peak.height,
+      )
+      return shortfall
     }
 
-    worst.raise_floors(card, ranking, edit floors)
+    shortfall.raise_floors(card, ranking, edit floors)
   }
+}
+
+// Returns a shortfall of the option that's above the floor, or its worst if there's none.
+//
+// Every option may need weights of its own, so a search of each would try every pair. Only a guess
+// that stays within the floor leads to a search.
+fn challenge(
+  card: Scorecard,
+  edit region: Region,
+  edit guesser: Guesser,
+  ranking: [Int],
+  option: Int,
+  floor: Fraction,
+) -> Shortfall {
+  require card.has(option), region.spans == card.spans, ranking.all(rival => card.has(rival))
+  require guesser.option_count() == card.merits.size
+  claim region.spans == old region.spans and region.limits == old region.limits
+  claim guesser.option_count() == card.merits.size
+  claim result.option == option and result.is_real(card, region.limits)
+  claim if no_more(result.peak.height, floor) {
+    every rival in ranking {
+      leads_by_at_most(card, region.limits, rival, option, result.peak.height)
+    }
+  }
+
+  rival = guesser.worst_rival(option)
+  guess = Shortfall { option, rival, peak: region.peak(card.lead(rival, option)) }
+  if not guess.peak.height.is_at_most(floor) { return guess }
+  search_rivals(card, edit region, option, ranking)
 }
 
 // Returns the position of the first option that has the lowest floor, and isn't plainly worse. It

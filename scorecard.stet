@@ -117,8 +117,8 @@ pub fn Scorecard.lead(self, option: Int, other: Int) -> Vector {
   vector.difference(@merits[option], @merits[other])
 }
 
-// Returns an option that's at least as good as this one on every criterion, and better on one. It
-// looks from `start` to the end, and then at those before.
+// Returns an option that's at least as good as this one on every criterion, and better on one. The
+// caller expects one near `start`, and it may be on either side.
 pub fn Scorecard.find_plainly_better(self, option: Int, start: Int) -> Int? {
   require @has(option), @has(start)
   claim (result is not none) == @is_plainly_worse(option)
@@ -128,6 +128,7 @@ pub fn Scorecard.find_plainly_better(self, option: Int, start: Int) -> Int? {
     if @is_plainly_better(other, option) { return other }
   }
 
+  // This goes backward so that the nearest come first here too, and not after all the rest.
   for other in reverse 0..start {
     if @is_plainly_better(other, option) { return other }
   }
