@@ -132,16 +132,38 @@ pub fn limits_of(card: Scorecard, answers: [Answer]) -> List<Vector> {
   limits
 }
 
-// Returns weights that agree with all the answers, or none if the answers contradict each other.
+// Returns the average of the most extreme weights that the answers allow, or none if the answers
+// contradict each other.
+// allow(slow-guard): It goes through the answers anyway.
+pub fn central_weights(card: Scorecard, answers: [Answer]) -> Vector? {
+  require answers.all(answer => is_about(card, answer.topic))
+  claim if result is some(weights) {
+    is_interior(card, answers, as_weights(weights))
+  } else {
+    not are_consistent(card, answers)
+  }
+
+  sum_of_peaks(card, answers, :every_preference)
+}
+
+// On a long list, this is much quicker than asking for the central weights.
+// allow(slow-guard): It goes through the answers anyway.
+fn has_contradiction(card: Scorecard, answers: [Answer]) -> Bool {
+  require answers.all(answer => is_about(card, answer.topic))
+  claim result == not are_consistent(card, answers)
+
+  sum_of_peaks(card, answers, :unmet_preferences) is none
+}
+
+// Which preferences get a peak. One is unmet if the sum so far doesn't agree with it.
+type PeaksFor = every_preference | unmet_preferences
+
+// Returns weights that agree with all the answers, or none if there are no such weights.
 //
-// It adds up the peaks that are furthest from each border: one for each preference, and one for
+// It adds up the peaks that are furthest from each border: those for the preferences, and one for
 // each criterion that can have any weight. So the result is only on a border if the whole region
 // is.
-//
-// With `is_rough`, a preference gets no peak if the sum already agrees with it. That's much quicker
-// on a long list and finds the same contradictions, but the weights aren't as central.
-// allow(slow-guard): It goes through the answers anyway.
-pub fn central_weights(card: Scorecard, answers: [Answer], is_rough: Bool = false) -> Vector? {
+fn sum_of_peaks(card: Scorecard, answers: [Answer], peaks_for: PeaksFor) -> Vector? {
   require answers.all(answer => is_about(card, answer.topic))
   claim if result is some(weights) {
     is_interior(card, answers, as_weights(weights))
@@ -155,7 +177,7 @@ pub fn central_weights(card: Scorecard, answers: [Answer], is_rough: Bool = fals
     invariant every earlier in answers[..at] { agrees(card, earlier, as_weights(sum.weights)) }
 
     lead = preferred_lead(card, answer) else continue
-    if is_rough and vector.dot(lead, sum.weights).sign() > 0 { continue }
+    if peaks_for is :unmet_preferences and vector.dot(lead, sum.weights).sign() > 0 { continue }
     peak = region.peak(lead)
     if peak.height.is_zero() { return none }
     spec before = sum
@@ -211,11 +233,7 @@ pub fn first_contradiction(card: Scorecard, answers: [Answer], accepted: Size) -
     count = (consistent + contradictory) / 2
     distinct = without_repeats(answers[..count])
     proof repeats_add_no_limit(card, distinct, answers[..count])
-    if central_weights(card, distinct, is_rough: true) is none {
-      contradictory = count
-    } else {
-      consistent = count
-    }
+    if has_contradiction(card, distinct) { contradictory = count } else { consistent = count }
   }
 
   consistent

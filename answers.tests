@@ -8,7 +8,7 @@ fn card() -> Scorecard {
 
 fn is_consistent(answers: [Answer]) -> Bool {
   has_weights = central_weights(card(), answers) is not none
-  expect (central_weights(card(), answers, is_rough: true) is not none) == has_weights
+  expect has_contradiction(card(), answers) == not has_weights
   has_weights
 }
 

@@ -1,4 +1,4 @@
-// The steps that show why `central_weights` agrees with every answer.
+// The steps that show why `sum_of_peaks` agrees with every answer.
 
 part of answers
 
