@@ -3,7 +3,7 @@
 part proofs/adviser
 
 import ./answers {
-  Answer, Question, are_consistent, are_limits_of, bounds_lead, is_unsettled, fits, is_about,
+  Answer, Question, are_consistent, are_limits_of, bounds_lead, is_unsettled, fits, is_valid,
   may_prefer, nearly_fits,
 }
 import ./lp/fraction { Fraction, no_more }
@@ -28,7 +28,7 @@ pub data Advice { recommendation: Int, regret: Fraction, question: Question? }
 // Returns none if an answer isn't valid, or if the answers contradict each other.
 pub fn advise(card: Scorecard, given: [Answer], skipped: [Question]) -> Advice? {
   claim (result is not none)
-    == (given.all(answer => is_about(card, answer.topic)) and are_consistent(card, given))
+    == (given.all(answer => is_valid(card, answer.topic)) and are_consistent(card, given))
   claim if result is some(advice) {
     is_sound(card, given, advice) and asks_best_question(card, given, skipped, advice)
   }
@@ -47,7 +47,7 @@ pub fn advise(card: Scorecard, given: [Answer], skipped: [Question]) -> Advice? 
   proof answers.repeats_add_no_limit(card, distinct, given)
 
   // As a `require`, this would go through all the repeats too.
-  if not distinct.all(answer => is_about(card, answer.topic)) { return none }
+  if not distinct.all(answer => is_valid(card, answer.topic)) { return none }
   center = try answers.central_weights(card, distinct)
   var advice = advice_ignoring_skips(card, distinct, center)
   if advice.question is some(usual) {
@@ -64,7 +64,7 @@ pub fn advise(card: Scorecard, given: [Answer], skipped: [Question]) -> Advice? 
 fn advice_ignoring_skips(card: Scorecard, given: [Answer], central_weights: Vector) -> Advice {
   spec is_central = answers.is_interior(card, given, as_weights(central_weights))
 
-  require given.all(answer => is_about(card, answer.topic)), central_weights.size == card.spans.size
+  require given.all(answer => is_valid(card, answer.topic)), central_weights.size == card.spans.size
   claim if is_central {
     is_sound(card, given, result) and asks_top_rival(card, given, result)
   }
@@ -114,7 +114,7 @@ fn advice_ignoring_skips(card: Scorecard, given: [Answer], central_weights: Vect
 // Returns the most by which the option could trail the best.
 // allow(slow-guard): It goes through the answers anyway.
 pub fn regret_of(card: Scorecard, given: [Answer], option: Int) -> Fraction {
-  require card.has(option), given.all(answer => is_about(card, answer.topic))
+  require card.has(option), given.all(answer => is_valid(card, answer.topic))
   claim is_promise(card, given, option, result) and is_floor(card, given, option, result)
 
   var region = answers.region_of(card, given)
@@ -150,7 +150,7 @@ pub spec fn is_advice_for(
   skipped: [Question],
   advice: Advice,
 ) -> Bool {
-  if not given.all(answer => is_about(card, answer.topic)) { return false }
+  if not given.all(answer => is_valid(card, answer.topic)) { return false }
   center = answers.central_weights(card, given) else return false
   usual = advice_ignoring_skips(card, given, center)
   advice.recommendation == usual.recommendation

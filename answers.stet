@@ -21,8 +21,51 @@ pub type Topic = options(Question) | gains(TradeOff)
 
 pub data Answer { topic: Topic, choice: Choice }
 
-// Whether the options are known, or the gains are valid.
-pub fn is_about(card: Scorecard, topic: Topic) -> Bool {
+pub type Rejection =
+  | unknown_option
+  | unknown_criterion
+  | negative_amount
+  | all_options_tie
+  | contradiction
+
+pub Rejection is Shown {
+  fn text(self) -> Text {
+    match self {
+      :unknown_option => "there's no such option"
+      :unknown_criterion => "there's no such criterion"
+      :negative_amount => "an amount can't be negative"
+      :all_options_tie => "all the options tie on that criterion"
+      :contradiction => "no priorities agree with that answer and the earlier ones"
+    }
+  }
+}
+
+// Returns why no answer on this topic could be accepted, or none if one could. Each reason is tried
+// on both gains before the next.
+//
+// It's inline so that the compiler can tell from `is_valid` that a position is in range.
+pub inline fn flaw_in(card: Scorecard, topic: Topic) -> Rejection? {
+  claim if result is some(reason) {
+    reason is not :contradiction and (reason is :unknown_option) == (topic is :options(_))
+  }
+
+  match topic {
+    :options(Question { first, second }) => {
+      if not card.has(first) or not card.has(second) { return :unknown_option }
+    }
+    :gains(TradeOff { first, second }) => {
+      (one, other) = (first.criterion, second.criterion)
+      if not card.has_criterion(one) or not card.has_criterion(other) { return :unknown_criterion }
+      if first.amount < 0 or second.amount < 0 { return :negative_amount }
+      if not card.is_contested(one) or not card.is_contested(other) { return :all_options_tie }
+    }
+  }
+
+  none
+}
+
+// An answer on a valid topic can only be rejected as a contradiction.
+pub fn is_valid(card: Scorecard, topic: Topic) -> Bool {
   claim result == match topic {
     :options(pair) => 0 <= pair.first < card.merits.size and 0 <= pair.second < card.merits.size
     :gains(pair) => card.differs_on(pair.first.criterion)
@@ -31,11 +74,7 @@ pub fn is_about(card: Scorecard, topic: Topic) -> Bool {
       and pair.second.amount >= 0
   }
 
-  match topic {
-    :options(pair) => card.has(pair.first) and card.has(pair.second)
-    :gains(pair) =>
-      [pair.first, pair.second].all(gain => gain.amount >= 0 and card.is_contested(gain.criterion))
-  }
+  flaw_in(card, topic) is none
 }
 
 // Returns the answers in order, without those that repeat an earlier one.
@@ -102,7 +141,7 @@ fn Topic.mirrored(self) -> Topic {
 // narrows to a tie. A linear program needs those, and they don't change how high a regret can get.
 // allow(slow-guard): It goes through the answers anyway.
 pub fn region_of(card: Scorecard, answers: [Answer]) -> Region {
-  require answers.all(answer => is_about(card, answer.topic))
+  require answers.all(answer => is_valid(card, answer.topic))
   claim result.spans == card.spans
   claim every weights: Weights {
     is_inside(card.spans, result.limits, weights) == nearly_fits(card, answers, weights)
@@ -113,7 +152,7 @@ pub fn region_of(card: Scorecard, answers: [Answer]) -> Region {
 
 // allow(slow-guard): It goes through the answers anyway.
 pub fn limits_of(card: Scorecard, answers: [Answer]) -> List<Vector> {
-  require answers.all(answer => is_about(card, answer.topic))
+  require answers.all(answer => is_valid(card, answer.topic))
   claim every limit in result { limit.size == card.spans.size }
   claim every weights: Weights {
     is_inside(card.spans, result, weights) == nearly_fits(card, answers, weights)
@@ -136,7 +175,7 @@ pub fn limits_of(card: Scorecard, answers: [Answer]) -> List<Vector> {
 // contradict each other.
 // allow(slow-guard): It goes through the answers anyway.
 pub fn central_weights(card: Scorecard, answers: [Answer]) -> Vector? {
-  require answers.all(answer => is_about(card, answer.topic))
+  require answers.all(answer => is_valid(card, answer.topic))
   claim if result is some(weights) {
     is_interior(card, answers, as_weights(weights))
   } else {
@@ -149,7 +188,7 @@ pub fn central_weights(card: Scorecard, answers: [Answer]) -> Vector? {
 // On a long list, this is much quicker than asking for the central weights.
 // allow(slow-guard): It goes through the answers anyway.
 fn has_contradiction(card: Scorecard, answers: [Answer]) -> Bool {
-  require answers.all(answer => is_about(card, answer.topic))
+  require answers.all(answer => is_valid(card, answer.topic))
   claim result == not are_consistent(card, answers)
 
   sum_of_peaks(card, answers, :unmet_preferences) is none
@@ -164,7 +203,7 @@ type PeaksFor = every_preference | unmet_preferences
 // each criterion that can have any weight. So the result is only on a border if the whole region
 // is.
 fn sum_of_peaks(card: Scorecard, answers: [Answer], peaks_for: PeaksFor) -> Vector? {
-  require answers.all(answer => is_about(card, answer.topic))
+  require answers.all(answer => is_valid(card, answer.topic))
   claim if result is some(weights) {
     is_interior(card, answers, as_weights(weights))
   } else {
@@ -216,7 +255,7 @@ fn sum_of_peaks(card: Scorecard, answers: [Answer], peaks_for: PeaksFor) -> Vect
 // No later answer can mend a contradiction, so each check halves the positions where it could be.
 // allow(slow-guard): It goes through the answers anyway.
 pub fn first_contradiction(card: Scorecard, answers: [Answer], accepted: Size) -> Size {
-  require accepted < answers.size, answers.all(answer => is_about(card, answer.topic))
+  require accepted < answers.size, answers.all(answer => is_valid(card, answer.topic))
   claim accepted <= result < answers.size
   claim if are_consistent(card, answers[..accepted]) and not are_consistent(card, answers) {
     are_consistent(card, answers[..result]) and not are_consistent(card, answers[..result + 1])
@@ -241,7 +280,7 @@ pub fn first_contradiction(card: Scorecard, answers: [Answer], accepted: Size) -
 
 // Returns the lead of the side that was preferred, or none if the answer was a tie.
 fn preferred_lead(card: Scorecard, answer: Answer) -> Vector? {
-  require is_about(card, answer.topic)
+  require is_valid(card, answer.topic)
 
   match answer.choice {
     :first => lead_of(card, answer.topic)
@@ -252,7 +291,7 @@ fn preferred_lead(card: Scorecard, answer: Answer) -> Vector? {
 
 // Returns how far the first side is ahead of the second, on each criterion.
 fn lead_of(card: Scorecard, topic: Topic) -> Vector {
-  require is_about(card, topic)
+  require is_valid(card, topic)
   claim result.size == card.spans.size
   claim every weights: Weights {
     if weights.items.size == card.spans.size {

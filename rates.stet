@@ -6,7 +6,7 @@
 part proofs/rates
 
 import big { Integer }
-import ./answers { Answer, are_consistent, fits, is_about, nearly_fits }
+import ./answers { Answer, are_consistent, fits, is_valid, nearly_fits }
 import ./lp/fraction { Fraction, covers, no_more }
 import ./lp/region { Peak, Region }
 import ./lp/vector { Weights, as_weights }
@@ -22,7 +22,7 @@ pub data Rate { least: Fraction, most: Fraction? }
 // allow(slow-guard): It goes through the answers anyway.
 pub fn rate_of(card: Scorecard, given: [Answer], criterion: Size, unit: Size) -> Rate? {
   require criterion < card.spans.size, unit < card.spans.size
-  require given.all(answer => is_about(card, answer.topic))
+  require given.all(answer => is_valid(card, answer.topic))
   claim if are_consistent(card, given) { is_rate(card, given, criterion, unit, result) }
 
   of_criterion = vector.unit(card.spans.size, criterion)

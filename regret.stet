@@ -10,7 +10,7 @@ part laws, proofs/regret
 import ./adviser {
   asks_best_question, is_advice_for, is_floor, is_promise, is_sound, is_tie_winner,
 }
-import ./answers { are_consistent, fits, is_about, nearly_fits }
+import ./answers { are_consistent, fits, flaw_in, is_valid, nearly_fits }
 import ./lp/fraction { covers, no_more }
 import ./lp/vector { Weights, product }
 import ./rates
@@ -28,28 +28,10 @@ pub type TradeOff = answers.TradeOff
 pub type Topic = answers.Topic
 pub type Choice = answers.Choice
 pub type Answer = answers.Answer
+pub type Rejection = answers.Rejection
 pub type Fraction = fraction.Fraction
 pub type Rate = rates.Rate
 pub type Advice = adviser.Advice
-
-pub type Rejection =
-  | unknown_option
-  | unknown_criterion
-  | negative_amount
-  | all_options_tie
-  | contradiction
-
-pub Rejection is Shown {
-  fn text(self) -> Text {
-    match self {
-      :unknown_option => "there's no such option"
-      :unknown_criterion => "there's no such criterion"
-      :negative_amount => "an amount can't be negative"
-      :all_options_tie => "all the options tie on that criterion"
-      :contradiction => "no priorities agree with that answer and the earlier ones"
-    }
-  }
-}
 
 // The first answer in a list that was rejected, by its position in that list.
 pub data ListRejection { position: Size, reason: Rejection }
@@ -68,10 +50,10 @@ pub type Chooser {
   card: Scorecard,
 }
   claim @card.describes(@criteria, @options)
-  claim every answer in @answers { is_about(@card, answer.topic) }
+  claim every answer in @answers { is_valid(@card, answer.topic) }
   claim are_consistent(@card, @answers)
   claim every at, pair in @skipped {
-    is_about(@card, :options(pair)) and not has_pair(@skipped[..at], pair.first, pair.second)
+    is_valid(@card, :options(pair)) and not has_pair(@skipped[..at], pair.first, pair.second)
   }
 
   claim is_sound(@card, @answers, @advice)
@@ -159,15 +141,15 @@ pub fn Chooser.record(edit self, answer: Answer) fails Rejection {
 // any of them would be rejected, it records none.
 pub fn Chooser.answer_all(edit self, list: [Answer]) fails ListRejection {
   claim succeeds
-    == (list.all(answer => is_about(@card, answer.topic))
+    == (list.all(answer => is_valid(@card, answer.topic))
       and are_consistent(@card, old @answers + list))
 
   // All the answers before the position would be accepted, and that one wouldn't.
   claim if fails ListRejection { position, reason } {
     position < list.size
-      and list[..position].all(answer => is_about(@card, answer.topic))
+      and list[..position].all(answer => is_valid(@card, answer.topic))
       and are_consistent(@card, old @answers + list[..position])
-      and if is_about(@card, list[position].topic) {
+      and if is_valid(@card, list[position].topic) {
         reason is :contradiction and not are_consistent(@card, old @answers + list[..position + 1])
       } else {
         reason == flaw_in(@card, list[position].topic)
@@ -183,7 +165,7 @@ pub fn Chooser.answer_all(edit self, list: [Answer]) fails ListRejection {
   claim no_more(@advice.regret, old @advice.regret)
 
   if list.is_empty() { return }
-  valid = list.find_where(answer => not is_about(@card, answer.topic)) else list.size
+  valid = list.find_where(answer => not is_valid(@card, answer.topic)) else list.size
   given = @answers + list[..valid]
   advice = adviser.advise(@card, given, @skipped) else {
     position = answers.first_contradiction(@card, given, @answers.size) - @answers.size
@@ -205,7 +187,7 @@ pub fn Chooser.answer_all(edit self, list: [Answer]) fails ListRejection {
 pub fn Chooser.skip(edit self, pair: Question) fails Rejection {
   spec is_new = not has_pair(old @skipped, pair.first, pair.second)
 
-  claim if is_about(@card, :options(pair)) { succeeds } else { fails :unknown_option }
+  claim if is_valid(@card, :options(pair)) { succeeds } else { fails :unknown_option }
   claim if succeeds and is_new {
     @skipped == old @skipped + [pair]
   } else {
@@ -216,7 +198,7 @@ pub fn Chooser.skip(edit self, pair: Question) fails Rejection {
   claim @advice.recommendation == old @advice.recommendation
     and @advice.regret == old @advice.regret
 
-  if not is_about(@card, :options(pair)) { fail :unknown_option }
+  if flaw_in(@card, :options(pair)) is some(reason) { fail reason }
   if @has_skipped(pair) { return }
   skipped = @skipped + [pair]
 
@@ -272,18 +254,4 @@ pub fn Chooser.rate_of(self, criterion: Int, unit: Int) -> Rate? {
   rate = rates.rate_of(@card, distinct, criterion, unit)
   proof rates.same_people_same_rate(@card, distinct, @card, @answers, criterion, unit, rate)
   rate
-}
-
-// Returns why no answer on this topic could be accepted, or none if one could.
-fn flaw_in(card: Scorecard, topic: Topic) -> Rejection? {
-  claim (result is none) == is_about(card, topic)
-  claim if result is some(reason) {
-    reason is not :contradiction and (reason is :unknown_option) == (topic is :options(_))
-  }
-
-  if is_about(card, topic) { return none }
-  :gains(pair) = topic else return :unknown_option
-  gains = [pair.first, pair.second]
-  if not gains.all(gain => 0 <= gain.criterion < card.spans.size) { return :unknown_criterion }
-  if gains.any(gain => gain.amount < 0) { :negative_amount } else { :all_options_tie }
 }

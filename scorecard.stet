@@ -104,6 +104,8 @@ pub fn Scorecard.has(self, option: Int) -> Bool {
   0 <= option < @merits.size
 }
 
+pub fn Scorecard.has_criterion(self, criterion: Int) -> Bool { 0 <= criterion < @spans.size }
+
 // Returns how far one option is ahead of another, on each criterion.
 pub fn Scorecard.lead(self, option: Int, other: Int) -> Vector {
   require @has(option), @has(other)
@@ -166,7 +168,7 @@ pub fn Scorecard.is_contested(self, criterion: Int) -> Bool {
   claim result == @differs_on(criterion)
   claim if result { 0 <= criterion < @spans.size }
 
-  0 <= criterion < @spans.size
+  @has_criterion(criterion)
     and @merits.any(merits => merits[criterion].compare(@merits[0][criterion]) != 0)
 }
 

@@ -6,7 +6,7 @@
 part proofs/skips
 
 import ./answers {
-  Answer, Question, are_limits_of, bounds_lead, fits, is_about, is_interior, may_prefer,
+  Answer, Question, are_limits_of, bounds_lead, fits, is_valid, is_interior, may_prefer,
   nearly_fits,
 }
 import ./lp/fraction { Fraction, no_more }
@@ -57,7 +57,7 @@ pub fn next_question(
 ) -> Question {
   spec center = as_weights(central_weights)
 
-  require given.all(answer => is_about(card, answer.topic))
+  require given.all(answer => is_valid(card, answer.topic))
   require central_weights.size == card.spans.size, card.has(usual.first)
   claim if is_interior(card, given, center) { is_next(card, given, center, skipped, usual, result) }
 

@@ -19,7 +19,7 @@ internal proof fn repeat_is_left_out(chooser: Chooser, again: Answer, later: [An
 
   require answers.is_repeat(chooser.answers, again)
 
-  claim is_about(chooser.card, again.topic)
+  claim is_valid(chooser.card, again.topic)
   claim are_consistent(chooser.card, twice) == are_consistent(chooser.card, once)
   claim answers.first_of_each(twice) == answers.first_of_each(once)
 

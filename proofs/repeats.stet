@@ -37,8 +37,8 @@ pub proof fn repeat_is_never_first(before: [Answer], again: Answer, later: [Answ
 }
 
 pub proof fn repeat_is_valid(card: Scorecard, before: [Answer], again: Answer) {
-  require is_repeat(before, again), every answer in before { is_about(card, answer.topic) }
-  claim is_about(card, again.topic)
+  require is_repeat(before, again), every answer in before { is_valid(card, answer.topic) }
+  claim is_valid(card, again.topic)
 }
 
 spec fn is_in_proportion(a: TradeOff, b: TradeOff) -> Bool {
