@@ -78,12 +78,12 @@ pub fn is_valid(card: Scorecard, topic: Topic) -> Bool {
 }
 
 // Returns the answers in order, without those that repeat an earlier one.
-pub fn without_repeats(answers: [Answer]) -> List<Answer> {
-  claim result == first_of_each(answers) and say_as_much(result, answers)
+pub fn without_repeats(given: [Answer]) -> List<Answer> {
+  claim result == first_of_each(given) and say_as_much(result, given)
 
   var kept = List<Answer>()
-  for at, answer in answers {
-    invariant say_as_much(kept, answers[..at])
+  for at, answer in given {
+    invariant say_as_much(kept, given[..at])
 
     proof repeats_itself(answer)
     mirrored = answer.mirrored()
@@ -140,28 +140,28 @@ fn Topic.mirrored(self) -> Topic {
 // Returns the weights that agree with the answers, along with their borders, where a preference
 // narrows to a tie. A linear program needs those, and they don't change how high a regret can get.
 // allow(slow-guard): It goes through the answers anyway.
-pub fn region_of(card: Scorecard, answers: [Answer]) -> Region {
-  require answers.all(answer => is_valid(card, answer.topic))
+pub fn region_of(card: Scorecard, given: [Answer]) -> Region {
+  require given.all(answer => is_valid(card, answer.topic))
   claim result.spans == card.spans
   claim every weights: Weights {
-    is_inside(card.spans, result.limits, weights) == nearly_fits(card, answers, weights)
+    is_inside(card.spans, result.limits, weights) == nearly_fits(card, given, weights)
   }
 
-  Region(card.spans, limits_of(card, answers))
+  Region(card.spans, limits_of(card, given))
 }
 
 // allow(slow-guard): It goes through the answers anyway.
-pub fn limits_of(card: Scorecard, answers: [Answer]) -> List<Vector> {
-  require answers.all(answer => is_valid(card, answer.topic))
+pub fn limits_of(card: Scorecard, given: [Answer]) -> List<Vector> {
+  require given.all(answer => is_valid(card, answer.topic))
   claim every limit in result { limit.size == card.spans.size }
   claim every weights: Weights {
-    is_inside(card.spans, result, weights) == nearly_fits(card, answers, weights)
+    is_inside(card.spans, result, weights) == nearly_fits(card, given, weights)
   }
 
   var limits = List<Vector>()
-  for at, answer in answers {
+  for at, answer in given {
     invariant every weights: Weights {
-      is_inside(card.spans, limits, weights) == nearly_fits(card, answers[..at], weights)
+      is_inside(card.spans, limits, weights) == nearly_fits(card, given[..at], weights)
     }
 
     if answer.choice is not :second { limits.push(lead_of(card, answer.topic)) }
@@ -174,24 +174,24 @@ pub fn limits_of(card: Scorecard, answers: [Answer]) -> List<Vector> {
 // Returns the average of the most extreme weights that the answers allow, or none if the answers
 // contradict each other.
 // allow(slow-guard): It goes through the answers anyway.
-pub fn central_weights(card: Scorecard, answers: [Answer]) -> Vector? {
-  require answers.all(answer => is_valid(card, answer.topic))
+pub fn central_weights(card: Scorecard, given: [Answer]) -> Vector? {
+  require given.all(answer => is_valid(card, answer.topic))
   claim if result is some(weights) {
-    is_interior(card, answers, as_weights(weights))
+    is_interior(card, given, as_weights(weights))
   } else {
-    not are_consistent(card, answers)
+    not are_consistent(card, given)
   }
 
-  sum_of_peaks(card, answers, :every_preference)
+  sum_of_peaks(card, given, :every_preference)
 }
 
 // On a long list, this is much quicker than asking for the central weights.
 // allow(slow-guard): It goes through the answers anyway.
-fn has_contradiction(card: Scorecard, answers: [Answer]) -> Bool {
-  require answers.all(answer => is_valid(card, answer.topic))
-  claim result == not are_consistent(card, answers)
+fn has_contradiction(card: Scorecard, given: [Answer]) -> Bool {
+  require given.all(answer => is_valid(card, answer.topic))
+  claim result == not are_consistent(card, given)
 
-  sum_of_peaks(card, answers, :unmet_preferences) is none
+  sum_of_peaks(card, given, :unmet_preferences) is none
 }
 
 // Which preferences get a peak. One is unmet if the sum so far doesn't agree with it.
@@ -202,18 +202,18 @@ type PeaksFor = every_preference | unmet_preferences
 // It adds up the peaks that are furthest from each border: those for the preferences, and one for
 // each criterion that can have any weight. So the result is only on a border if the whole region
 // is.
-fn sum_of_peaks(card: Scorecard, answers: [Answer], peaks_for: PeaksFor) -> Vector? {
-  require answers.all(answer => is_valid(card, answer.topic))
+fn sum_of_peaks(card: Scorecard, given: [Answer], peaks_for: PeaksFor) -> Vector? {
+  require given.all(answer => is_valid(card, answer.topic))
   claim if result is some(weights) {
-    is_interior(card, answers, as_weights(weights))
+    is_interior(card, given, as_weights(weights))
   } else {
-    not are_consistent(card, answers)
+    not are_consistent(card, given)
   }
 
-  var region = region_of(card, answers), sum = PeakSum.new(card.spans.size)
-  for at, answer in answers {
-    invariant nearly_fits(card, answers, as_weights(sum.weights))
-    invariant every earlier in answers[..at] { agrees(card, earlier, as_weights(sum.weights)) }
+  var region = region_of(card, given), sum = PeakSum.new(card.spans.size)
+  for at, answer in given {
+    invariant nearly_fits(card, given, as_weights(sum.weights))
+    invariant every earlier in given[..at] { agrees(card, earlier, as_weights(sum.weights)) }
 
     lead = preferred_lead(card, answer) else continue
     if peaks_for is :unmet_preferences and vector.dot(lead, sum.weights).sign() > 0 { continue }
@@ -221,26 +221,26 @@ fn sum_of_peaks(card: Scorecard, answers: [Answer], peaks_for: PeaksFor) -> Vect
     if peak.height.is_zero() { return none }
     spec before = sum
     sum.add(peak)
-    proof sum_keeps_agreement(card, answers, before, peak, sum)
+    proof sum_keeps_agreement(card, given, before, peak, sum)
   }
 
   for criterion in 0..card.spans.size {
-    invariant nearly_fits(card, answers, as_weights(sum.weights))
+    invariant nearly_fits(card, given, as_weights(sum.weights))
 
     // The prover can find this one by itself, but only slowly.
-    invariant every answer in answers { agrees(card, answer, as_weights(sum.weights)) }
+    invariant every answer in given { agrees(card, answer, as_weights(sum.weights)) }
     invariant every earlier in 0..criterion {
-      sum.weights[earlier].value() > 0 or is_ignored(card, answers, earlier)
+      sum.weights[earlier].value() > 0 or is_ignored(card, given, earlier)
     }
 
     peak = region.peak(vector.unit(card.spans.size, criterion))
-    prove peak.weights[criterion].value() > 0 or is_ignored(card, answers, criterion)
+    prove peak.weights[criterion].value() > 0 or is_ignored(card, given, criterion)
 
     // If the criterion can have no weight, its peak is only wherever the last one was.
     if peak.height.is_zero() { continue }
     spec before = sum
     sum.add(peak)
-    proof sum_keeps_agreement(card, answers, before, peak, sum)
+    proof sum_keeps_agreement(card, given, before, peak, sum)
   }
 
   // Someone who cares about nothing that sets the options apart would agree with any tie.
@@ -254,24 +254,24 @@ fn sum_of_peaks(card: Scorecard, answers: [Answer], peaks_for: PeaksFor) -> Vect
 //
 // No later answer can mend a contradiction, so each check halves the positions where it could be.
 // allow(slow-guard): It goes through the answers anyway.
-pub fn first_contradiction(card: Scorecard, answers: [Answer], accepted: Size) -> Size {
-  require accepted < answers.size, answers.all(answer => is_valid(card, answer.topic))
-  claim accepted <= result < answers.size
-  claim if are_consistent(card, answers[..accepted]) and not are_consistent(card, answers) {
-    are_consistent(card, answers[..result]) and not are_consistent(card, answers[..result + 1])
+pub fn first_contradiction(card: Scorecard, given: [Answer], accepted: Size) -> Size {
+  require accepted < given.size, given.all(answer => is_valid(card, answer.topic))
+  claim accepted <= result < given.size
+  claim if are_consistent(card, given[..accepted]) and not are_consistent(card, given) {
+    are_consistent(card, given[..result]) and not are_consistent(card, given[..result + 1])
   }
 
-  var consistent = accepted, contradictory = answers.size
+  var consistent = accepted, contradictory = given.size
   while contradictory - consistent > 1 {
     // Each bound is a count of answers from the start, and the first contradiction is between them.
-    invariant consistent == accepted or are_consistent(card, answers[..consistent])
+    invariant consistent == accepted or are_consistent(card, given[..consistent])
 
     // So when the bounds meet, the one answer between them is the contradiction.
-    invariant contradictory == answers.size or not are_consistent(card, answers[..contradictory])
+    invariant contradictory == given.size or not are_consistent(card, given[..contradictory])
 
     count = (consistent + contradictory) / 2
-    distinct = without_repeats(answers[..count])
-    proof repeats_add_no_limit(card, distinct, answers[..count])
+    distinct = without_repeats(given[..count])
+    proof repeats_add_no_limit(card, distinct, given[..count])
     if has_contradiction(card, distinct) { contradictory = count } else { consistent = count }
   }
 
@@ -378,14 +378,14 @@ spec fn is_rescaled_by(a: TradeOff, b: TradeOff, p: Int, q: Int) -> Bool {
     and q * a.second.amount == p * b.second.amount
 }
 
-pub spec fn is_repeat(answers: [Answer], answer: Answer) -> Bool {
-  any earlier in answers { is_repeat_of(answer, earlier) }
+pub spec fn is_repeat(given: [Answer], answer: Answer) -> Bool {
+  any earlier in given { is_repeat_of(answer, earlier) }
 }
 
 // The answers that repeat no earlier one, in order.
-pub spec fn first_of_each(answers: [Answer]) -> [Answer] {
-  last = answers.last() else return []
-  earlier = answers[..answers.size - 1]
+pub spec fn first_of_each(given: [Answer]) -> [Answer] {
+  last = given.last() else return []
+  earlier = given[..given.size - 1]
   if is_repeat(earlier, last) { first_of_each(earlier) } else { first_of_each(earlier) + [last] }
 }
 
@@ -395,49 +395,49 @@ pub spec fn say_as_much(kept: [Answer], given: [Answer]) -> Bool {
 }
 
 // Whether these are somebody's weights, and that person would give all of these answers.
-pub spec fn fits(card: Scorecard, answers: [Answer], weights: Weights) -> Bool {
+pub spec fn fits(card: Scorecard, given: [Answer], weights: Weights) -> Bool {
   weights.items.size == card.spans.size
     and weights.has_no_negative()
     and card.matters_to(weights)
-    and every answer in answers { agrees(card, answer, weights) }
+    and every answer in given { agrees(card, answer, weights) }
 }
 
 // The same, but with the borders too.
-pub spec fn nearly_fits(card: Scorecard, answers: [Answer], weights: Weights) -> Bool {
-  weights.items.size == card.spans.size and weights.has_no_negative() and every answer in answers {
+pub spec fn nearly_fits(card: Scorecard, given: [Answer], weights: Weights) -> Bool {
+  weights.items.size == card.spans.size and weights.has_no_negative() and every answer in given {
     agrees(card, answer, weights) or margin(card, answer.topic, weights) == 0
   }
 }
 
 // Whether the weights fit, and are only on a border if all the possible weights are.
-pub spec fn is_interior(card: Scorecard, answers: [Answer], weights: Weights) -> Bool {
-  fits(card, answers, weights) and every criterion, weight in weights.items {
-    weight > 0 or is_ignored(card, answers, criterion)
+pub spec fn is_interior(card: Scorecard, given: [Answer], weights: Weights) -> Bool {
+  fits(card, given, weights) and every criterion, weight in weights.items {
+    weight > 0 or is_ignored(card, given, criterion)
   }
 }
 
 // Whether the answers leave no room for any weight on this criterion.
-spec fn is_ignored(card: Scorecard, answers: [Answer], criterion: Int) -> Bool {
+spec fn is_ignored(card: Scorecard, given: [Answer], criterion: Int) -> Bool {
   0 <= criterion < card.spans.size and every weights: Weights {
-    if nearly_fits(card, answers, weights) { weights.items[criterion] == 0 }
+    if nearly_fits(card, given, weights) { weights.items[criterion] == 0 }
   }
 }
 
-pub spec fn are_consistent(card: Scorecard, answers: [Answer]) -> Bool {
-  any weights: Weights { fits(card, answers, weights) }
+pub spec fn are_consistent(card: Scorecard, given: [Answer]) -> Bool {
+  any weights: Weights { fits(card, given, weights) }
 }
 
 // Whether someone could give all of these answers, and like the option better than the other.
-pub spec fn may_prefer(card: Scorecard, answers: [Answer], option: Int, other: Int) -> Bool {
+pub spec fn may_prefer(card: Scorecard, given: [Answer], option: Int, other: Int) -> Bool {
   any weights: Weights {
-    fits(card, answers, weights) and card.margin(option, other, weights) > 0
+    fits(card, given, weights) and card.margin(option, other, weights) > 0
   }
 }
 
 // Whether two people could give all of these answers, and still disagree on the question.
-pub spec fn is_unsettled(card: Scorecard, answers: [Answer], question: Question) -> Bool {
-  may_prefer(card, answers, question.first, question.second)
-    and may_prefer(card, answers, question.second, question.first)
+pub spec fn is_unsettled(card: Scorecard, given: [Answer], question: Question) -> Bool {
+  may_prefer(card, given, question.first, question.second)
+    and may_prefer(card, given, question.second, question.first)
 }
 
 pub spec fn are_limits_of(card: Scorecard, given: [Answer], limits: [Vector]) -> Bool {

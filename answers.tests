@@ -6,16 +6,15 @@ fn card() -> Scorecard {
   card_for([[1, 0, 0], [0, 1, 0], [0, 0, 1], [1, 1, 1], [0, 0, 0]])
 }
 
-fn is_consistent(answers: [Answer]) -> Bool {
-  has_weights = central_weights(card(), answers) is not none
-  expect has_contradiction(card(), answers) == not has_weights
+fn is_consistent(given: [Answer]) -> Bool {
+  has_weights = central_weights(card(), given) is not none
+  expect has_contradiction(card(), given) == not has_weights
   has_weights
 }
 
-fn takes_either_answer(card: Scorecard, answers: [Answer], question: Question) -> Bool {
-  central_weights(card, answers + [Answer { topic: :options(question), choice: :first }])
-      is not none
-    and central_weights(card, answers + [Answer { topic: :options(question), choice: :second }])
+fn takes_either_answer(card: Scorecard, given: [Answer], question: Question) -> Bool {
+  central_weights(card, given + [Answer { topic: :options(question), choice: :first }]) is not none
+    and central_weights(card, given + [Answer { topic: :options(question), choice: :second }])
       is not none
 }
 
@@ -79,11 +78,11 @@ test "only the first of the answers that say the same is kept" {
 }
 
 test "another answer about the same options isn't a repeat" {
-  answers = [
+  given = [
     compared(0, :first, 1),
     each(compared(1, :first, 0), compared(0, :second, 1), compared(0, :equal, 1)),
   ]
-  expect without_repeats(answers) == answers
+  expect without_repeats(given) == given
 }
 
 test "a trade-off is a repeat in either order, and at any positive scale" {
@@ -99,7 +98,7 @@ test "a trade-off is a repeat in either order, and at any positive scale" {
 
 test "another proportion, criterion, choice or kind of answer isn't a repeat" {
   top = Int.max_value()
-  answers = [
+  given = [
     traded(gain(0, 0), :equal, gain(0, 1)),
     traded(gain(0, 0), :equal, gain(3, 1)),
     traded(gain(0, 2), :equal, gain(3, 1)),
@@ -115,5 +114,5 @@ test "another proportion, criterion, choice or kind of answer isn't a repeat" {
     compared(0, :first, 1),
   ]
 
-  expect without_repeats(answers) == answers
+  expect without_repeats(given) == given
 }

@@ -5,16 +5,16 @@ part of answers
 // A sum is off every border that either of its parts is off.
 proof fn sum_keeps_agreement(
   card: Scorecard,
-  answers: [Answer],
+  given: [Answer],
   before: PeakSum,
   peak: Peak,
   after: PeakSum,
 ) {
   require after.is_sum_of(before, peak)
-  require nearly_fits(card, answers, as_weights(before.weights)),
-    nearly_fits(card, answers, as_weights(peak.weights))
-  claim nearly_fits(card, answers, as_weights(after.weights))
-  claim every answer in answers {
+  require nearly_fits(card, given, as_weights(before.weights)),
+    nearly_fits(card, given, as_weights(peak.weights))
+  claim nearly_fits(card, given, as_weights(after.weights))
+  claim every answer in given {
     if agrees(card, answer, as_weights(before.weights))
         or agrees(card, answer, as_weights(peak.weights)) {
       agrees(card, answer, as_weights(after.weights))
@@ -27,7 +27,7 @@ proof fn sum_keeps_agreement(
 
   p = peak.height.denominator.value()
   q = before.denominator.value()
-  prove every answer in answers {
+  prove every answer in given {
     margin(card, answer.topic, as_weights(after.weights))
       == p * margin(card, answer.topic, as_weights(before.weights))
         + q * margin(card, answer.topic, as_weights(peak.weights))
