@@ -127,6 +127,7 @@ proof fn plainly_worse_is_worth_no_more(
     prove every weights: Weights {
       if nearly_fits(card, given, weights) { card.margin(top, other, weights) >= 0 }
     } by {
+      // The top is as good on every criterion, and no weight is negative.
       vector.product_of_larger(card.merits[top], card.merits[other], weights)
     }
 
